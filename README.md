@@ -1,0 +1,3 @@
+# flatmenu
+
+Converts a restaurant menu with nested choices into a flat ordering format. See SPEC.md.

@@ -1,0 +1,42 @@
+// A dish of the old menu, with its nesting and its conditions all restated as one kind of rule.
+
+// A choice's position in its dish's `choices`. An order is a list of these.
+pub type Id = Size
+
+pub type Money = Decimal(2)
+
+pub data Dish {
+  name: Text,
+  description: Text?,
+  cents: Int,
+  allergens: List<Text>,
+  choices: List<Choice>,  // in the menu's order, so a choice comes before those that it opens
+  groups: List<Group>,
+  rules: List<Rule>,
+}
+
+// `parent` is the choice that opens the group, if it's nested.
+pub data Group { name: Text, path: Text, parent: Id?, choices: List<Id>, min: Size, max: Size }
+
+pub data Choice {
+  name: Text,
+  group: Size,
+  allergens: List<Text>,
+  special_prices: List<SpecialPrice>,  // the first that applies is charged
+  cents: Int,                          // charged if none of those applies
+}
+
+// A price that applies if the order has at least one choice from each list in `needs`.
+pub data SpecialPrice { needs: List<List<Id>>, cents: Int }
+
+// An order has from `min` to `max` of the choices in `among`. A rule with a `trigger` only binds
+// the orders that have that choice.
+pub data Rule { trigger: Id?, among: List<Id>, min: Size, max: Size }
+
+pub fn join_path(outer: Str, name: Str) -> Text { "{outer} > {name}" }
+
+// Returns a choice's full name, such as "Side > Salad > Dressing > Ranch".
+pub fn Dish.path(self, id: Id) -> Text {
+  choice = @choices[id]
+  join_path(@groups[choice.group].path, choice.name)
+}
