@@ -1,0 +1,165 @@
+// An order that's partly decided. Deciding a choice also decides those that it forces, and leaves
+// simpler rules, which is how choices that depended on each other come apart.
+import ./dish { Dish, Id, Rule }
+
+// A choice that's neither chosen nor open is ruled out. Both lists are sorted. The rules name only
+// open choices, and each of them still forbids something.
+pub data Partial { chosen: List<Id>, open: List<Id>, rules: List<Rule> }
+
+type Mark = open | chosen | ruled_out
+
+// Like the methods that narrow an order, this returns none if it runs into a contradiction. It
+// doesn't search for one, so an order that it returns may still be impossible to finish.
+pub fn of_dish(dish: Dish) -> Partial? {
+  all = List<Id>.filled_by(dish.choices.size, id => id)
+  Partial { chosen: [], open: all, rules: dish.rules }.decide([], :chosen)
+}
+
+pub fn Partial.choose(self, id: Id) -> Partial? { @decide([id], :chosen) }
+
+pub fn Partial.rule_out(self, ids: [Id]) -> Partial? { @decide(ids, :ruled_out) }
+
+pub fn Partial.is_open(self, id: Id) -> Bool {
+  @open.get(@open.partition_point(other => other < id)) == id
+}
+
+// Returns whether the finished order will have any of `ids`, or none if that isn't settled yet.
+pub fn Partial.has_any(self, ids: [Id]) -> Bool? {
+  if ids.any(id => @chosen.has(id)) or @rules.any(rule => demands_one_of(rule, ids)) { return true }
+  if ids.any(id => @is_open(id)) { none } else { false }
+}
+
+fn demands_one_of(rule: Rule, ids: [Id]) -> Bool {
+  rule.trigger is none and rule.min > 0 and rule.among.all(id => ids.has(id))
+}
+
+// One more than the highest open id, for tables that are indexed by id.
+pub fn Partial.id_limit(self) -> Size {
+  if @open.last() is some(id) { id + 1 } else { 0 }
+}
+
+fn Partial.decide(self, ids: [Id], decision: Mark) -> Partial? {
+  require ids.all(id => @is_open(id))
+
+  var marks = List<Mark>.filled(@id_limit(), :open)
+  for id in ids { marks[id] = decision }
+
+  var rules = copy @rules, open_count = @open.size + 1
+  loop {
+    still_open = @open.count(id => marks[id] is :open)
+    if still_open == open_count { break }
+    open_count = still_open
+
+    var simpler = List<Rule>()
+    for rule in take rules {
+      match apply(rule, edit marks) {
+        :broken => return none
+        :done => {}
+        :remains(rest) => simpler.push(rest)
+      }
+    }
+
+    rules = simpler
+  }
+
+  drop_implied(edit rules)
+  Partial {
+    chosen: (@chosen + @open.filter(id => marks[id] is :chosen)).sorted(),
+    open: @open.filter(id => marks[id] is :open),
+    rules,
+  }
+}
+
+type Outcome = broken | done | remains(Rule)
+
+// Restates a rule without the choices that are decided, and marks any that it forces.
+fn apply(take rule: Rule, edit marks: [Mark]) -> Outcome {
+  if rule.trigger is some(id) and marks[id] is :ruled_out { return :done }
+  if rule.trigger is some(id) and marks[id] is :chosen { rule.trigger = none }
+
+  taken = rule.among.count(id => marks[id] is :chosen)
+  rule.among.retain(id => marks[id] is :open)
+  if taken > rule.max or taken + rule.among.size < rule.min {
+    trigger = rule.trigger else return :broken
+    marks[trigger] = :ruled_out
+    return :done
+  }
+
+  rule.min = max(rule.min - taken, 0)
+  rule.max = min(rule.max - taken, rule.among.size)
+  if rule.min == 0 and rule.max == rule.among.size { return :done }
+  if rule.trigger is none and (rule.max == 0 or rule.min == rule.among.size) {
+    for id in rule.among {
+      marks[id] = if rule.max == 0 { :ruled_out } else { :chosen }
+    }
+
+    return :done
+  }
+
+  :remains(rule)
+}
+
+// Drops a rule such as "only with Medium or Large" once those are the only sizes left.
+fn drop_implied(edit rules: List<Rule>) {
+  for at in reverse 0..rules.size {
+    rule = rules[at]
+
+    // A lone choice that some rule demanded would already have been chosen.
+    if rule.min != 1 or rule.max != rule.among.size or rule.among.size == 1 { continue }
+    others_demand = (rules[..at].any(other => demands_one_of(other, rule.among))
+      or rules[at + 1..].any(other => demands_one_of(other, rule.among)))
+    if others_demand { _ = rules.remove(at) }
+  }
+}
+
+// Divides the open choices into parts that can be decided independently, in the menu's order. The
+// choices in each of `ties` stay in one part, even if no rule joins them.
+pub fn Partial.parts(self, ties: [List<Id>] = []) -> List<Partial> {
+  var leaders = List<Id>.filled_by(@id_limit(), id => id)
+  for tie in ties { join(edit leaders, tie) }
+  for rule in @rules {
+    join(edit leaders, rule.among)
+    if rule.trigger is some(id) { join(edit leaders, [id, rule.among[0]]) }
+  }
+
+  var parts = Map<Id, Partial>()
+  for id in @open {
+    empty = Partial { chosen: [], open: [], rules: [] }
+    parts.get_or_insert(leader(edit leaders, id), empty).open.push(id)
+  }
+
+  for rule in @rules {
+    edit part = parts.get(leader(edit leaders, rule.among[0])) else panic("rules name open choices")
+    part.rules.push(rule)
+  }
+
+  parts.values()
+}
+
+// `leaders` is a union-find forest.
+fn leader(edit leaders: [Id], id: Id) -> Id {
+  var at = id
+  while leaders[at] != at {
+    leaders[at] = leaders[leaders[at]]
+    at = leaders[at]
+  }
+
+  at
+}
+
+fn join(edit leaders: [Id], ids: [Id]) {
+  first = leader(edit leaders, ids.first() else return)
+  for id in ids {
+    other = leader(edit leaders, id)
+    leaders[other] = first
+  }
+}
+
+// If all that's asked is to pick some number of the open choices, returns that rule.
+pub fn Partial.only_rule(self) -> Rule? {
+  match @rules {
+    [] => Rule { trigger: none, among: @open, min: 0, max: @open.size }
+    [rule] if rule.trigger is none and rule.among == @open => rule
+    else => none
+  }
+}

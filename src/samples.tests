@@ -1,0 +1,42 @@
+// Menus that several modules' tests use.
+import json
+import ./dish { Dish, Id }
+import ./nested
+
+// Takes one dish's groups, as JSON.
+pub fn dish_with(groups: Str) -> Dish {
+  nested.read(`{"dishes": [{"name": "Pizza", "price": 10, "groups": [` + groups + "]}]}")[0]
+}
+
+// Each option is a name, which may be followed by a bar and more of its fields.
+pub fn group(name: Str, least: Int, most: Int, options: [Str]) -> Text {
+  written = options.map(option => {
+    (option_name, fields) = option.cut('|')
+    rest = if fields is some(more) { ", {more}" } else { "" }
+    "\{\"name\": {json.quote(option_name)}{rest}}"
+  })
+
+  "\{\"name\": \"{name}\", \"min\": {least}, \"max\": {most}, \"options\": [{written.join(", ")}]}"
+}
+
+// A group of options that are named by a number, and all have the same fields.
+pub fn numbered(name: Str, least: Int, most: Int, count: Size, fields: Str = "") -> Text {
+  options = List.filled_by(count, at => "{name}{at + 1}{fields}")
+  group(name, least, most, options.map(option => option[..]))
+}
+
+pub fn sizes() -> Text {
+  group("Size", 1, 1, ["Small", `Medium|"price": 2`, `Large|"price": 4`])
+}
+
+pub fn sides() -> Text {
+  dressings = group("Dressing", 1, 1, [`Ranch|"allergens": ["milk"]`, `Oil|"price": 0.25`])
+  salad = `Salad|"price": 1, "allergens": ["celery"], "groups": [` + dressings + "]"
+  group("Side", 1, 1, ["Fries", salad])
+}
+
+pub fn id(dish: Dish, name: Str) -> Id {
+  dish.choices.find_where(choice => choice.name == name) else panic("no such choice")
+}
+
+pub fn names(dish: Dish, ids: [Id]) -> Text { ids.map(id => dish.choices[id].name).join(" ") }
