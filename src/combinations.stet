@@ -1,0 +1,107 @@
+// Counts and lists the ways to finish a partial order. Thirty toppings already make a billion, so
+// counting never visits them one by one.
+import big { Nat }
+import ./dish { Id }
+import ./partial { Partial }
+
+// `fewest` is the number of choices in the smallest combination, if there is one.
+data Tally { count: Nat, fewest: Size }
+
+// Remembers the parts that it has counted, since a search meets the same ones many times.
+pub type Counter { known: Map<Partial, Tally> }
+
+pub fn Counter.new() -> Counter { Counter { known: Map() } }
+
+pub fn nat(n: Size) -> Nat { Nat.from_u64(u64(n)) }
+
+// Returns the number of ways to pick from `least` to `most` of `size` things.
+pub fn ways_to_pick(size: Size, least: Size, most: Size) -> Nat {
+  var total = nat(0), ways = nat(1)
+  for picked in 0..=min(most, size) {
+    if picked >= least { total = total.add(ways) }
+    next = ways.mul(nat(size - picked)).div_rem(nat(picked + 1)) else panic("the divisor is over 0")
+    ways = next.quotient
+  }
+
+  total
+}
+
+pub fn Counter.count(edit self, order: Partial) -> Nat { @tally(order).count }
+
+fn Counter.tally(edit self, order: Partial) -> Tally {
+  var total = Tally { count: nat(1), fewest: order.chosen.size }
+  for part in order.parts() {
+    tally = @tally_part(part)
+    if tally.count.is_zero() { return tally }
+    total = Tally { count: total.count.mul(tally.count), fewest: total.fewest + tally.fewest }
+  }
+
+  total
+}
+
+fn Counter.tally_part(edit self, part: Partial) -> Tally {
+  if part.rules.is_empty() { return Tally { count: nat(2), fewest: 0 } }
+  if @known.get(part) is some(tally) { return tally }
+
+  tally = if part.only_rule() is some(rule) {
+    Tally { count: ways_to_pick(rule.among.size, rule.min, rule.max), fewest: rule.min }
+  } else {
+    @tally_by_cases(part, busiest(part))
+  }
+
+  @known[part] = tally
+  tally
+}
+
+fn Counter.tally_by_cases(edit self, part: Partial, id: Id) -> Tally {
+  var total = Tally { count: nat(0), fewest: part.open.size }
+  for case in [part.choose(id), part.rule_out([id])] {
+    tally = @tally(case else continue)
+    if tally.count.is_zero() { continue }
+    total = Tally { count: total.count.add(tally.count), fewest: min(total.fewest, tally.fewest) }
+  }
+
+  total
+}
+
+// Returns the choice that's in the most rules, as deciding it is likeliest to break the part up.
+fn busiest(part: Partial) -> Id {
+  var mentions = List.filled(part.id_limit(), 0)
+  for rule in part.rules {
+    if rule.trigger is some(id) { mentions[id] += 1 }
+    for id in rule.among { mentions[id] += 1 }
+  }
+
+  part.open.min_by(id => -mentions[id]) else panic("a part has a choice")
+}
+
+// Returns up to `wanted` combinations: those with the fewest choices, and then in the menu's order.
+pub fn Counter.simplest(edit self, order: Partial, wanted: Size) -> List<List<Id>> {
+  tally = @tally(order)
+  var found = List<List<Id>>(), size = tally.fewest
+  while found.size < wanted and nat(found.size) != tally.count {
+    @collect(order, size, wanted, edit found)
+    size += 1
+  }
+
+  found
+}
+
+// Adds the combinations of exactly `size` choices, until `found` has as many as are wanted.
+fn Counter.collect(
+  edit self,
+  take order: Partial,
+  size: Size,
+  wanted: Size,
+  edit found: List<List<Id>>,
+) {
+  while found.size < wanted and order.chosen.size + order.open.size >= size {
+    tally = @tally(order)
+    if tally.count.is_zero() or tally.fewest > size { return }
+    if order.chosen.size == size { return found.push(order.chosen) }
+
+    id = order.open[0]
+    if order.choose(id) is some(with_it) { @collect(with_it, size, wanted, edit found) }
+    order = order.rule_out([id]) else return
+  }
+}
