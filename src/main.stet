@@ -2,9 +2,9 @@
 import cli
 import io
 import system
-import ./nested
+import ./convert
 
-// Checks a menu with nested choices.
+// Converts a menu with nested choices into a flat one.
 data Options { menu: cli.FileOrDash }
 
 Options is cli.Cli { menu as "MENU" }
@@ -16,8 +16,8 @@ fn run(options: Options) {
     fail Failure { exit_code: 2, message: "{e}" }
   }
 
-  dishes = nested.read(source) catch e { fail Failure { exit_code: 1, message: e.message } }
-  io.print_error("Read {dishes.size.with_noun("dish", "dishes")}.")
+  menu = convert.convert(source) catch e { fail Failure { exit_code: 1, message: e.message } }
+  io.write_stdout(menu.to_json()) catch e { fail Failure { exit_code: 3, message: "{e}" } }
 }
 
 fn main() -> u8 {

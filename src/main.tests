@@ -3,13 +3,28 @@ import server/scenarios { CommandResult, run_command }
 
 const tea = `{"dishes": [{"name": "Tea", "price": 2}]}`
 
+const flat_tea = `
+  {
+    "listings": [
+      {
+        "name": "Tea",
+        "dish": "Tea",
+        "price": 2.00,
+        "allergens": [],
+        "choices": [],
+        "groups": []
+      }
+    ]
+  }
+  `
+
 fn with_tool(scene: fn()) {
   scenarios.run(main, autostart: false, files: [("tea.json", tea)], scene)
 }
 
 test "a menu is read from a file or from standard input" with scenarios {
   with_tool(() => {
-    expect run_command("tea.json") == CommandResult { stderr: "Read 1 dish.\n" }
+    expect run_command("tea.json") == CommandResult { stdout: flat_tea + "\n" }
     expect run_command("-", input: tea) == run_command("tea.json")
   })
 }

@@ -64,7 +64,7 @@ fn Partial.decide(self, ids: [Id], decision: Mark) -> Partial? {
 
   drop_implied(edit rules)
   Partial {
-    chosen: (@chosen + @open.filter(id => marks[id] is :chosen)).sorted(),
+    chosen: (copy @chosen + @open.filter(id => marks[id] is :chosen)).sorted(),
     open: @open.filter(id => marks[id] is :open),
     rules,
   }

@@ -1,0 +1,61 @@
+// The new menu, which has only independent groups and fixed surcharges, and how it's written.
+import json { Json }
+import ./dish { Dish, Id, Money }
+
+// `included` has the old menu's choices that come with every order of the listing.
+pub data Listing {
+  name: Text,
+  included: List<Id>,
+  cents: Int,
+  allergens: List<Text>,
+  groups: List<Group>,
+}
+
+pub data Group { name: Text, min: Size, max: Size, options: List<Option> }
+
+// An option stands for one or more of the old menu's choices.
+pub data Option { name: Text, choices: List<Id>, cents: Int, allergens: List<Text> }
+
+pub data Menu is Json { listings: List<MenuListing> }
+
+pub data MenuListing is Json {
+  name: Text,
+  dish: Text,
+  description: Text?,
+  price: Money,
+  allergens: List<Text>,
+  choices: List<Text>,
+  groups: List<MenuGroup>,
+}
+
+pub data MenuGroup is Json { name: Text, min: Size, max: Size, options: List<MenuOption> }
+
+pub data MenuOption is Json { name: Text, price: Money, allergens: List<Text>, choices: List<Text> }
+
+pub fn Menu.add(edit self, dish: Dish, listing: Listing) {
+  @listings.push(MenuListing {
+    name: listing.name,
+    dish: dish.name,
+    description: dish.description,
+    price: Money.units(listing.cents),
+    allergens: listing.allergens,
+    choices: listing.included.map(id => dish.path(id)),
+    groups: listing.groups.map(group => MenuGroup {
+      name: group.name,
+      min: group.min,
+      max: group.max,
+      options: group.options.map(option => written_option(dish, option)),
+    }),
+  })
+}
+
+fn written_option(dish: Dish, option: Option) -> MenuOption {
+  MenuOption {
+    name: option.name,
+    price: Money.units(option.cents),
+    allergens: option.allergens,
+    choices: option.choices.map(id => dish.path(id)),
+  }
+}
+
+pub fn Menu.to_json(self) -> Text { json.pretty(json.encode(self)) + "\n" }

@@ -1,0 +1,74 @@
+// Turns an arranged order into a listing, with its names, prices and allergen notes.
+import ./dish { Dish, Id }
+import ./flat { Group, Listing, Option }
+import ./layout { Combined, Plain, Section }
+import ./naming
+import ./partial { Partial }
+import ./pricing
+
+pub fn build(dish: Dish, name: Str, order: Partial, sections: [Section]) -> Listing {
+  var included = copy order.chosen, groups = List<Group>()
+  for section in sections {
+    match section {
+      :plain(plain) => groups.push(plain_group(dish, order, plain))
+      :combined(combined) => {
+        included.retain(id => not combined.carried.has(id))
+        groups.push(combined_group(dish, order, combined, section.choices()))
+      }
+    }
+  }
+
+  // A section's only combination may be to choose nothing.
+  groups.retain(group => not group.options.is_empty())
+  make_names_distinct(edit groups)
+
+  base = option(dish, order, included, name)
+  Listing {
+    name,
+    included,
+    cents: dish.cents + base.cents,
+    allergens: distinct(dish.allergens + base.allergens),
+    groups,
+  }
+}
+
+fn plain_group(dish: Dish, order: Partial, plain: Plain) -> Group {
+  rule = plain.rule
+  Group {
+    name: naming.group_label(dish, dish.choices[rule.among[0]].group),
+    min: rule.min,
+    max: rule.max,
+    options: rule.among.map(id => option(dish, order, [id], dish.choices[id].name)),
+  }
+}
+
+fn combined_group(dish: Dish, order: Partial, combined: Combined, choices: [Id]) -> Group {
+  peers = naming.outermost(dish, choices)
+  filled = combined.offered.filter(ids => not ids.is_empty())
+  Group {
+    name: naming.title(dish, choices),
+    min: if filled.size < combined.offered.size { 0 } else { 1 },
+    max: 1,
+    options: filled.map(ids => option(dish, order, ids, naming.combination(dish, ids, peers))),
+  }
+}
+
+fn option(dish: Dish, order: Partial, choices: [Id], name: Str) -> Option {
+  Option {
+    name,
+    choices,
+    cents: choices.sum(id => pricing.price(dish.choices[id], order, choices)),
+    allergens: distinct(choices.flat_map(id => dish.choices[id].allergens)),
+  }
+}
+
+fn distinct(notes: [Text]) -> List<Text> { Set.of(notes).keys() }
+
+fn make_names_distinct(edit groups: [Group]) {
+  var group_names = Set<Text>()
+  for edit group in groups {
+    group.name = naming.claim_name(edit group_names, group.name)
+    var option_names = Set<Text>()
+    for edit each in group.options { each.name = naming.claim_name(edit option_names, each.name) }
+  }
+}

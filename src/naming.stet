@@ -1,0 +1,73 @@
+// The words that a customer sees for choices and groups once their nesting is gone.
+import ./dish { Dish, Id }
+
+fn parent(dish: Dish, id: Id) -> Id? { dish.groups[dish.choices[id].group].parent }
+
+// Returns those of `ids` that no other of them opens.
+pub fn outermost(dish: Dish, ids: [Id]) -> List<Id> {
+  ids.filter(id => not (parent(dish, id) is some(outer) and ids.has(outer)))
+}
+
+// Names a choice, with its group if that's needed to tell it from one of `peers`.
+pub fn label(dish: Dish, id: Id, peers: [Id]) -> Text {
+  choice = dish.choices[id]
+  if peers.any(peer => peer != id and dish.choices[peer].name == choice.name) {
+    "{group_label(dish, choice.group)}: {choice.name}"
+  } else {
+    choice.name
+  }
+}
+
+pub fn group_label(dish: Dish, group: Size) -> Text {
+  name = dish.groups[group].name
+  is_shared = dish.groups.count(other => other.name == name) > 1
+  if is_shared and dish.groups[group].parent is some(outer) {
+    "{dish.choices[outer].name} {name}"
+  } else {
+    name
+  }
+}
+
+// Names a combination, as in "Large, Salad (Ranch)". `peers` are the choices that its outermost
+// ones could be mistaken for.
+pub fn combination(dish: Dish, ids: [Id], peers: [Id]) -> Text {
+  outermost(dish, ids).map(id => with_inner(dish, id, ids, peers)).join(", ")
+}
+
+fn with_inner(dish: Dish, id: Id, ids: [Id], peers: [Id]) -> Text {
+  inner = ids.filter(other => parent(dish, other) == id)
+  if inner.is_empty() { return label(dish, id, peers) }
+
+  siblings = dish.groups.filter(group => group.parent == id).flat_map(group => group.choices)
+  details = inner.map(other => with_inner(dish, other, ids, siblings))
+  "{label(dish, id, peers)} ({details.join(", ")})"
+}
+
+// Names a group of combinations after what it's made of, as in "Size and Crust". If only one of a
+// group's choices takes part, that choice is named instead.
+pub fn title(dish: Dish, ids: [Id]) -> Text {
+  var words = List<Text>()
+  outer = outermost(dish, ids)
+  for group, members in outer.group_by(id => dish.choices[id].group) {
+    words.push(if members is [id] { label(dish, id, outer) } else { group_label(dish, group) })
+  }
+
+  series(words, "and")
+}
+
+// Joins words as in "a, b and c".
+pub fn series(words: [Text], conjunction: Str) -> Text {
+  if words.size < 2 { return words.join("") }
+  "{words[..words.size - 1].join(", ")} {conjunction} {words[words.size - 1]}"
+}
+
+// Returns `name`, with a number after it if it's already taken.
+pub fn claim_name(edit taken: Set<Text>, name: Str) -> Text {
+  var free: Text = name, number = 1
+  while not taken.add(free) {
+    number += 1
+    free = "{name} #{number}"
+  }
+
+  free
+}
