@@ -1,3 +1,6 @@
+import json
+import ./model
+import ./random_menu { random_dish }
 import ./samples { group, menu_with, numbered, sides, sizes }
 
 // Returns a line for each listing, followed by one for each of its groups.
@@ -45,4 +48,23 @@ test "a dish that nobody could order is refused" {
   expect convert(
     menu_with("{numbered("A", 1, 1, 2, apart)}, {numbered("B", 1, 1, 2)}")
   ) fails InvalidMenu { message: "Pizza: its rules allow no order at all" }
+}
+
+fn compare_with_model(seed: u64) {
+  dish = random_dish(seed)
+  source = json.encode_deep(nested.Menu { dishes: [dish] })
+  before = Set.of(model.old_orders(dish))
+  if before.is_empty() {
+    expect convert(source) fails InvalidMenu { message: "Dish: its rules allow no order at all" }
+    return
+  }
+
+  listings = json.decode<flat.Menu>(convert(source).to_json()).listings
+  after = listings.flat_map(listing => model.new_orders(listing))
+  expect Set.of(after) == before
+  expect after.size == before.size
+}
+
+test "the new menu has the old one's orders, prices and notes, each once" (seed: u64) {
+  compare_with_model(seed)
 }

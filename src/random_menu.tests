@@ -1,0 +1,82 @@
+// Makes up small dishes that use every feature of the nested menu.
+import random
+import ./dish { Money }
+import ./nested { Condition, MenuDish, MenuGroup, MenuOption, MenuPrice, Price }
+
+const allergens: List<Text> = ["milk", "egg", "soy"]
+
+// `room` is how many more options the dish may have, which keeps its orders few enough to list.
+// `option_names` has those of each group so far, by its path.
+type Maker { rng: random.Rng, room: Int, option_names: Map<Text, List<Text>> }
+
+pub fn random_dish(seed: u64) -> MenuDish {
+  var maker = Maker { rng: random.new(seed), room: 12, option_names: Map() }
+  var groups = maker.groups("", maker.rng.between(1, 4))
+  maker.add_conditions(edit groups, "", maker.rng.float() * 0.4)
+  MenuDish { name: "Dish", price: maker.price(), allergens: ["wheat"], groups }
+}
+
+fn Maker.price(edit self) -> Price { Money.units(@rng.below(4) * 35) }
+
+fn Maker.groups(edit self, prefix: Str, count: Int) -> List<MenuGroup> {
+  var groups = List<MenuGroup>()
+  for number in 0..count {
+    if @room <= 0 { break }
+    size = min(@rng.between(1, 6), @room)
+    @room -= size
+    groups.push(@group("{prefix}G{number}", "G{number}", size))
+  }
+
+  groups
+}
+
+fn Maker.group(edit self, path: Str, name: Str, size: Size) -> MenuGroup {
+  var options = List<MenuOption>()
+  for number in 0..size {
+    var option = MenuOption { name: "o{number}", price: @price() }
+    for note in allergens {
+      if @rng.chance(0.15) { option.allergens.push(note) }
+    }
+
+    if @rng.chance(0.15) {
+      option.groups = @groups("{path} > o{number} > ", @rng.between(1, 2))
+    }
+
+    options.push(option)
+  }
+
+  @option_names[path] = options.map(option => Text(option.name))
+  most = if @rng.chance(0.4) { 1 } else { @rng.between(1, size + 1) }
+  least = if @rng.chance(0.4) { 0 } else { @rng.between(1, min(most, size)) }
+  MenuGroup { name, min: least, max: most, options }
+}
+
+fn Maker.add_conditions(edit self, edit groups: [MenuGroup], prefix: Str, chance: F64) {
+  for edit group in groups {
+    for edit option in group.options {
+      path = "{prefix}{group.name} > {option.name}"
+      if @rng.chance(chance / 2.0) { option.only_with = @condition(path) }
+      if @rng.chance(chance / 2.0) { option.not_with = @condition(path) }
+      while @rng.chance(chance) {
+        when = @condition(path)
+        if not when.is_empty() { option.prices.push(MenuPrice { when, price: @price() }) }
+      }
+
+      @add_conditions(edit option.groups, "{path} > ", chance)
+    }
+  }
+}
+
+fn Maker.condition(edit self, owner: Str) -> Condition {
+  var condition = Condition()
+  for _ in 0..@rng.between(1, 2) {
+    group = @rng.choice(@option_names.keys()) else panic("the owner has a group")
+    names = @option_names.get(group) else panic("that's a key")
+    others = names.filter(name => "{group} > {name}" != owner)
+    if not others.is_empty() {
+      condition[group] = @rng.sample(others, @rng.between(1, others.size))
+    }
+  }
+
+  condition
+}
