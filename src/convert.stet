@@ -14,7 +14,7 @@ pub fn convert(source: [u8]) -> flat.Menu {
     whole = partial.of_dish(dish) else fail impossible
     if counter.count(whole).is_zero() { fail impossible }
 
-    sections = layout.arrange(dish, whole, edit counter)
+    sections = layout.arrange(dish, whole, Size.max_items(), edit counter)
     menu.add(dish, listing.build(dish, dish.name, whole, sections))
   }
 

@@ -1,19 +1,25 @@
-// Arranges what's open in an order as sections that don't depend on each other.
-import ./combinations { Counter }
+// Arranges what's open in an order as sections that don't depend on each other, and cuts each
+// section down to the option limit.
+import big { Nat }
+import ./combinations { Counter, nat, ways_to_pick }
 import ./dish { Dish, Id, Rule }
 import ./partial { Partial }
 import ./pricing
+
+pub type Limit = Size where it >= 1, "must be at least 1"
 
 pub type Section =
   | plain(Plain)        // choices from one group, offered as they were
   | combined(Combined)  // choices that depend on each other, offered as ready-made combinations
 
-pub data Plain { rule: Rule }
+// `rule` is what the old menu asked. Each of `shares` becomes a group.
+pub data Plain { rule: Rule, shares: List<Rule> }
 
 pub data Combined {
   part: Partial,
   carried: List<Id>,        // choices that are already made, but whose price depends on this part
   offered: List<List<Id>>,  // each includes `carried`. An empty one makes the group optional
+  removed: Nat,             // how many of the part's combinations aren't offered
 }
 
 // A choice whose price isn't fixed yet, with the conditions that it depends on.
@@ -26,7 +32,7 @@ pub fn dependents(dish: Dish, order: Partial) -> List<Dependent> {
   })
 }
 
-pub fn arrange(dish: Dish, order: Partial, edit counter: Counter) -> List<Section> {
+pub fn arrange(dish: Dish, order: Partial, limit: Limit, edit counter: Counter) -> List<Section> {
   priced = dependents(dish, order)
   ties = priced.map(dependent => {
     own: List<Id> = if order.is_open(dependent.id) { [dependent.id] } else { [] }
@@ -40,25 +46,89 @@ pub fn arrange(dish: Dish, order: Partial, edit counter: Counter) -> List<Sectio
       id = part.open[0]
       free.get_or_insert(dish.choices[id].group, []).push(id)
     } else if priced_here.is_empty() and part.only_rule() is some(rule) {
-      sections.push(:plain(Plain { rule }))
+      sections.push(:plain(share_out(rule, limit)))
     } else {
       carried = priced_here.map(dependent => dependent.id).filter(id => not part.is_open(id))
-      sections.push(:combined(combine(part, carried, edit counter)))
+      sections.push(:combined(combine(part, carried, limit, edit counter)))
     }
   }
 
   // Choices that nothing restricts go back together with the others from their group.
   for _, among in free {
-    sections.push(:plain(Plain { rule: Rule { trigger: none, among, min: 0, max: among.size } }))
+    rule = Rule { trigger: none, among, min: 0, max: among.size }
+    sections.push(:plain(share_out(rule, limit)))
   }
 
   sections.sort_by(section => section.choices()[0])
   sections
 }
 
-fn combine(part: Partial, carried: [Id], edit counter: Counter) -> Combined {
-  offered = counter.simplest(part, Size.max_items()).map(ids => (ids + carried).sorted())
-  Combined { part, carried, offered: offered.sorted() }
+// Divides a long group into even shares, and its minimum and maximum likewise. That loses nothing
+// if any number may be picked. Each share needs a maximum of at least 1, so a group with a low
+// maximum may not have enough shares for its last choices.
+fn share_out(rule: Rule, limit: Limit) -> Plain {
+  count = min(rule.among.size.ceil_div(limit), rule.max)
+  kept = min(rule.among.size, count * limit)
+  var shares = List<Rule>(), start = 0
+  for at in 0..count {
+    end = start + even_share(kept, count, at)
+    shares.push(Rule {
+      trigger: none,
+      among: rule.among[start..end],
+      min: even_share(rule.min, count, at),
+      max: even_share(rule.max, count, at),
+    })
+
+    start = end
+  }
+
+  Plain { rule, shares }
+}
+
+fn even_share(total: Size, count: Size, at: Size) -> Size {
+  total / count + if at < total % count { 1 } else { 0 }
+}
+
+// If there are too many combinations, this first keeps the simplest one for each choice, so that as
+// many as possible stay on the menu, and then the simplest of the rest.
+fn combine(part: Partial, carried: [Id], limit: Limit, edit counter: Counter) -> Combined {
+  total = counter.count(part)
+
+  // Choosing nothing takes up no option.
+  is_optional = carried.is_empty() and counter.simplest(part, 1)[0].is_empty()
+  room = if is_optional { limit + 1 } else { limit }
+  var kept = Set<List<Id>>()
+  if is_optional { kept.add([]) }
+  if total.compare(nat(room)) > 0 {
+    for id in part.open {
+      if kept.size == room { break }
+      if kept.any(ids => ids.has(id)) { continue }
+      kept.extend(counter.simplest(part.choose(id) else continue, 1))
+    }
+  }
+
+  for ids in counter.simplest(part, room) {
+    if kept.size < room { kept.add(ids) }
+  }
+
+  offered = kept.map(ids => (ids + carried).sorted()).sorted()
+  removed = total.checked_sub(nat(offered.size)) else panic("only the part's combinations are kept")
+  Combined { part, carried, offered, removed }
+}
+
+// Returns the number of orders that these sections allow between them.
+pub fn order_count(sections: [Section]) -> Nat {
+  var count = nat(1)
+  for section in sections {
+    match section {
+      :plain(plain) => for share in plain.shares {
+        count = count.mul(ways_to_pick(share.among.size, share.min, share.max))
+      }
+      :combined(combined) => count = count.mul(nat(combined.offered.size))
+    }
+  }
+
+  count
 }
 
 // Returns the choices that the section is about, in the menu's order.

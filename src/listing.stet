@@ -10,7 +10,7 @@ pub fn build(dish: Dish, name: Str, order: Partial, sections: [Section]) -> List
   var included = copy order.chosen, groups = List<Group>()
   for section in sections {
     match section {
-      :plain(plain) => groups.push(plain_group(dish, order, plain))
+      :plain(plain) => groups += plain_groups(dish, order, plain)
       :combined(combined) => {
         included.retain(id => not combined.carried.has(id))
         groups.push(combined_group(dish, order, combined, section.choices()))
@@ -32,14 +32,19 @@ pub fn build(dish: Dish, name: Str, order: Partial, sections: [Section]) -> List
   }
 }
 
-fn plain_group(dish: Dish, order: Partial, plain: Plain) -> Group {
-  rule = plain.rule
-  Group {
-    name: naming.group_label(dish, dish.choices[rule.among[0]].group),
-    min: rule.min,
-    max: rule.max,
-    options: rule.among.map(id => option(dish, order, [id], dish.choices[id].name)),
+fn plain_groups(dish: Dish, order: Partial, plain: Plain) -> List<Group> {
+  name = naming.group_label(dish, dish.choices[plain.rule.among[0]].group)
+  var groups = List<Group>()
+  for at, share in plain.shares {
+    groups.push(Group {
+      name: if plain.shares.size == 1 { name } else { "{name} ({at + 1} of {plain.shares.size})" },
+      min: share.min,
+      max: share.max,
+      options: share.among.map(id => option(dish, order, [id], dish.choices[id].name)),
+    })
   }
+
+  groups
 }
 
 fn combined_group(dish: Dish, order: Partial, combined: Combined, choices: [Id]) -> Group {
