@@ -1,12 +1,15 @@
 import json
+import ./dish { Id }
 import ./model
 import ./random_menu { random_dish }
 import ./samples { group, menu_with, numbered, sides, sizes }
 
+const roomy = Settings { max_options: 20, max_listed: 1000 }
+
 // Returns a line for each listing, followed by one for each of its groups.
 fn outline(groups: [Text]) -> List<Text> {
   var lines = List<Text>()
-  for listing in convert(menu_with(groups.join(","))).listings {
+  for listing in convert(menu_with(groups.join(",")), roomy).menu.listings {
     lines.push("{listing.name} {listing.price}{notes(listing.allergens)}")
     for each in listing.groups {
       options = each.options.map(option => "{option.name} {option.price}{notes(option.allergens)}")
@@ -46,25 +49,85 @@ test "choices with the same name are told apart by their groups" {
 test "a dish that nobody could order is refused" {
   apart = `|"not_with": {"B": ["B1", "B2"]}`
   expect convert(
-    menu_with("{numbered("A", 1, 1, 2, apart)}, {numbered("B", 1, 1, 2)}")
+    menu_with("{numbered("A", 1, 1, 2, apart)}, {numbered("B", 1, 1, 2)}"),
+    roomy,
   ) fails InvalidMenu { message: "Pizza: its rules allow no order at all" }
 }
 
-fn compare_with_model(seed: u64) {
+fn count_among(order: [Id], among: [Id]) -> Int { order.count(id => among.has(id)) }
+
+fn is_in_scope(order: [Id], scope: partial.Partial) -> Bool {
+  scope.chosen.all(id => order.has(id))
+    and order.all(id => scope.chosen.has(id) or scope.open.has(id))
+    and scope.rules.all(rule => {
+      rule.trigger is not none or rule.min <= count_among(order, rule.among) <= rule.max
+    })
+}
+
+fn describes(removal: report.Removal, order: [Id]) -> Bool {
+  match removal {
+    :choice(id) => order.has(id)
+    :too_many(among, most) => count_among(order, among) > most
+    :too_few(among, least) => count_among(order, among) < least
+    :combinations(unoffered) => unoffered.listed.has(order.filter(id => unoffered.among.has(id)))
+  }
+}
+
+// Expects each old order to belong to one listing, and to be described there just if it's lost.
+fn compare_report(dish_report: DishReport, before: Set<model.Order>, after: Set<model.Order>) {
+  dish = dish_report.dish
+  ids = Map.of(List<Id>.filled_by(dish.choices.size, id => id), id => (dish.path(id), id))
+  var lost = List.filled(dish_report.listings.size, 0)
+  for order in before {
+    choices = order.choices.map(path => ids.get(path) else panic("that's a choice")).sorted()
+    expect dish_report.listings.count(each => is_in_scope(choices, each.scope)) == 1
+    for at, each in dish_report.listings {
+      if not is_in_scope(choices, each.scope) { continue }
+      expect each.removals.any(removal => describes(removal, choices)) == not after.has(order)
+      if not after.has(order) { lost[at] += 1 }
+    }
+  }
+
+  expect dish_report.old_count.decimal() == "{before.size}"
+  expect dish_report.listings.map(each => each.lost.decimal()) == lost.map(count => "{count}")
+}
+
+fn compare_with_model(seed: u64, settings: Settings) {
   dish = random_dish(seed)
   source = json.encode_deep(nested.Menu { dishes: [dish] })
   before = Set.of(model.old_orders(dish))
   if before.is_empty() {
-    expect convert(source) fails InvalidMenu { message: "Dish: its rules allow no order at all" }
+    expect convert(source, settings) fails InvalidMenu {
+      message: "Dish: its rules allow no order at all",
+    }
+
     return
   }
 
-  listings = json.decode<flat.Menu>(convert(source).to_json()).listings
+  conversion = convert(source, settings)
+  listings = json.decode<flat.Menu>(conversion.menu.to_json()).listings
+  for each in listings.flat_map(listing => listing.groups) {
+    expect 1 <= each.max <= each.options.size <= settings.max_options and each.min <= each.max
+  }
+
   after = listings.flat_map(listing => model.new_orders(listing))
-  expect Set.of(after) == before
-  expect after.size == before.size
+  expect after.filter(order => not before.has(order)) == []
+  expect Set.of(after).size == after.size
+  compare_report(conversion.reports[0], before, Set.of(after))
+
+  // No dish of twelve choices has more combinations than this.
+  if settings.max_options >= 4096 { expect after.size == before.size }
 }
 
-test "the new menu has the old one's orders, prices and notes, each once" (seed: u64) {
-  compare_with_model(seed)
+type SmallLimit = Int where 1 <= it <= 8
+
+test "with room to spare, the new menu has all the old orders, prices and notes" (seed: u64) {
+  compare_with_model(seed, Settings { max_options: 4096, max_listed: 4096 })
+}
+
+test "under any limit, the new menu and the report account for each old order once" (
+  seed: u64,
+  max_options: SmallLimit,
+) {
+  compare_with_model(seed, Settings { max_options, max_listed: 4096 })
 }

@@ -2,10 +2,16 @@
 import cli
 import io
 import system
-import ./convert
+import ./convert { Settings }
+import ./layout { Limit }
+import ./report
 
 // Converts a menu with nested choices into a flat one.
-data Options { menu: cli.FileOrDash }
+data Options {
+  menu: cli.FileOrDash,     // the old menu, or - for standard input
+  max_options: Limit = 20,  // the most options that a group may have
+  max_listed: Size = 1000,  // the most removed combinations to spell out for one group
+}
 
 Options is cli.Cli { menu as "MENU" }
 
@@ -16,8 +22,15 @@ fn run(options: Options) {
     fail Failure { exit_code: 2, message: "{e}" }
   }
 
-  menu = convert.convert(source) catch e { fail Failure { exit_code: 1, message: e.message } }
-  io.write_stdout(menu.to_json()) catch e { fail Failure { exit_code: 3, message: "{e}" } }
+  settings = Settings { max_options: options.max_options, max_listed: options.max_listed }
+  conversion = convert.convert(source, settings) catch e {
+    fail Failure { exit_code: 1, message: e.message }
+  }
+
+  io.print_error(report.to_text(conversion.reports).trim_end())
+  io.write_stdout(conversion.menu.to_json()) catch e {
+    fail Failure { exit_code: 3, message: "{e}" }
+  }
 }
 
 fn main() -> u8 {

@@ -18,13 +18,16 @@ const flat_tea = `
   }
   `
 
+const tea_report =
+  "Tea: 1 listing, 1 order, none lost\n1 dish became 1 listing. No orders were lost.\n"
+
 fn with_tool(scene: fn()) {
   scenarios.run(main, autostart: false, files: [("tea.json", tea)], scene)
 }
 
 test "a menu is read from a file or from standard input" with scenarios {
   with_tool(() => {
-    expect run_command("tea.json") == CommandResult { stdout: flat_tea + "\n" }
+    expect run_command("tea.json") == CommandResult { stdout: flat_tea + "\n", stderr: tea_report }
     expect run_command("-", input: tea) == run_command("tea.json")
   })
 }

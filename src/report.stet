@@ -1,0 +1,149 @@
+// The report of the orders that customers can no longer place. Those may be far too many to print,
+// so it says what they have in common.
+import big { Nat }
+import ./combinations { Counter, nat }
+import ./dish { Dish, Id }
+import ./layout { Combined, Plain, Section }
+import ./naming
+import ./partial { Partial }
+
+// Describes the orders that have…
+pub type Removal =
+  | choice(Id)                            // this choice
+  | too_many(among: List<Id>, max: Size)  // more than `max` of these
+  | too_few(among: List<Id>, min: Size)   // fewer than `min` of these
+  | combinations(Unoffered)               // a combination that's no longer offered
+
+// `listed` has the simplest of the `count` removed combinations of `among`.
+pub data Unoffered { among: List<Id>, count: Nat, listed: List<List<Id>> }
+
+// A listing stands for the old orders that finish `scope`, less those that a removal describes.
+pub data ListingReport { name: Text, scope: Partial, lost: Nat, removals: List<Removal> }
+
+pub data DishReport { dish: Dish, old_count: Nat, listings: List<ListingReport> }
+
+pub fn removals(sections: [Section], max_listed: Size, edit counter: Counter) -> List<Removal> {
+  var found = List<Removal>()
+  for section in sections {
+    match section {
+      :plain(plain) => found += plain_removals(plain)
+      :combined(combined) => if not combined.removed.is_zero() {
+        listed = list_removed(combined, max_listed, edit counter)
+        found.push(:combinations(Unoffered {
+          among: section.choices(),
+          count: combined.removed,
+          listed,
+        }))
+      }
+    }
+  }
+
+  found
+}
+
+fn plain_removals(plain: Plain) -> List<Removal> {
+  rule = plain.rule
+  kept = plain.shares.sum(share => share.among.size)
+  var found = rule.among[kept..].map(id => Removal.choice(id))
+  if plain.shares.size == 1 { return found }
+
+  for share in plain.shares {
+    if share.max < min(rule.max, share.among.size) { found.push(:too_many(share.among, share.max)) }
+    elsewhere = rule.among.size - share.among.size
+    if share.min > max(rule.min - elsewhere, 0) { found.push(:too_few(share.among, share.min)) }
+  }
+
+  found
+}
+
+fn list_removed(combined: Combined, max_listed: Size, edit counter: Counter) -> List<List<Id>> {
+  offered = Set.of(combined.offered)
+  simplest = counter.simplest(combined.part, max_listed + offered.size)
+  var removed = simplest.map(ids => (ids + combined.carried).sorted())
+  removed.retain(ids => not offered.has(ids))
+  removed.truncate(max_listed)
+  removed
+}
+
+pub fn DishReport.lost(self) -> Nat {
+  var total = nat(0)
+  for listing in @listings { total = total.add(listing.lost) }
+  total
+}
+
+pub fn to_text(reports: [DishReport]) -> Text {
+  var text = ""
+  for report in reports { text += dish_text(report) }
+
+  dishes = reports.size.with_noun("dish", "dishes")
+  listings = reports.sum(report => report.listings.size).with_noun("listing")
+  affected = reports.count(report => not report.lost().is_zero())
+  losses = if affected == 0 {
+    "No orders were lost"
+  } else {
+    "{affected.with_noun("dish", "dishes")} lost orders"
+  }
+
+  text + "{dishes} became {listings}. {losses}.\n"
+}
+
+fn dish_text(report: DishReport) -> Text {
+  lost = report.lost()
+  var text = "{report.dish.name}: {report.listings.size.with_noun("listing")}, "
+  if lost.is_zero() {
+    text += "{counted(report.old_count, "order")}, none lost\n"
+  } else {
+    text += "{with_commas(lost)} of {counted(report.old_count, "order")} can no longer be placed\n"
+  }
+
+  for listing in report.listings {
+    if listing.lost.is_zero() { continue }
+    text += "  {listing.name} loses {counted(listing.lost, "order")}:\n"
+    for removal in listing.removals { text += "    - {removal_text(report.dish, removal)}\n" }
+  }
+
+  text
+}
+
+fn removal_text(dish: Dish, removal: Removal) -> Text {
+  match removal {
+    :choice(id) => "any with {dish.path(id)}"
+    :too_many(among, most) => "any with more than {most} of these {group_members(dish, among)}"
+    :too_few(among, least) => "any with fewer than {least} of these {group_members(dish, among)}"
+    :combinations(unoffered) => unoffered_text(dish, unoffered)
+  }
+}
+
+fn group_members(dish: Dish, ids: [Id]) -> Text {
+  group = dish.groups[dish.choices[ids[0]].group]
+  "from {group.path}: {ids.map(id => dish.choices[id].name).join(", ")}"
+}
+
+fn unoffered_text(dish: Dish, unoffered: Unoffered) -> Text {
+  title = naming.title(dish, unoffered.among)
+  var text = "any with {counted(unoffered.count, "removed combination")} for \"{title}\":"
+  peers = naming.outermost(dish, unoffered.among)
+  for ids in unoffered.listed { text += "\n        {naming.combination(dish, ids, peers)}" }
+
+  rest = unoffered.count.checked_sub(nat(unoffered.listed.size)) else panic("only some are listed")
+  if not rest.is_zero() {
+    text += "\n        and {with_commas(rest)} more: all the others that this group doesn't offer"
+  }
+
+  text
+}
+
+fn counted(count: Nat, noun: Str) -> Text {
+  "{with_commas(count)} {noun}{if count == nat(1) { "" } else { "s" }}"
+}
+
+fn with_commas(count: Nat) -> Text {
+  digits = count.decimal()
+  var text = ""
+  for at, digit in digits.bytes {
+    if at > 0 and (digits.size - at) % 3 == 0 { text.push(',') }
+    text.push(digit)
+  }
+
+  text
+}

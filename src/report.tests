@@ -1,0 +1,46 @@
+import ./convert { Settings }
+import ./samples { menu_with, numbered, sides, sizes }
+
+fn report_lines(groups: Str, settings: Settings) -> List<Text> {
+  to_text(convert.convert(menu_with(groups), settings).reports).lines().map(line => Text(line))
+}
+
+fn limit(max_options: layout.Limit) -> Settings { Settings { max_options, max_listed: 3 } }
+
+test "a dish that fits has nothing to report" {
+  expect report_lines("{sizes()}, {numbered("T", 0, 10, 10)}", limit(4)) == [
+    "Pizza: 1 listing, 3,072 orders, none lost",
+    "1 dish became 1 listing. No orders were lost.",
+  ]
+}
+
+test "removed choices and combinations are named" {
+  expect report_lines("{sizes()}, {sides()}", limit(2)) == [
+    "Pizza: 1 listing, 5 of 9 orders can no longer be placed",
+    "  Pizza loses 5 orders:",
+    "    - any with Size > Large",
+    `    - any with 1 removed combination for "Side":`,
+    "        Salad (Oil)",
+    "1 dish became 1 listing. 1 dish lost orders.",
+  ]
+}
+
+test "the new limits on a shared-out group are named" {
+  expect report_lines(numbered("T", 1, 2, 4), limit(2))[1..5] == [
+    "  Pizza loses 4 orders:",
+    "    - any with more than 1 of these from T: T1, T2",
+    "    - any with fewer than 1 of these from T: T1, T2",
+    "    - any with more than 1 of these from T: T3, T4",
+  ]
+}
+
+test "combinations that are too many to list are counted" {
+  dearer = `|"prices": [{"when": {"Size": ["Large"]}, "price": 2}]`
+  expect report_lines("{sizes()}, {numbered("T", 0, 30, 30, dearer)}", limit(4))[2..7] == [
+    `    - any with 3,221,225,468 removed combinations for "Size and T":`,
+    "        Small, T2",
+    "        Small, T3",
+    "        Small, T4",
+    "        and 3,221,225,465 more: all the others that this group doesn't offer",
+  ]
+}
