@@ -2,37 +2,41 @@
 import ./combinations { Counter }
 import ./dish { Dish }
 import ./flat
-import ./layout { Limit }
+import ./layout { Limits }
 import ./listing
+import ./naming
 import ./nested { InvalidMenu }
 import ./partial
+import ./plan
 import ./report { DishReport, ListingReport }
 
-pub data Settings {
-  max_options: Limit,  // in a group
-  max_listed: Size,    // of a group's removed combinations, in the report
-}
+// `max_listed` is how many of a group's removed combinations the report spells out.
+pub data Settings { limits: Limits, max_listed: Size }
 
 pub data Conversion { menu: flat.Menu, reports: List<DishReport> }
 
 pub fn convert(source: [u8], settings: Settings) -> Conversion {
   var conversion = Conversion { menu: flat.Menu { listings: [] }, reports: [] }
-  for dish in nested.read(source) { conversion.add(dish, settings) }
+  var names = Set<Text>()
+  for dish in nested.read(source) { conversion.add(dish, settings, edit names) }
   conversion
 }
 
-fn Conversion.add(edit self, dish: Dish, settings: Settings) {
+// `names` has those of the listings so far.
+fn Conversion.add(edit self, dish: Dish, settings: Settings, edit names: Set<Text>) {
   var counter = Counter()
   impossible = InvalidMenu { message: "{dish.name}: its rules allow no order at all" }
   whole = partial.of_dish(dish) else fail impossible
   old_count = counter.count(whole)
   if old_count.is_zero() { fail impossible }
 
-  sections = layout.arrange(dish, whole, settings.max_options, edit counter)
-  @menu.add(dish, listing.build(dish, dish.name, whole, sections))
+  var listings = List<ListingReport>()
+  for draft in plan.drafts(dish, whole, settings.limits, edit counter) {
+    name = naming.claim_name(edit names, naming.listing_name(dish, draft.scope, draft.asked))
+    @menu.add(dish, listing.build(dish, name, draft.scope, draft.sections))
+    removals = report.removals(draft.sections, settings.max_listed, edit counter)
+    listings.push(ListingReport { name, scope: draft.scope, lost: draft.lost, removals })
+  }
 
-  lost = old_count.checked_sub(layout.order_count(sections)) else panic("no order is added")
-  removals = report.removals(sections, settings.max_listed, edit counter)
-  listings = [ListingReport { name: dish.name, scope: whole, lost, removals }]
   @reports.push(DishReport { dish, old_count, listings })
 }

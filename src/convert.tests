@@ -4,12 +4,14 @@ import ./model
 import ./random_menu { random_dish }
 import ./samples { group, menu_with, numbered, sides, sizes }
 
-const roomy = Settings { max_options: 20, max_listed: 1000 }
+fn within(max_options: layout.Limit, max_listings: layout.Limit) -> Settings {
+  Settings { limits: Limits { max_options, max_listings }, max_listed: 4096 }
+}
 
 // Returns a line for each listing, followed by one for each of its groups.
 fn outline(groups: [Text]) -> List<Text> {
   var lines = List<Text>()
-  for listing in convert(menu_with(groups.join(",")), roomy).menu.listings {
+  for listing in convert(menu_with(groups.join(",")), within(20, 1)).menu.listings {
     lines.push("{listing.name} {listing.price}{notes(listing.allergens)}")
     for each in listing.groups {
       options = each.options.map(option => "{option.name} {option.price}{notes(option.allergens)}")
@@ -50,7 +52,7 @@ test "a dish that nobody could order is refused" {
   apart = `|"not_with": {"B": ["B1", "B2"]}`
   expect convert(
     menu_with("{numbered("A", 1, 1, 2, apart)}, {numbered("B", 1, 1, 2)}"),
-    roomy,
+    within(20, 1),
   ) fails InvalidMenu { message: "Pizza: its rules allow no order at all" }
 }
 
@@ -106,8 +108,11 @@ fn compare_with_model(seed: u64, settings: Settings) {
 
   conversion = convert(source, settings)
   listings = json.decode<flat.Menu>(conversion.menu.to_json()).listings
+  expect Set.of(listings.map(listing => listing.name)).size == listings.size
+  expect listings.size <= settings.limits.max_listings
   for each in listings.flat_map(listing => listing.groups) {
-    expect 1 <= each.max <= each.options.size <= settings.max_options and each.min <= each.max
+    expect 1 <= each.max <= each.options.size <= settings.limits.max_options
+      and each.min <= each.max
   }
 
   after = listings.flat_map(listing => model.new_orders(listing))
@@ -116,18 +121,19 @@ fn compare_with_model(seed: u64, settings: Settings) {
   compare_report(conversion.reports[0], before, Set.of(after))
 
   // No dish of twelve choices has more combinations than this.
-  if settings.max_options >= 4096 { expect after.size == before.size }
+  if settings.limits.max_options >= 4096 { expect after.size == before.size }
 }
 
 type SmallLimit = Int where 1 <= it <= 8
 
 test "with room to spare, the new menu has all the old orders, prices and notes" (seed: u64) {
-  compare_with_model(seed, Settings { max_options: 4096, max_listed: 4096 })
+  compare_with_model(seed, within(4096, 4))
 }
 
 test "under any limit, the new menu and the report account for each old order once" (
   seed: u64,
   max_options: SmallLimit,
+  max_listings: SmallLimit,
 ) {
-  compare_with_model(seed, Settings { max_options, max_listed: 4096 })
+  compare_with_model(seed, within(max_options, max_listings))
 }

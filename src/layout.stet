@@ -8,6 +8,11 @@ import ./pricing
 
 pub type Limit = Size where it >= 1, "must be at least 1"
 
+pub data Limits {
+  max_options: Limit,   // in a group
+  max_listings: Limit,  // for a dish
+}
+
 pub type Section =
   | plain(Plain)        // choices from one group, offered as they were
   | combined(Combined)  // choices that depend on each other, offered as ready-made combinations

@@ -3,14 +3,15 @@ import cli
 import io
 import system
 import ./convert { Settings }
-import ./layout { Limit }
+import ./layout { Limit, Limits }
 import ./report
 
 // Converts a menu with nested choices into a flat one.
 data Options {
-  menu: cli.FileOrDash,     // the old menu, or - for standard input
-  max_options: Limit = 20,  // the most options that a group may have
-  max_listed: Size = 1000,  // the most removed combinations to spell out for one group
+  menu: cli.FileOrDash,      // the old menu, or - for standard input
+  max_options: Limit = 20,   // the most options that a group may have
+  max_listings: Limit = 12,  // the most listings that a dish may be split into
+  max_listed: Size = 1000,   // the most removed combinations to spell out for one group
 }
 
 Options is cli.Cli { menu as "MENU" }
@@ -22,7 +23,8 @@ fn run(options: Options) {
     fail Failure { exit_code: 2, message: "{e}" }
   }
 
-  settings = Settings { max_options: options.max_options, max_listed: options.max_listed }
+  limits = Limits { max_options: options.max_options, max_listings: options.max_listings }
+  settings = Settings { limits, max_listed: options.max_listed }
   conversion = convert.convert(source, settings) catch e {
     fail Failure { exit_code: 1, message: e.message }
   }

@@ -1,5 +1,9 @@
 // The words that a customer sees for choices and groups once their nesting is gone.
 import ./dish { Dish, Id }
+import ./partial { Partial }
+
+// A listing's name spells out no more alternatives than this.
+const max_alternatives = 3
 
 fn parent(dish: Dish, id: Id) -> Id? { dish.groups[dish.choices[id].group].parent }
 
@@ -53,6 +57,38 @@ pub fn title(dish: Dish, ids: [Id]) -> Text {
   }
 
   series(words, "and")
+}
+
+// Names a listing after what sets it apart, as in "Pizza (Large, no Salad)". `asked` has the
+// choices that its dish was split on.
+pub fn listing_name(dish: Dish, scope: Partial, asked: [Id]) -> Text {
+  peers = dish.groups.filter(group => group.parent is none).flat_map(group => group.choices)
+  var details = List<Text>()
+  if not scope.chosen.is_empty() { details.push(combination(dish, scope.chosen, peers)) }
+  for group in dish.groups {
+    asked_here = group.choices.filter(id => asked.has(id))
+    if asked_here.is_empty() or (group.parent is some(id) and scope.is_ruled_out(id)) { continue }
+
+    open = group.choices.filter(id => scope.is_open(id))
+    is_one_of_open = group.max == 1 and scope.has_any(open) == true
+    gone =
+      (if is_one_of_open { group.choices } else { asked_here }).filter(id => scope.is_ruled_out(id))
+    is_full = group.choices.count(id => scope.chosen.has(id)) == group.max
+    if is_one_of_open and open.size <= max(gone.size, max_alternatives) {
+      details.push(alternatives(dish, open, peers))
+    } else if not gone.is_empty() and not is_full {
+      details.push("no {alternatives(dish, gone, peers)}")
+    }
+  }
+
+  if details.is_empty() { dish.name } else { "{dish.name} ({details.join(", ")})" }
+}
+
+fn alternatives(dish: Dish, ids: [Id], peers: [Id]) -> Text {
+  shown = if ids.size > max_alternatives { max_alternatives - 1 } else { ids.size }
+  var words = ids[..shown].map(id => label(dish, id, peers))
+  if shown < ids.size { words.push("{ids.size - shown} others") }
+  series(words, "or")
 }
 
 // Joins words as in "a, b and c".

@@ -19,6 +19,26 @@ pub fn Partial.choose(self, id: Id) -> Partial? { @decide([id], :chosen) }
 
 pub fn Partial.rule_out(self, ids: [Id]) -> Partial? { @decide(ids, :ruled_out) }
 
+// The order can be made to have one of `ids` if it could have no more than one anyway.
+pub fn Partial.can_require_one_of(self, ids: [Id]) -> Bool {
+  ids.size == 1 or @rules.any(rule => allows_just_one_of(rule, ids))
+}
+
+pub fn Partial.require_one_of(self, ids: [Id]) -> Partial? {
+  if ids is [id] { return @choose(id) }
+
+  at = @rules.find_where(rule => allows_just_one_of(rule, ids)) else panic("can't require that")
+  var narrowed = copy self
+  narrowed.rules[at].min = 1
+  narrowed.rule_out(@rules[at].among.filter(id => not ids.has(id)))
+}
+
+fn allows_just_one_of(rule: Rule, ids: [Id]) -> Bool {
+  rule.trigger is none and rule.max == 1 and ids.all(id => rule.among.has(id))
+}
+
+pub fn Partial.is_ruled_out(self, id: Id) -> Bool { not @is_open(id) and not @chosen.has(id) }
+
 pub fn Partial.is_open(self, id: Id) -> Bool {
   @open.get(@open.partition_point(other => other < id)) == id
 }

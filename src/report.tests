@@ -5,7 +5,9 @@ fn report_lines(groups: Str, settings: Settings) -> List<Text> {
   to_text(convert.convert(menu_with(groups), settings).reports).lines().map(line => Text(line))
 }
 
-fn limit(max_options: layout.Limit) -> Settings { Settings { max_options, max_listed: 3 } }
+fn limit(max_options: layout.Limit) -> Settings {
+  Settings { limits: layout.Limits { max_options, max_listings: 1 }, max_listed: 3 }
+}
 
 test "a dish that fits has nothing to report" {
   expect report_lines("{sizes()}, {numbered("T", 0, 10, 10)}", limit(4)) == [

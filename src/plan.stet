@@ -1,0 +1,157 @@
+// Decides how to split a dish into listings: so as to lose the fewest orders, and then for the
+// tidiest menu. The search is greedy, so it may miss the best plan.
+import big { Integer, Nat }
+import ./combinations { Counter }
+import ./dish { Dish, Id }
+import ./layout { Limits, Section }
+import ./partial { Partial }
+import ./questions { Question }
+
+// A menu's clutter is the number of times that it names a choice, plus this for each listing.
+const listing_clutter = 6
+
+// How many of a section's most influential questions are tried out.
+const shortlist_size = 5
+
+// One listing of a plan. It stands for the old orders that finish `scope`, and `asked` has the
+// choices in the questions that led to it.
+pub data Draft { scope: Partial, asked: List<Id>, sections: List<Section>, lost: Nat }
+
+// How bad some drafts are, or how much a split changes that.
+data Cost { lost: Integer, clutter: Int }
+
+fn Cost.plus(self, other: Cost) -> Cost {
+  Cost { lost: @lost.add(other.lost), clutter: @clutter + other.clutter }
+}
+
+fn Cost.minus(self, other: Cost) -> Cost {
+  Cost { lost: @lost.sub(other.lost), clutter: @clutter - other.clutter }
+}
+
+fn Cost.is_below(self, other: Cost) -> Bool {
+  if @lost == other.lost { @clutter < other.clutter } else { @lost.compare(other.lost) < 0 }
+}
+
+fn Draft.cost(self) -> Cost {
+  named = @sections.sum(section => match section {
+    :plain(plain) => plain.shares.sum(share => share.among.size)
+    :combined(combined) => combined.offered.sum(ids => ids.size)
+  })
+
+  Cost { lost: @lost.to_integer(), clutter: listing_clutter + @scope.chosen.size + named }
+}
+
+// Following the best gain can go astray when nothing improves until two questions are answered,
+// and following influence overlooks cheaper splits. So a dish is planned both ways.
+type Strategy = best_gain | most_influence
+
+data Split { with_any: Draft, with_none: Draft, change: Cost }
+
+// A draft that was in the plan from step `added` until step `replaced`.
+data Node { draft: Draft, split: Split?, added: Size, replaced: Size? = none }
+
+data Plan { drafts: List<Draft>, cost: Cost }
+
+type Planner { dish: read Dish, limits: Limits }
+
+// Returns a dish's listings in the menu's order. The dish must have an order.
+pub fn drafts(dish: Dish, whole: Partial, limits: Limits, edit counter: Counter) -> List<Draft> {
+  planner = Planner { dish, limits }
+  unsplit = planner.draft(whole, [], edit counter) else panic("the dish has an order")
+  by_gain = planner.grow(unsplit, :best_gain, edit counter)
+  by_influence = planner.grow(unsplit, :most_influence, edit counter)
+  best = if by_influence.cost.is_below(by_gain.cost) { by_influence } else { by_gain }
+
+  keyed = best.drafts.map(draft => (counter.simplest(draft.scope, 1), draft))
+  keyed.sorted_by(pair => pair.0).map(pair => pair.1)
+}
+
+// Returns none if no order finishes `scope`.
+fn Planner.draft(self, scope: Partial, asked: [Id], edit counter: Counter) -> Draft? {
+  total = counter.count(scope)
+  if total.is_zero() { return none }
+
+  sections = layout.arrange(@dish, scope, @limits.max_options, edit counter)
+  lost = total.checked_sub(layout.order_count(sections)) else panic("arranging adds no order")
+  Draft { scope, asked, sections, lost }
+}
+
+// Splits one draft at a time, even if that doesn't pay at once, and then goes back to the best
+// step.
+fn Planner.grow(self, unsplit: Draft, strategy: Strategy, edit counter: Counter) -> Plan {
+  var nodes: List<Node> = [@node(unsplit, 0, strategy, edit counter)]
+  var costs: List<Cost> = [unsplit.cost()]
+  for step in 1..@limits.max_listings {
+    least_clutter = (step + 1) * listing_clutter
+    if costs.any(cost => cost.lost.is_zero() and cost.clutter <= least_clutter) { break }
+
+    at = next_to_split(nodes) else break
+    split = nodes[at].split.take() else panic("that node has a split")
+    nodes[at].replaced = step
+    costs.push(costs[step - 1].plus(split.change))
+    nodes.push(@node(split.with_any, step, strategy, edit counter))
+    nodes.push(@node(split.with_none, step, strategy, edit counter))
+  }
+
+  best = best_step(costs)
+  nodes.retain(node => node.added <= best and not (node.replaced is some(step) and step <= best))
+  Plan { drafts: nodes.map(node => node.draft), cost: costs[best] }
+}
+
+fn next_to_split(nodes: [Node]) -> Size? {
+  var best: (Size, Cost)? = none
+  for at, node in nodes {
+    split = node.split else continue
+    if best is some((_, change)) and not split.change.is_below(change) { continue }
+    best = (at, split.change)
+  }
+
+  best?.0
+}
+
+// Returns the tidiest step of those that lose the fewest orders. If some have to be lost anyway,
+// saving another 1% of them isn't worth a more cluttered menu.
+fn best_step(costs: [Cost]) -> Size {
+  var least = copy costs[0].lost
+  for cost in costs {
+    if cost.lost.compare(least) < 0 { least = cost.lost }
+  }
+
+  tolerated = least.mul_int(101)
+  costs.find_min_by(cost => (cost.lost.mul_int(100).compare(tolerated) > 0, cost.clutter))
+    else panic("there's a first step")
+}
+
+fn Planner.node(self, draft: Draft, step: Size, strategy: Strategy, edit counter: Counter) -> Node {
+  var best: Split? = none
+  for question in @shortlist(draft, strategy) {
+    split = @split(draft, question, edit counter) else continue
+    if best is some(other) and not split.change.is_below(other.change) { continue }
+    best = split
+  }
+
+  Node { draft, split: best, added: step }
+}
+
+fn Planner.shortlist(self, draft: Draft, strategy: Strategy) -> List<Question> {
+  var found = List<Question>()
+  for section in draft.sections {
+    if section is :combined(combined) {
+      ranked = questions.by_influence(@dish, draft.scope, combined)
+      found.extend(ranked.first_items(if strategy is :best_gain { shortlist_size } else { 1 }))
+      if strategy is :most_influence { continue }
+    }
+
+    for question in questions.by_length(section, @limits) { found.push_unique(question) }
+  }
+
+  found
+}
+
+// Returns none if every order gives the same answer.
+fn Planner.split(self, draft: Draft, question: Question, edit counter: Counter) -> Split? {
+  asked = draft.asked + question
+  with_any = try @draft(try draft.scope.require_one_of(question), asked, edit counter)
+  with_none = try @draft(try draft.scope.rule_out(question), asked, edit counter)
+  Split { change: with_any.cost().plus(with_none.cost()).minus(draft.cost()), with_any, with_none }
+}

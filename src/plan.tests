@@ -1,0 +1,56 @@
+import ./convert { Settings }
+import ./samples { group, menu_with, numbered, sides, sizes }
+
+const dearer_by_size = `
+  |"price": 1, "prices": [
+    {"when": {"Size": ["Medium"]}, "price": 1.5}, {"when": {"Size": ["Large"]}, "price": 2}]
+  `
+
+// Returns the names of the listings, and then how many orders were lost.
+fn planned(groups: [Text], max_listings: layout.Limit = 12) -> Text {
+  settings = Settings { limits: Limits { max_options: 20, max_listings }, max_listed: 0 }
+  conversion = convert.convert(menu_with(groups.join(",")), settings)
+  names = conversion.menu.listings.map(listing => listing.name)
+  "{names.join("; ")}; {conversion.reports[0].lost().decimal()} lost"
+}
+
+test "a dish is split by size if its toppings' prices depend on that" {
+  expect planned([sizes(), numbered("T", 0, 40, 40, dearer_by_size), sides()])
+    == "Pizza (Small); Pizza (Medium); Pizza (Large); 0 lost"
+}
+
+test "small groups are combined, until splitting is tidier" {
+  expect planned([sizes(), numbered("Crust", 1, 1, 2, dearer_by_size)]) == "Pizza; 0 lost"
+  expect planned([sizes(), numbered("Crust", 1, 1, 6, dearer_by_size)])
+    == "Pizza (Small); Pizza (Medium); Pizza (Large); 0 lost"
+}
+
+test "sizes that share their prices share a listing" {
+  dearer = `|"prices": [{"when": {"Size": ["L", "XL"]}, "price": 2}]`
+  expect planned([group("Size", 1, 1, ["S", "M", "L", "XL"]), numbered("T", 0, 5, 9, dearer)])
+    == "Pizza (S or M); Pizza (L or XL); 0 lost"
+}
+
+test "prices that depend on two groups take two splits" {
+  dearer = `|"prices": [{"when": {"Size": ["Large"], "Crust": ["Deep"]}, "price": 2}]`
+  crusts = group("Crust", 1, 1, ["Thin", "Deep"])
+  expect planned([numbered("T", 0, 15, 15, dearer), sizes(), crusts])
+    == "Pizza (Small or Medium); Pizza (Large, Thin); Pizza (Large, Deep); 0 lost"
+}
+
+test "a pick of two sides is split on the one that opens more choices" {
+  salad = `Salad|"groups": [` + numbered("Dressing", 1, 1, 5) + "]"
+  expect planned([group("Sides", 2, 2, ["Fries", "Rice", "Corn", "Beans", "Slaw", salad])])
+    == "Pizza (no Salad); Pizza (Salad); 0 lost"
+}
+
+test "a long pick of one is divided among listings" {
+  expect planned([numbered("F", 1, 1, 30)])
+    == "Pizza (F1, F2 or 13 others); Pizza (F16, F17 or 13 others); 0 lost"
+  expect planned([numbered("F", 1, 1, 50)], 2).ends_with("; 10 lost")
+}
+
+test "a long pick of several is split only if that can save every order" {
+  expect planned([numbered("T", 0, 2, 21)]) == "Pizza (no T21); Pizza (T21); 0 lost"
+  expect planned([numbered("T", 0, 2, 30)]) == "Pizza; 210 lost"
+}
