@@ -1,7 +1,7 @@
 // Decides how to split a dish into listings: so as to lose the fewest orders, and then for the
 // tidiest menu. The search is greedy, so it may miss the best plan.
 import big { Integer, Nat }
-import ./combinations { Counter }
+import ./combinations { Counter, nat }
 import ./dish { Dish, Id }
 import ./layout { Limits, Section }
 import ./partial { Partial }
@@ -13,9 +13,15 @@ const listing_clutter = 6
 // How many of a section's most influential questions are tried out.
 const shortlist_size = 5
 
-// One listing of a plan. It stands for the old orders that finish `scope`, and `asked` has the
-// choices in the questions that led to it.
-pub data Draft { scope: Partial, asked: List<Id>, sections: List<Section>, lost: Nat }
+// One listing of a plan.
+pub data Draft {
+  scope: Partial,       // it stands for the old orders that finish this
+  asked: List<Id>,      // the choices in the questions that led to it
+  withdrawn: List<Id>,  // choices that it does without, to fit the limit
+  order: Partial,       // the scope without those
+  sections: List<Section>,
+  lost: Nat,
+}
 
 // How bad some drafts are, or how much a split changes that.
 data Cost { lost: Integer, clutter: Int }
@@ -38,7 +44,7 @@ fn Draft.cost(self) -> Cost {
     :combined(combined) => combined.offered.sum(ids => ids.size)
   })
 
-  Cost { lost: @lost.to_integer(), clutter: listing_clutter + @scope.chosen.size + named }
+  Cost { lost: @lost.to_integer(), clutter: listing_clutter + @order.chosen.size + named }
 }
 
 // Following the best gain can go astray when nothing improves until two questions are answered,
@@ -66,14 +72,28 @@ pub fn drafts(dish: Dish, whole: Partial, limits: Limits, edit counter: Counter)
   keyed.sorted_by(pair => pair.0).map(pair => pair.1)
 }
 
-// Returns none if no order finishes `scope`.
+// Returns none if no order finishes `scope`. One awkward extra can tie a whole group together, and
+// then doing without it loses far fewer orders than cutting the group down to a few combinations.
 fn Planner.draft(self, scope: Partial, asked: [Id], edit counter: Counter) -> Draft? {
   total = counter.count(scope)
   if total.is_zero() { return none }
 
-  sections = layout.arrange(@dish, scope, @limits.max_options, edit counter)
-  lost = total.checked_sub(layout.order_count(sections)) else panic("arranging adds no order")
-  Draft { scope, asked, sections, lost }
+  var order = copy scope, withdrawn = List<Id>(), best: Draft? = none, most_kept = nat(0)
+  while counter.count(order).compare(most_kept) > 0 {
+    sections = layout.arrange(@dish, order, @limits.max_options, edit counter)
+    kept = layout.order_count(sections)
+    if kept.compare(most_kept) > 0 {
+      lost = total.checked_sub(kept) else panic("arranging adds no order")
+      best = Draft { scope, asked, withdrawn, order, sections, lost }
+      most_kept = kept
+    }
+
+    extra = questions.most_awkward_extra(@dish, order, sections) else break
+    order = order.rule_out([extra]) else break
+    withdrawn.push(extra)
+  }
+
+  best
 }
 
 // Splits one draft at a time, even if that doesn't pay at once, and then goes back to the best
@@ -124,7 +144,7 @@ fn best_step(costs: [Cost]) -> Size {
 
 fn Planner.node(self, draft: Draft, step: Size, strategy: Strategy, edit counter: Counter) -> Node {
   var best: Split? = none
-  for question in @shortlist(draft, strategy) {
+  for question in @shortlist(draft, strategy, edit counter) {
     split = @split(draft, question, edit counter) else continue
     if best is some(other) and not split.change.is_below(other.change) { continue }
     best = split
@@ -133,9 +153,15 @@ fn Planner.node(self, draft: Draft, step: Size, strategy: Strategy, edit counter
   Node { draft, split: best, added: step }
 }
 
-fn Planner.shortlist(self, draft: Draft, strategy: Strategy) -> List<Question> {
+// The questions come from the whole scope, since a split may bring a withdrawn choice back.
+fn Planner.shortlist(
+  self,
+  draft: Draft,
+  strategy: Strategy,
+  edit counter: Counter,
+) -> List<Question> {
   var found = List<Question>()
-  for section in draft.sections {
+  for section in layout.arrange(@dish, draft.scope, @limits.max_options, edit counter) {
     if section is :combined(combined) {
       ranked = questions.by_influence(@dish, draft.scope, combined)
       found.extend(ranked.first_items(if strategy is :best_gain { shortlist_size } else { 1 }))

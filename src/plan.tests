@@ -54,3 +54,12 @@ test "a long pick of several is split only if that can save every order" {
   expect planned([numbered("T", 0, 2, 21)]) == "Pizza (no T21); Pizza (T21); 0 lost"
   expect planned([numbered("T", 0, 2, 30)]) == "Pizza; 210 lost"
 }
+
+test "one awkward topping is withdrawn, unless a split can keep it" {
+  chicken = `Chicken|"groups": [` + group("Style", 1, 1, ["Grilled", "Fried"]) + "]"
+  toppings = group("Toppings", 0, 3, ["A", "B", "C", "D", "E", "F", "G", "H", chicken])
+
+  // Only the 74 orders with chicken are lost. Keeping 21 combinations would lose 146.
+  expect planned([toppings], 1) == "Pizza; 74 lost"
+  expect planned([toppings], 2) == "Pizza (no Chicken); Pizza (Chicken); 0 lost"
+}

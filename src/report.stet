@@ -3,9 +3,10 @@
 import big { Nat }
 import ./combinations { Counter, nat }
 import ./dish { Dish, Id }
-import ./layout { Combined, Plain, Section }
+import ./layout { Combined, Plain }
 import ./naming
 import ./partial { Partial }
+import ./plan { Draft }
 
 // Describes the orders that have…
 pub type Removal =
@@ -22,9 +23,9 @@ pub data ListingReport { name: Text, scope: Partial, lost: Nat, removals: List<R
 
 pub data DishReport { dish: Dish, old_count: Nat, listings: List<ListingReport> }
 
-pub fn removals(sections: [Section], max_listed: Size, edit counter: Counter) -> List<Removal> {
-  var found = List<Removal>()
-  for section in sections {
+pub fn removals(draft: Draft, max_listed: Size, edit counter: Counter) -> List<Removal> {
+  var found = draft.withdrawn.sorted().map(id => Removal.choice(id))
+  for section in draft.sections {
     match section {
       :plain(plain) => found += plain_removals(plain)
       :combined(combined) => if not combined.removed.is_zero() {
