@@ -33,7 +33,7 @@ fn Conversion.add(edit self, dish: Dish, settings: Settings, edit names: Set<Tex
   var listings = List<ListingReport>()
   for draft in plan.drafts(dish, whole, settings.limits, edit counter) {
     name = naming.claim_name(edit names, naming.listing_name(dish, draft.order, draft.asked))
-    @menu.add(dish, listing.build(dish, name, draft.order, draft.sections))
+    @menu.add(dish, listing.build(dish, name, draft.order, draft.sections, edit counter))
     removals = report.removals(draft, settings.max_listed, edit counter)
     listings.push(ListingReport { name, scope: draft.scope, lost: draft.lost, removals })
   }

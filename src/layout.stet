@@ -22,9 +22,10 @@ pub data Plain { rule: Rule, shares: List<Rule> }
 
 pub data Combined {
   part: Partial,
-  carried: List<Id>,        // choices that are already made, but whose price depends on this part
-  offered: List<List<Id>>,  // each includes `carried`. An empty one makes the group optional
-  removed: Nat,             // how many of the part's combinations aren't offered
+  carried: List<Id>,  // choices that are already made, but whose price depends on this part
+  is_optional: Bool,  // whether one of the combinations is to choose nothing
+  kept: Size,         // how many of the part's combinations are offered
+  removed: Nat,       // and how many aren't
 }
 
 // A choice whose price isn't fixed yet, with the conditions that it depends on.
@@ -94,31 +95,40 @@ fn even_share(total: Size, count: Size, at: Size) -> Size {
   total / count + if at < total % count { 1 } else { 0 }
 }
 
-// If there are too many combinations, this first keeps the simplest one for each choice, so that as
-// many as possible stay on the menu, and then the simplest of the rest.
 fn combine(part: Partial, carried: [Id], limit: Limit, edit counter: Counter) -> Combined {
-  total = counter.count(part)
+  is_optional =
+    carried.is_empty() and part.rules.all(rule => rule.trigger is not none or rule.min == 0)
 
   // Choosing nothing takes up no option.
-  is_optional = carried.is_empty() and counter.simplest(part, 1)[0].is_empty()
   room = if is_optional { limit + 1 } else { limit }
-  var kept = Set<List<Id>>()
-  if is_optional { kept.add([]) }
-  if total.compare(nat(room)) > 0 {
-    for id in part.open {
-      if kept.size == room { break }
-      if kept.any(ids => ids.has(id)) { continue }
-      kept.extend(counter.simplest(part.choose(id) else continue, 1))
+  total = counter.count(part)
+  if total.checked_sub(nat(room)) is some(removed) {
+    return Combined { part, carried, is_optional, kept: room, removed }
+  }
+
+  kept = Int(total.to_u64() else panic("it's less than the room"))
+  Combined { part, carried, is_optional, kept, removed: nat(0) }
+}
+
+// Returns the combinations that are kept, each with the carried choices. If some have to go, this
+// first keeps the simplest one for each choice, so that the choice stays on the menu, and then the
+// simplest of the rest.
+pub fn Combined.offered(self, edit counter: Counter) -> List<List<Id>> {
+  var found = Set<List<Id>>()
+  if @is_optional { found.add([]) }
+  if not @removed.is_zero() {
+    for id in @part.open {
+      if found.size == @kept { break }
+      if found.any(ids => ids.has(id)) { continue }
+      found.extend(counter.simplest(@part.choose(id) else continue, 1))
     }
   }
 
-  for ids in counter.simplest(part, room) {
-    if kept.size < room { kept.add(ids) }
+  for ids in counter.simplest(@part, @kept) {
+    if found.size < @kept { found.add(ids) }
   }
 
-  offered = kept.map(ids => (ids + carried).sorted()).sorted()
-  removed = total.checked_sub(nat(offered.size)) else panic("only the part's combinations are kept")
-  Combined { part, carried, offered, removed }
+  found.map(ids => (ids + @carried).sorted()).sorted()
 }
 
 // Returns the number of orders that these sections allow between them.
@@ -129,7 +139,7 @@ pub fn order_count(sections: [Section]) -> Nat {
       :plain(plain) => for share in plain.shares {
         count = count.mul(ways_to_pick(share.among.size, share.min, share.max))
       }
-      :combined(combined) => count = count.mul(nat(combined.offered.size))
+      :combined(combined) => count = count.mul(nat(combined.kept))
     }
   }
 

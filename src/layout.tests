@@ -9,7 +9,7 @@ fn outline(dish: Dish, order: Partial?, limit: Limit = 20) -> List<Text> {
     :plain(plain) => plain.shares
       .map(share => { "{share.min} to {share.max} of {names(dish, share.among)}" })
       .join(", ")
-    :combined(combined) => combined.offered.map(ids => names(dish, ids)).join(" / ")
+    :combined(combined) => combined.offered(edit counter).map(ids => names(dish, ids)).join(" / ")
   })
 }
 

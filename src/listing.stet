@@ -1,19 +1,26 @@
 // Turns an arranged order into a listing, with its names, prices and allergen notes.
+import ./combinations { Counter }
 import ./dish { Dish, Id }
 import ./flat { Group, Listing, Option }
-import ./layout { Combined, Plain, Section }
+import ./layout { Plain, Section }
 import ./naming
 import ./partial { Partial }
 import ./pricing
 
-pub fn build(dish: Dish, name: Str, order: Partial, sections: [Section]) -> Listing {
+pub fn build(
+  dish: Dish,
+  name: Str,
+  order: Partial,
+  sections: [Section],
+  edit counter: Counter,
+) -> Listing {
   var included = copy order.chosen, groups = List<Group>()
   for section in sections {
     match section {
       :plain(plain) => groups += plain_groups(dish, order, plain)
       :combined(combined) => {
         included.retain(id => not combined.carried.has(id))
-        groups.push(combined_group(dish, order, combined, section.choices()))
+        groups.push(combined_group(dish, order, section.choices(), combined.offered(edit counter)))
       }
     }
   }
@@ -47,12 +54,12 @@ fn plain_groups(dish: Dish, order: Partial, plain: Plain) -> List<Group> {
   groups
 }
 
-fn combined_group(dish: Dish, order: Partial, combined: Combined, choices: [Id]) -> Group {
+fn combined_group(dish: Dish, order: Partial, choices: [Id], offered: [List<Id>]) -> Group {
   peers = naming.outermost(dish, choices)
-  filled = combined.offered.filter(ids => not ids.is_empty())
+  filled = offered.filter(ids => not ids.is_empty())
   Group {
     name: naming.title(dish, choices),
-    min: if filled.size < combined.offered.size { 0 } else { 1 },
+    min: if filled.size < offered.size { 0 } else { 1 },
     max: 1,
     options: filled.map(ids => option(dish, order, ids, naming.combination(dish, ids, peers))),
   }

@@ -7,7 +7,8 @@ import ./layout { Limits, Section }
 import ./partial { Partial }
 import ./questions { Question }
 
-// A menu's clutter is the number of times that it names a choice, plus this for each listing.
+// A menu's clutter is 1 for each plain option, and these for each combined option and each listing.
+const combination_clutter = 2
 const listing_clutter = 6
 
 // How many of a section's most influential questions are tried out.
@@ -39,12 +40,12 @@ fn Cost.is_below(self, other: Cost) -> Bool {
 }
 
 fn Draft.cost(self) -> Cost {
-  named = @sections.sum(section => match section {
+  options = @sections.sum(section => match section {
     :plain(plain) => plain.shares.sum(share => share.among.size)
-    :combined(combined) => combined.offered.sum(ids => ids.size)
+    :combined(combined) => combined.kept * combination_clutter
   })
 
-  Cost { lost: @lost.to_integer(), clutter: listing_clutter + @order.chosen.size + named }
+  Cost { lost: @lost.to_integer(), clutter: listing_clutter + @order.chosen.size + options }
 }
 
 // Following the best gain can go astray when nothing improves until two questions are answered,

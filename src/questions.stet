@@ -35,18 +35,15 @@ pub fn by_influence(dish: Dish, order: Partial, combined: Combined) -> List<Ques
   influence.entry_list().sorted_by(entry => -entry.value).map(entry => entry.key)
 }
 
-// Returns the most influential choice in a section that had to lose combinations. It passes over
-// the alternatives that every order has to choose between, such as sizes.
+// Returns the most influential extra in a section that had to lose combinations. An extra is a
+// choice from a "pick several" group, so a size is never one.
 pub fn most_awkward_extra(dish: Dish, order: Partial, sections: [Section]) -> Id? {
   for section in sections {
     :combined(combined) = section else continue
     if combined.removed.is_zero() { continue }
 
-    essential = combined.part.rules
-      .filter(rule => rule.trigger is none and rule.min == 1 and rule.max == 1)
-      .flat_map(rule => rule.among)
     for question in by_influence(dish, order, combined) {
-      if question is [id] and not essential.has(id) { return id }
+      if question is [id] and dish.groups[dish.choices[id].group].max > 1 { return id }
     }
   }
 

@@ -58,7 +58,7 @@ fn plain_removals(plain: Plain) -> List<Removal> {
 }
 
 fn list_removed(combined: Combined, max_listed: Size, edit counter: Counter) -> List<List<Id>> {
-  offered = Set.of(combined.offered)
+  offered = Set.of(combined.offered(edit counter))
   simplest = counter.simplest(combined.part, max_listed + offered.size)
   var removed = simplest.map(ids => (ids + combined.carried).sorted())
   removed.retain(ids => not offered.has(ids))
