@@ -72,7 +72,7 @@ pub fn arrange(dish: Dish, order: Partial, limit: Limit, edit counter: Counter) 
 // Divides a long group into even shares, and its minimum and maximum likewise. That loses nothing
 // if any number may be picked. Each share needs a maximum of at least 1, so a group with a low
 // maximum may not have enough shares for its last choices.
-fn share_out(rule: Rule, limit: Limit) -> Plain {
+pub fn share_out(rule: Rule, limit: Limit) -> Plain {
   count = min(rule.among.size.ceil_div(limit), rule.max)
   kept = min(rule.among.size, count * limit)
   var shares = List<Rule>(), start = 0

@@ -37,6 +37,14 @@ fn allows_just_one_of(rule: Rule, ids: [Id]) -> Bool {
   rule.trigger is none and rule.max == 1 and ids.all(id => rule.among.has(id))
 }
 
+// Puts `stricter` in place of one of the rules.
+pub fn Partial.replace_rule(self, rule: Rule, stricter: [Rule]) -> Partial? {
+  Partial { ..copy self, rules: @rules.filter(other => other != rule) + stricter }.decide(
+    [],
+    :chosen,
+  )
+}
+
 pub fn Partial.is_ruled_out(self, id: Id) -> Bool { not @is_open(id) and not @chosen.has(id) }
 
 pub fn Partial.is_open(self, id: Id) -> Bool {

@@ -1,9 +1,10 @@
 // Decides how to split a dish into listings: so as to lose the fewest orders, and then for the
 // tidiest menu. The search is greedy, so it may miss the best plan.
-import big { Integer, Nat }
-import ./combinations { Counter, nat }
-import ./dish { Dish, Id }
-import ./layout { Limits, Section }
+import big { Integer }
+import ./combinations { Counter }
+import ./dish { Dish }
+import ./draft { Draft }
+import ./layout { Limits }
 import ./partial { Partial }
 import ./questions { Question }
 
@@ -13,16 +14,6 @@ const listing_clutter = 6
 
 // How many of a section's most influential questions are tried out.
 const shortlist_size = 5
-
-// One listing of a plan.
-pub data Draft {
-  scope: Partial,       // it stands for the old orders that finish this
-  asked: List<Id>,      // the choices in the questions that led to it
-  withdrawn: List<Id>,  // choices that it does without, to fit the limit
-  order: Partial,       // the scope without those
-  sections: List<Section>,
-  lost: Nat,
-}
 
 // How bad some drafts are, or how much a split changes that.
 data Cost { lost: Integer, clutter: Int }
@@ -39,13 +30,16 @@ fn Cost.is_below(self, other: Cost) -> Bool {
   if @lost == other.lost { @clutter < other.clutter } else { @lost.compare(other.lost) < 0 }
 }
 
-fn Draft.cost(self) -> Cost {
-  options = @sections.sum(section => match section {
+fn cost_of(listing: Draft) -> Cost {
+  options = listing.sections.sum(section => match section {
     :plain(plain) => plain.shares.sum(share => share.among.size)
     :combined(combined) => combined.kept * combination_clutter
   })
 
-  Cost { lost: @lost.to_integer(), clutter: listing_clutter + @order.chosen.size + options }
+  Cost {
+    lost: listing.lost.to_integer(),
+    clutter: listing_clutter + listing.order.chosen.size + options,
+  }
 }
 
 // Following the best gain can go astray when nothing improves until two questions are answered,
@@ -64,44 +58,21 @@ type Planner { dish: read Dish, limits: Limits }
 // Returns a dish's listings in the menu's order. The dish must have an order.
 pub fn drafts(dish: Dish, whole: Partial, limits: Limits, edit counter: Counter) -> List<Draft> {
   planner = Planner { dish, limits }
-  unsplit = planner.draft(whole, [], edit counter) else panic("the dish has an order")
+  unsplit = draft.best(dish, whole, [], limits.max_options, edit counter)
+    else panic("the dish has an order")
   by_gain = planner.grow(unsplit, :best_gain, edit counter)
   by_influence = planner.grow(unsplit, :most_influence, edit counter)
   best = if by_influence.cost.is_below(by_gain.cost) { by_influence } else { by_gain }
 
-  keyed = best.drafts.map(draft => (counter.simplest(draft.scope, 1), draft))
+  keyed = best.drafts.map(each => (counter.simplest(each.scope, 1), each))
   keyed.sorted_by(pair => pair.0).map(pair => pair.1)
-}
-
-// Returns none if no order finishes `scope`. One awkward extra can tie a whole group together, and
-// then doing without it loses far fewer orders than cutting the group down to a few combinations.
-fn Planner.draft(self, scope: Partial, asked: [Id], edit counter: Counter) -> Draft? {
-  total = counter.count(scope)
-  if total.is_zero() { return none }
-
-  var order = copy scope, withdrawn = List<Id>(), best: Draft? = none, most_kept = nat(0)
-  while counter.count(order).compare(most_kept) > 0 {
-    sections = layout.arrange(@dish, order, @limits.max_options, edit counter)
-    kept = layout.order_count(sections)
-    if kept.compare(most_kept) > 0 {
-      lost = total.checked_sub(kept) else panic("arranging adds no order")
-      best = Draft { scope, asked, withdrawn, order, sections, lost }
-      most_kept = kept
-    }
-
-    extra = questions.most_awkward_extra(@dish, order, sections) else break
-    order = order.rule_out([extra]) else break
-    withdrawn.push(extra)
-  }
-
-  best
 }
 
 // Splits one draft at a time, even if that doesn't pay at once, and then goes back to the best
 // step.
 fn Planner.grow(self, unsplit: Draft, strategy: Strategy, edit counter: Counter) -> Plan {
   var nodes: List<Node> = [@node(unsplit, 0, strategy, edit counter)]
-  var costs: List<Cost> = [unsplit.cost()]
+  var costs: List<Cost> = [cost_of(unsplit)]
   for step in 1..@limits.max_listings {
     least_clutter = (step + 1) * listing_clutter
     if costs.any(cost => cost.lost.is_zero() and cost.clutter <= least_clutter) { break }
@@ -143,28 +114,34 @@ fn best_step(costs: [Cost]) -> Size {
     else panic("there's a first step")
 }
 
-fn Planner.node(self, draft: Draft, step: Size, strategy: Strategy, edit counter: Counter) -> Node {
+fn Planner.node(
+  self,
+  listing: Draft,
+  step: Size,
+  strategy: Strategy,
+  edit counter: Counter,
+) -> Node {
   var best: Split? = none
-  for question in @shortlist(draft, strategy, edit counter) {
-    split = @split(draft, question, edit counter) else continue
+  for question in @shortlist(listing, strategy, edit counter) {
+    split = @split(listing, question, edit counter) else continue
     if best is some(other) and not split.change.is_below(other.change) { continue }
     best = split
   }
 
-  Node { draft, split: best, added: step }
+  Node { draft: listing, split: best, added: step }
 }
 
 // The questions come from the whole scope, since a split may bring a withdrawn choice back.
 fn Planner.shortlist(
   self,
-  draft: Draft,
+  listing: Draft,
   strategy: Strategy,
   edit counter: Counter,
 ) -> List<Question> {
   var found = List<Question>()
-  for section in layout.arrange(@dish, draft.scope, @limits.max_options, edit counter) {
+  for section in layout.arrange(@dish, listing.scope, @limits.max_options, edit counter) {
     if section is :combined(combined) {
-      ranked = questions.by_influence(@dish, draft.scope, combined)
+      ranked = questions.by_influence(@dish, listing.scope, combined)
       found.extend(ranked.first_items(if strategy is :best_gain { shortlist_size } else { 1 }))
       if strategy is :most_influence { continue }
     }
@@ -176,9 +153,16 @@ fn Planner.shortlist(
 }
 
 // Returns none if every order gives the same answer.
-fn Planner.split(self, draft: Draft, question: Question, edit counter: Counter) -> Split? {
-  asked = draft.asked + question
-  with_any = try @draft(try draft.scope.require_one_of(question), asked, edit counter)
-  with_none = try @draft(try draft.scope.rule_out(question), asked, edit counter)
-  Split { change: with_any.cost().plus(with_none.cost()).minus(draft.cost()), with_any, with_none }
+fn Planner.split(self, listing: Draft, question: Question, edit counter: Counter) -> Split? {
+  asked = listing.asked + question
+  limit = @limits.max_options
+  with_any =
+    try draft.best(@dish, try listing.scope.require_one_of(question), asked, limit, edit counter)
+  with_none =
+    try draft.best(@dish, try listing.scope.rule_out(question), asked, limit, edit counter)
+  Split {
+    change: cost_of(with_any).plus(cost_of(with_none)).minus(cost_of(listing)),
+    with_any,
+    with_none,
+  }
 }

@@ -63,3 +63,10 @@ test "one awkward topping is withdrawn, unless a split can keep it" {
   expect planned([toppings], 1) == "Pizza; 74 lost"
   expect planned([toppings], 2) == "Pizza (no Chicken); Pizza (Chicken); 0 lost"
 }
+
+test "toppings that all open choices are rationed, so that each can still be ordered" {
+  placed = `|"groups": [` + group("Where", 1, 1, ["Left", "Right", "Whole"]) + "]"
+
+  // Three groups of 18 options keep 19 × 19 × 19 of the 23,464 orders.
+  expect planned([numbered("T", 0, 3, 18, placed)], 1) == "Pizza; 16605 lost"
+}

@@ -35,21 +35,6 @@ pub fn by_influence(dish: Dish, order: Partial, combined: Combined) -> List<Ques
   influence.entry_list().sorted_by(entry => -entry.value).map(entry => entry.key)
 }
 
-// Returns the most influential extra in a section that had to lose combinations. An extra is a
-// choice from a "pick several" group, so a size is never one.
-pub fn most_awkward_extra(dish: Dish, order: Partial, sections: [Section]) -> Id? {
-  for section in sections {
-    :combined(combined) = section else continue
-    if combined.removed.is_zero() { continue }
-
-    for question in by_influence(dish, order, combined) {
-      if question is [id] and dish.groups[dish.choices[id].group].max > 1 { return id }
-    }
-  }
-
-  none
-}
-
 // Returns questions that shorten a section's groups, whatever depends on them.
 pub fn by_length(section: Section, limits: Limits) -> List<Question> {
   match section {

@@ -3,10 +3,10 @@
 import big { Nat }
 import ./combinations { Counter, nat }
 import ./dish { Dish, Id }
+import ./draft { Draft }
 import ./layout { Combined, Plain }
 import ./naming
 import ./partial { Partial }
-import ./plan { Draft }
 
 // Describes the orders that have…
 pub type Removal =
@@ -25,6 +25,7 @@ pub data DishReport { dish: Dish, old_count: Nat, listings: List<ListingReport> 
 
 pub fn removals(draft: Draft, max_listed: Size, edit counter: Counter) -> List<Removal> {
   var found = draft.withdrawn.sorted().map(id => Removal.choice(id))
+  for plain in draft.rationed { found += plain_removals(plain) }
   for section in draft.sections {
     match section {
       :plain(plain) => found += plain_removals(plain)
