@@ -85,7 +85,7 @@ fn Planner.grow(self, unsplit: Draft, strategy: Strategy, edit counter: Counter)
     nodes.push(@node(split.with_none, step, strategy, edit counter))
   }
 
-  best = best_step(costs)
+  best = best_step(costs, counter.count(unsplit.scope).to_integer())
   nodes.retain(node => node.added <= best and not (node.replaced is some(step) and step <= best))
   Plan { drafts: nodes.map(node => node.draft), cost: costs[best] }
 }
@@ -101,17 +101,20 @@ fn next_to_split(nodes: [Node]) -> Size? {
   best?.0
 }
 
-// Returns the tidiest step of those that lose the fewest orders. If some have to be lost anyway,
-// saving another 1% of them isn't worth a more cluttered menu.
-fn best_step(costs: [Cost]) -> Size {
+// Returns the tidiest step of those that lose the fewest of the dish's `total` orders. If some have
+// to be lost anyway, a gain isn't worth more clutter unless it's over 1% of those lost or those
+// kept.
+fn best_step(costs: [Cost], total: Integer) -> Size {
   var least = copy costs[0].lost
   for cost in costs {
     if cost.lost.compare(least) < 0 { least = cost.lost }
   }
 
-  tolerated = least.mul_int(101)
-  costs.find_min_by(cost => (cost.lost.mul_int(100).compare(tolerated) > 0, cost.clutter))
-    else panic("there's a first step")
+  kept = total.sub(least)
+  yardstick = if kept.compare(least) < 0 { kept } else { least }
+  costs.find_min_by(
+    cost => (cost.lost.sub(least).mul_int(100).compare(yardstick) > 0, cost.clutter)
+  ) else panic("there's a first step")
 }
 
 fn Planner.node(
