@@ -1,6 +1,6 @@
 // The whole conversion, from the old menu's bytes to the new menu and its report.
 import ./combinations { Counter }
-import ./dish { Dish }
+import ./dish { Dish, Id }
 import ./flat
 import ./layout { Limits }
 import ./listing
@@ -30,13 +30,24 @@ fn Conversion.add(edit self, dish: Dish, settings: Settings, edit names: Set<Tex
   old_count = counter.count(whole)
   if old_count.is_zero() { fail impossible }
 
-  var listings = List<ListingReport>()
+  var listings = List<ListingReport>(), offered = Set<Id>()
   for draft in plan.drafts(dish, whole, settings.limits, edit counter) {
     name = naming.claim_name(edit names, naming.listing_name(dish, draft.order, draft.asked))
-    @menu.add(dish, listing.build(dish, name, draft.order, draft.sections, edit counter))
+    built = listing.build(dish, name, draft.order, draft.sections, edit counter)
+    @menu.add(dish, built)
+    offered.extend(built.choices())
+
     removals = report.removals(draft, settings.max_listed, edit counter)
     listings.push(ListingReport { name, scope: draft.scope, lost: draft.lost, removals })
   }
 
-  @reports.push(DishReport { dish, old_count, listings })
+  var discontinued = List<Id>(), unreachable = List<Id>()
+  for id in 0..dish.choices.size {
+    if offered.has(id) { continue }
+    was_possible =
+      whole.is_open(id) and whole.choose(id) is some(order) and not counter.count(order).is_zero()
+    if was_possible { discontinued.push(id) } else { unreachable.push(id) }
+  }
+
+  @reports.push(DishReport { dish, old_count, listings, discontinued, unreachable })
 }

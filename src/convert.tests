@@ -90,6 +90,13 @@ fn compare_report(dish_report: DishReport, before: Set<model.Order>, after: Set<
     }
   }
 
+  for path, id in ids {
+    was_possible = before.any(order => order.choices.has(path))
+    is_possible = after.any(order => order.choices.has(path))
+    expect dish_report.unreachable.has(id) == not was_possible
+    expect dish_report.discontinued.has(id) == (was_possible and not is_possible)
+  }
+
   expect dish_report.old_count.decimal() == "{before.size}"
   expect dish_report.listings.map(each => each.lost.decimal()) == lost.map(count => "{count}")
 }

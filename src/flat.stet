@@ -16,6 +16,11 @@ pub data Group { name: Text, min: Size, max: Size, options: List<Option> }
 // An option stands for one or more of the old menu's choices.
 pub data Option { name: Text, choices: List<Id>, cents: Int, allergens: List<Text> }
 
+// Returns every choice that can be part of an order, perhaps more than once.
+pub fn Listing.choices(self) -> List<Id> {
+  @included + @groups.flat_map(group => group.options.flat_map(option => option.choices))
+}
+
 pub data Menu is Json { listings: List<MenuListing> }
 
 pub data MenuListing is Json {

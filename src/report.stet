@@ -21,7 +21,13 @@ pub data Unoffered { among: List<Id>, count: Nat, listed: List<List<Id>> }
 // A listing stands for the old orders that finish `scope`, less those that a removal describes.
 pub data ListingReport { name: Text, scope: Partial, lost: Nat, removals: List<Removal> }
 
-pub data DishReport { dish: Dish, old_count: Nat, listings: List<ListingReport> }
+pub data DishReport {
+  dish: Dish,
+  old_count: Nat,
+  listings: List<ListingReport>,
+  discontinued: List<Id>,  // choices that could be ordered before, but are in no listing
+  unreachable: List<Id>,   // choices that the old menu's own rules kept from being ordered
+}
 
 pub fn removals(draft: Draft, max_listed: Size, edit counter: Counter) -> List<Removal> {
   var found = draft.withdrawn.sorted().map(id => Removal.choice(id))
@@ -96,6 +102,14 @@ fn dish_text(report: DishReport) -> Text {
     text += "{counted(report.old_count, "order")}, none lost\n"
   } else {
     text += "{with_commas(lost)} of {counted(report.old_count, "order")} can no longer be placed\n"
+  }
+
+  for id in report.discontinued {
+    text += "  No longer offered at all: {report.dish.path(id)}\n"
+  }
+
+  for id in report.unreachable {
+    text += "  Left out, as the old menu never allowed it: {report.dish.path(id)}\n"
   }
 
   for listing in report.listings {

@@ -1,5 +1,5 @@
 import ./convert { Settings }
-import ./samples { menu_with, numbered, sides, sizes }
+import ./samples { group, menu_with, numbered, sides, sizes }
 
 fn report_lines(groups: Str, settings: Settings) -> List<Text> {
   to_text(convert.convert(menu_with(groups), settings).reports).lines().map(line => Text(line))
@@ -19,6 +19,8 @@ test "a dish that fits has nothing to report" {
 test "removed choices and combinations are named" {
   expect report_lines("{sizes()}, {sides()}", limit(2)) == [
     "Pizza: 1 listing, 5 of 9 orders can no longer be placed",
+    "  No longer offered at all: Size > Large",
+    "  No longer offered at all: Side > Salad > Dressing > Oil",
     "  Pizza loses 5 orders:",
     "    - any with Size > Large",
     `    - any with 1 removed combination for "Side":`,
@@ -38,11 +40,20 @@ test "the new limits on a shared-out group are named" {
 
 test "combinations that are too many to list are counted" {
   dearer = `|"prices": [{"when": {"Size": ["Large"]}, "price": 2}]`
-  expect report_lines("{sizes()}, {numbered("T", 0, 30, 30, dearer)}", limit(4))[2..7] == [
-    `    - any with 3,221,225,468 removed combinations for "Size and T":`,
-    "        Small, T2",
-    "        Small, T3",
-    "        Small, T4",
-    "        and 3,221,225,465 more: all the others that this group doesn't offer",
+  expect report_lines("{sizes()}, {numbered("T", 0, 30, 30, dearer)}", limit(4)).last_items(6)[..5]
+    == [
+      `    - any with 3,221,225,468 removed combinations for "Size and T":`,
+      "        Small, T2",
+      "        Small, T3",
+      "        Small, T4",
+      "        and 3,221,225,465 more: all the others that this group doesn't offer",
+    ]
+}
+
+test "a choice that nobody could ever order is pointed out, and isn't a loss" {
+  ham = `Ham|"not_with": {"Size": ["Small", "Medium", "Large"]}`
+  expect report_lines("{sizes()}, {group("Extras", 0, 1, [ham])}", limit(4))[..2] == [
+    "Pizza: 1 listing, 3 orders, none lost",
+    "  Left out, as the old menu never allowed it: Extras > Ham",
   ]
 }
