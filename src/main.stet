@@ -6,39 +6,91 @@ import ./convert { Settings }
 import ./layout { Limit, Limits }
 import ./report
 
-// Converts a menu with nested choices into a flat one.
+// Converts a menu with nested choices into a flat one, and reports the orders that it loses.
 data Options {
-  menu: cli.FileOrDash,      // the old menu, or - for standard input
+  menu: cli.File,            // the old menu, as JSON
+  out: cli.File?,            // where to write the new menu, in place of standard output
+  report: cli.File?,         // where to write the report, in place of standard error
   max_options: Limit = 20,   // the most options that a group may have
   max_listings: Limit = 12,  // the most listings that a dish may be split into
   max_listed: Size = 1000,   // the most removed combinations to spell out for one group
 }
 
-Options is cli.Cli { menu as "MENU" }
+Options is cli.Cli {
+  menu as "MENU"
+  out as "-o --out FILE"
+  report as "-r --report FILE"
+  max_listed as "--max-reported N"
+}
 
-data Failure { exit_code: u8, message: Text }
+table Problem  | exit_code: u8 {
+  invalid_menu | 1
+  bad_argument | 2
+  lost_output  | 3
+}
+
+data Failure { problem: Problem, message: Text }
 
 fn run(options: Options) {
-  source = io.reader_or_stdin(options.menu.path()).read_all() catch e {
-    fail Failure { exit_code: 2, message: "{e}" }
+  // Nobody gets a new menu without being told what it loses.
+  claim before write_menu(_, _) { write_report returned _ }
+
+  source = io.read(options.menu.path()) catch e {
+    fail Failure { problem: :bad_argument, message: "{e}" }
   }
+
+  refuse_same_file(options.menu, options.out, "--out would overwrite the old menu")
+  refuse_same_file(options.menu, options.report, "--report would overwrite the old menu")
+  refuse_shared_output(options)
 
   limits = Limits { max_options: options.max_options, max_listings: options.max_listings }
-  settings = Settings { limits, max_listed: options.max_listed }
-  conversion = convert.convert(source, settings) catch e {
-    fail Failure { exit_code: 1, message: e.message }
+  conversion = convert.convert(source, Settings {
+    limits,
+    max_listed: options.max_listed,
+  }) catch e {
+    fail Failure { problem: :invalid_menu, message: e.message }
   }
 
-  io.print_error(report.to_text(conversion.reports).trim_end())
-  io.write_stdout(conversion.menu.to_json()) catch e {
-    fail Failure { exit_code: 3, message: "{e}" }
+  write_report(options.report, report.to_text(conversion.reports))
+
+  // Two names for a new file can only be recognized once it exists.
+  refuse_shared_output(options)
+  write_menu(options.out, conversion.menu.to_json())
+}
+
+fn refuse_shared_output(options: Options) {
+  refuse_same_file(options.report, options.out, "--out and --report are the same file")
+}
+
+fn refuse_same_file(first: cli.File?, second: cli.File?, message: Str) {
+  (some(one), some(other)) = (first, second) else return
+  is_same = io.is_same_file(one.path(), other.path()) catch e {
+    fail Failure { problem: :bad_argument, message: "{e}" }
+  }
+
+  if is_same { fail Failure { problem: :bad_argument, message } }
+}
+
+fn write_report(file: cli.File?, text: Str) {
+  if file is some(named) {
+    io.save_or_print(named.path(), add => add(text)) catch e {
+      fail Failure { problem: :lost_output, message: "can't write the report: {e}" }
+    }
+  } else if Stderr.write(text) is not :done {
+    fail Failure { problem: :lost_output, message: "can't write the report" }
+  }
+}
+
+fn write_menu(file: cli.File?, text: Str) {
+  io.save_or_print(file?.path(), add => add(text)) catch e {
+    fail Failure { problem: :lost_output, message: "can't write the new menu: {e}" }
   }
 }
 
 fn main() -> u8 {
   options = cli.read<Options>("flatmenu") catch e { return cli.report(e) }
   run(options) catch failure {
-    return io.report(failure.exit_code, "flatmenu: {system.unquoted_line(failure.message)}")
+    return io.report(failure.problem.exit_code, "flatmenu: {system.unquoted_line(failure.message)}")
   }
 
   0

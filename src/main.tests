@@ -1,5 +1,5 @@
 // These tests run the real main on a simulated machine.
-import server/scenarios { CommandResult, run_command }
+import server/scenarios { CommandResult, check_all_or_nothing, read_file, run_command, write_file }
 
 const tea = `{"dishes": [{"name": "Tea", "price": 2}]}`
 
@@ -25,21 +25,53 @@ fn with_tool(scene: fn()) {
   scenarios.run(main, autostart: false, files: [("tea.json", tea)], scene)
 }
 
-test "a menu is read from a file or from standard input" with scenarios {
+fn refused(exit_code: u8, message: Str) -> CommandResult {
+  CommandResult { exit_code, stderr: "flatmenu: {message}\n" }
+}
+
+test "the menu and the report are printed, or saved" with scenarios {
   with_tool(() => {
     expect run_command("tea.json") == CommandResult { stdout: flat_tea + "\n", stderr: tea_report }
-    expect run_command("-", input: tea) == run_command("tea.json")
+    expect run_command("tea.json -o new.json -r report.txt") == CommandResult {}
+    expect read_file("new.json") == flat_tea + "\n"
+    expect read_file("report.txt") == tea_report
   })
 }
 
-test "a bad menu exits with 1, and a missing one with 2" with scenarios {
+test "a bad menu exits with 1, and writes nothing" with scenarios {
   with_tool(() => {
-    expect run_command("-", input: tea.replace("2", "-2")) == CommandResult {
-      exit_code: 1,
-      stderr: "flatmenu: \"dishes[0].price\": can't be negative\n",
-    }
-
-    expect run_command("x")
-      == CommandResult { exit_code: 2, stderr: "flatmenu: \"x\": no such file or folder\n" }
+    write_file("bad.json", tea.replace("2", "-2"))
+    expect run_command("bad.json -o new.json") == refused(1, `"dishes[0].price": can't be negative`)
+    expect read_file("new.json") is none
   })
+}
+
+test "a missing menu or a bad limit exits with 2" with scenarios {
+  with_tool(() => {
+    expect run_command("x") == refused(2, `"x": no such file or folder`)
+    expect run_command("tea.json --max-options 0").exit_code == 2
+    expect run_command("tea.json --max-listings 0").exit_code == 2
+  })
+}
+
+test "no output overwrites the old menu, or the other output" with scenarios {
+  with_tool(() => {
+    expect run_command("tea.json -o ./tea.json") == refused(2, "--out would overwrite the old menu")
+    expect run_command("tea.json -r tea.json")
+      == refused(2, "--report would overwrite the old menu")
+    expect run_command("tea.json -o new -r ./new")
+      == refused(2, "--out and --report are the same file")
+    expect read_file("tea.json") == tea
+  })
+}
+
+test "no menu is written if its report can't be" with scenarios {
+  with_tool(() => {
+    expect run_command("tea.json -o new.json -r missing/report.txt").exit_code == 3
+    expect read_file("new.json") is none
+  })
+}
+
+test "whatever fails, the new menu is saved whole or not at all" with scenarios {
+  with_tool(() => check_all_or_nothing("tea.json -o new.json"))
 }

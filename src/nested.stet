@@ -37,7 +37,7 @@ pub data MenuPrice is Json { when: Condition, price: Price }
 pub data InvalidMenu { message: Text }
 
 fn is_name(text: Str) -> Bool {
-  not unicode.trim(text).is_empty() and text.bytes.all(byte => byte >= ' ')
+  not unicode.trim(text).is_empty() and not text.chars.any(c => Int(c) is 0..=31 | 127..=159)
 }
 
 pub fn read(source: [u8]) -> List<Dish> {
