@@ -2,7 +2,7 @@
 import ./combinations { Counter }
 import ./dish { Dish, Id }
 import ./flat
-import ./layout { Limits }
+import ./layout { Limit, Limits }
 import ./listing
 import ./naming
 import ./nested { InvalidMenu }
@@ -10,8 +10,8 @@ import ./partial
 import ./plan
 import ./report { DishReport, ListingReport }
 
-// `max_listed` is how many of a group's removed combinations the report spells out.
-pub data Settings { limits: Limits, max_listed: Size }
+// `max_reported` is how many of a group's removed combinations the report spells out.
+pub data Settings { limits: Limits, max_reported: Limit }
 
 pub data Conversion { menu: flat.Menu, reports: List<DishReport> }
 
@@ -37,7 +37,7 @@ fn Conversion.add(edit self, dish: Dish, settings: Settings, edit names: Set<Tex
     @menu.add(dish, built)
     offered.extend(built.choices())
 
-    removals = report.removals(draft, settings.max_listed, edit counter)
+    removals = report.removals(draft, settings.max_reported, edit counter)
     listings.push(ListingReport { name, scope: draft.scope, lost: draft.lost, removals })
   }
 

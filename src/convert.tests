@@ -5,7 +5,7 @@ import ./random_menu { random_dish }
 import ./samples { group, menu_with, numbered, sides, sizes }
 
 fn within(max_options: layout.Limit, max_listings: layout.Limit) -> Settings {
-  Settings { limits: Limits { max_options, max_listings }, max_listed: 4096 }
+  Settings { limits: Limits { max_options, max_listings }, max_reported: 4096 }
 }
 
 // Returns a line for each listing, followed by one for each of its groups.

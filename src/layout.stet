@@ -6,7 +6,8 @@ import ./dish { Dish, Id, Rule }
 import ./partial { Partial }
 import ./pricing
 
-pub type Limit = Size where it >= 1, "must be at least 1"
+// The top of the range is far beyond any menu, and keeps sums of these from overflowing.
+pub type Limit = Int where 1 <= it <= 1_000_000_000
 
 pub data Limits {
   max_options: Limit,   // in a group

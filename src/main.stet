@@ -8,19 +8,18 @@ import ./report
 
 // Converts a menu with nested choices into a flat one, and reports the orders that it loses.
 data Options {
-  menu: cli.File,            // the old menu, as JSON
-  out: cli.File?,            // where to write the new menu, in place of standard output
-  report: cli.File?,         // where to write the report, in place of standard error
-  max_options: Limit = 20,   // the most options that a group may have
-  max_listings: Limit = 12,  // the most listings that a dish may be split into
-  max_listed: Size = 1000,   // the most removed combinations to spell out for one group
+  menu: cli.File,              // the old menu, as JSON
+  out: cli.File?,              // where to write the new menu, in place of standard output
+  report: cli.File?,           // where to write the report, in place of standard error
+  max_options: Limit = 20,     // the most options that a group may have
+  max_listings: Limit = 12,    // the most listings that a dish may be split into
+  max_reported: Limit = 1000,  // the most removed combinations to spell out for one group
 }
 
 Options is cli.Cli {
   menu as "MENU"
   out as "-o --out FILE"
   report as "-r --report FILE"
-  max_listed as "--max-reported N"
 }
 
 table Problem  | exit_code: u8 {
@@ -46,7 +45,7 @@ fn run(options: Options) {
   limits = Limits { max_options: options.max_options, max_listings: options.max_listings }
   conversion = convert.convert(source, Settings {
     limits,
-    max_listed: options.max_listed,
+    max_reported: options.max_reported,
   }) catch e {
     fail Failure { problem: :invalid_menu, message: e.message }
   }

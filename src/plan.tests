@@ -8,7 +8,7 @@ const dearer_by_size = `
 
 // Returns the names of the listings, and then how many orders were lost.
 fn planned(groups: [Text], max_listings: layout.Limit = 12) -> Text {
-  settings = Settings { limits: Limits { max_options: 20, max_listings }, max_listed: 0 }
+  settings = Settings { limits: Limits { max_options: 20, max_listings }, max_reported: 1 }
   conversion = convert.convert(menu_with(groups.join(",")), settings)
   names = conversion.menu.listings.map(listing => listing.name)
   "{names.join("; ")}; {conversion.reports[0].lost().decimal()} lost"
@@ -72,4 +72,15 @@ test "toppings that all open choices are rationed, so that each can still be ord
 
   // Three groups of 18 options keep 19 × 19 × 19 of the 23,464 orders.
   expect planned([numbered("T", 0, 3, 18, placed)], 1) == "Pizza; 16605 lost"
+}
+
+test "the largest limits don't overflow" {
+  most = 1_000_000_000
+  settings = Settings {
+    limits: Limits { max_options: most, max_listings: most },
+    max_reported: most,
+  }
+
+  source = menu_with("{sizes()}, {numbered("T", 0, 70, 70, dearer_by_size)}")
+  expect convert.convert(source, settings).menu.listings.size == 3
 }

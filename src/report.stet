@@ -29,14 +29,14 @@ pub data DishReport {
   unreachable: List<Id>,   // choices that the old menu's own rules kept from being ordered
 }
 
-pub fn removals(draft: Draft, max_listed: Size, edit counter: Counter) -> List<Removal> {
+pub fn removals(draft: Draft, max_reported: Size, edit counter: Counter) -> List<Removal> {
   var found = draft.withdrawn.sorted().map(id => Removal.choice(id))
   for plain in draft.rationed { found += plain_removals(plain) }
   for section in draft.sections {
     match section {
       :plain(plain) => found += plain_removals(plain)
       :combined(combined) => if not combined.removed.is_zero() {
-        listed = list_removed(combined, max_listed, edit counter)
+        listed = list_removed(combined, max_reported, edit counter)
         found.push(:combinations(Unoffered {
           among: section.choices(),
           count: combined.removed,
@@ -64,12 +64,12 @@ fn plain_removals(plain: Plain) -> List<Removal> {
   found
 }
 
-fn list_removed(combined: Combined, max_listed: Size, edit counter: Counter) -> List<List<Id>> {
+fn list_removed(combined: Combined, max_reported: Size, edit counter: Counter) -> List<List<Id>> {
   offered = Set.of(combined.offered(edit counter))
-  simplest = counter.simplest(combined.part, max_listed + offered.size)
+  simplest = counter.simplest(combined.part, max_reported + offered.size)
   var removed = simplest.map(ids => (ids + combined.carried).sorted())
   removed.retain(ids => not offered.has(ids))
-  removed.truncate(max_listed)
+  removed.truncate(max_reported)
   removed
 }
 

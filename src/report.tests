@@ -6,7 +6,7 @@ fn report_lines(groups: Str, settings: Settings) -> List<Text> {
 }
 
 fn limit(max_options: layout.Limit) -> Settings {
-  Settings { limits: layout.Limits { max_options, max_listings: 1 }, max_listed: 3 }
+  Settings { limits: layout.Limits { max_options, max_listings: 1 }, max_reported: 3 }
 }
 
 test "a dish that fits has nothing to report" {
