@@ -1,4 +1,5 @@
 // The whole conversion, from the old menu's bytes to the new menu and its report.
+import ./audit
 import ./combinations { Counter }
 import ./dish { Dish, Id }
 import ./flat
@@ -34,6 +35,10 @@ fn Conversion.add(edit self, dish: Dish, settings: Settings, edit names: Set<Tex
   for draft in plan.drafts(dish, whole, settings.limits, edit counter) {
     name = naming.claim_name(edit names, naming.listing_name(dish, draft.order, draft.asked))
     built = listing.build(dish, name, draft.order, draft.sections, edit counter)
+    if not audit.passes(dish, built, settings.limits.max_options) {
+      panic("a listing differs from the old menu, so nothing was written")
+    }
+
     @menu.add(dish, built)
     offered.extend(built.choices())
 
