@@ -4,8 +4,15 @@
 // Every rule and every special price depends only on how many of some choices an order has. So the
 // audit works out the range that such a count can have, and passes only what holds across all of
 // it.
-import ./dish { Choice, Dish, Id, Rule }
+import ./dish { Choice, Dish, Id, Rule, SpecialPrice }
 import ./flat { Group, Listing, Option }
+import ./meaning {
+  all_ticked, can_place, choice_price, choices_of, fills, first_price, has_note, keeps_notes,
+  keeps_rules_and_prices, meets, new_price, new_warns, number_among, obeys, old_price, old_warns,
+  order_of, ticked, was_allowed,
+}
+
+part proofs/audit
 
 data Range { low: Int, high: Int }
 
@@ -13,24 +20,63 @@ data Range { low: Int, high: Int }
 data Given { group: Size, option: Option }
 
 pub fn passes(dish: Dish, listing: Listing, max_options: Int) -> Bool {
+  claim if result {
+    keeps_rules_and_prices(dish, listing) and keeps_notes(dish, listing)
+  }
+
+  claim if result {
+    every group in listing.groups { group.options.size <= max_options }
+  }
+
   listing.groups.all(group => group.options.size <= max_options)
     and has_only_old_orders(dish, listing)
     and has_right_notes(dish, listing)
 }
 
 fn has_only_old_orders(dish: Dish, listing: Listing) -> Bool {
-  for rule in dish.rules {
-    if rule.trigger is none and not always_obeys(listing, none, rule) { return false }
-  }
+  claim if result { keeps_rules_and_prices(dish, listing) }
 
+  if not triggered_rules_hold(dish, listing, none, none) { return false }
   included_cents = settled_total(dish, listing, none, listing.included) else return false
   if listing.cents != dish.cents + included_cents { return false }
 
-  for at, group in listing.groups {
-    for option in group.options {
-      given = Given { group: at, option }
-      if settled_total(dish, listing, given, option.choices) != option.cents { return false }
+  for at in 0..listing.groups.size {
+    invariant every done in 0..at {
+      every option in listing.groups[done].options {
+        option_always_fits(dish, listing, done, option)
+      }
     }
+
+    if not has_right_options(dish, listing, at) { return false }
+  }
+
+  prove every ticks: List<List<Bool>> {
+    if can_place(listing, ticks) {
+      was_allowed(dish, order_of(listing, ticks))
+        and new_price(listing, ticks) == old_price(dish, order_of(listing, ticks))
+    }
+  } by {
+    prove is_covered(listing, none, ticks)
+    order_is_right(dish, listing, ticks)
+  }
+
+  true
+}
+
+fn has_right_options(dish: Dish, listing: Listing, group: Size) -> Bool {
+  require group < listing.groups.size
+  claim if result {
+    every option in listing.groups[group].options {
+      option_always_fits(dish, listing, group, option)
+    }
+  }
+
+  options = listing.groups[group].options
+  for at, option in options {
+    invariant every done in options[..at] { option_always_fits(dish, listing, group, done) }
+
+    cents = settled_total(dish, listing, Given { group, option }, option.choices)
+    if cents != option.cents { return false }
   }
 
   true
@@ -38,33 +84,55 @@ fn has_only_old_orders(dish: Dish, listing: Listing) -> Bool {
 
 // Returns what `choices` cost, if they're always allowed and always cost the same.
 fn settled_total(dish: Dish, listing: Listing, given: Given?, choices: [Id]) -> Int? {
+  claim if result is some(cents) { always_fits(dish, listing, given, choices, cents) }
+
   var total = 0
-  for id in choices {
-    if not is_always_allowed(dish, listing, given, id) { return none }
-    total += try settled_price(dish.choices[id], listing, given)
+  for at, id in choices {
+    invariant always_fits(dish, listing, given, choices[..at], total)
+
+    if id >= dish.choices.size or count_range(listing, given, [id]).high > 1 { return none }
+    if not triggered_rules_hold(dish, listing, given, id) { return none }
+    cents = try settled_price(dish.choices[id], listing, given)
+    prove every ticks: List<List<Bool>> {
+      if is_covered(listing, given, ticks) {
+        fits(dish, order_of(listing, ticks), choices[..at + 1], total + cents)
+      }
+    } by {
+      prove is_allowed_in(dish, order_of(listing, ticks), id)
+      prove choice_price(dish, order_of(listing, ticks), id) == cents
+      fits_join(dish, order_of(listing, ticks), choices[..at], total, [id], cents)
+      prove choices[..at + 1] == choices[..at] + [id]
+    }
+
+    total += cents
   }
 
   total
 }
 
-fn is_always_allowed(dish: Dish, listing: Listing, given: Given?, id: Id) -> Bool {
-  if id >= dish.choices.size or count_range(listing, given, [id]).high > 1 { return false }
-  for rule in dish.rules {
-    if rule.trigger == id and not always_obeys(listing, given, rule) { return false }
+fn triggered_rules_hold(dish: Dish, listing: Listing, given: Given?, trigger: Id?) -> Bool {
+  claim if result { always_obeys(listing, given, dish.rules, trigger) }
+
+  for at, rule in dish.rules {
+    invariant always_obeys(listing, given, dish.rules[..at], trigger)
+
+    if rule.trigger != trigger { continue }
+    range = count_range(listing, given, rule.among)
+    if range.low < rule.min or range.high > rule.max { return false }
   }
 
   true
 }
 
-fn always_obeys(listing: Listing, given: Given?, rule: Rule) -> Bool {
-  range = count_range(listing, given, rule.among)
-  rule.min <= range.low and range.high <= rule.max
-}
-
 // Earlier special prices override later ones, so this works backward from the ordinary price.
 fn settled_price(choice: Choice, listing: Listing, given: Given?) -> Int? {
+  claim always_costs(listing, given, choice.special_prices, choice.cents, result)
+
   var price: Int? = choice.cents
-  for special in reverse choice.special_prices {
+  for at, special in reverse choice.special_prices {
+    invariant always_costs(listing, given, choice.special_prices[at..], choice.cents, price)
+
+    prove choice.special_prices[at..][1..] == choice.special_prices[at + 1..]
     match needs_are_met(special.needs, listing, given) {
       some(is_met) => if is_met { price = special.cents }
       none => if price != special.cents { price = none }
@@ -76,8 +144,12 @@ fn settled_price(choice: Choice, listing: Listing, given: Given?) -> Int? {
 
 // Returns none if that may differ from one order to another.
 fn needs_are_met(needs: [List<Id>], listing: Listing, given: Given?) -> Bool? {
+  claim if result is some(is_met) { always_meets(listing, given, needs, is_met) }
+
   var is_certain = true
-  for need in needs {
+  for at, need in needs {
+    invariant if is_certain { always_meets(listing, given, needs[..at], true) }
+
     range = count_range(listing, given, need)
     if range.high == 0 { return false }
     if range.low <= 0 { is_certain = false }
@@ -88,48 +160,129 @@ fn needs_are_met(needs: [List<Id>], listing: Listing, given: Given?) -> Bool? {
 
 // Returns bounds on how many of the choices in `among` an order can have.
 fn count_range(listing: Listing, given: Given?, among: [Id]) -> Range {
+  claim every ticks: List<List<Bool>> {
+    if is_covered(listing, given, ticks) {
+      result.low <= number_among(order_of(listing, ticks), among) <= result.high
+    }
+  }
+
   var low = count_among(listing.included, among), high = low
   for at, group in listing.groups {
-    range = if given is some(pick) and pick.group == at and group.max == 1 {
-      count = count_among(pick.option.choices, among)
-      Range { low: count, high: count }
-    } else {
-      group_range(group, among)
+    invariant every ticks: List<List<Bool>> {
+      if is_covered(listing, given, ticks) {
+        low <= count_so_far(listing, ticks, among, at) <= high
+      }
+    }
+
+    pick: Option? = if given is some(known) and known.group == at { known.option } else { none }
+    range = group_range(group, pick, among)
+    prove every ticks: List<List<Bool>> {
+      if is_covered(listing, given, ticks) {
+        range.low <= ticked_count(group.options, ticks[at], among) <= range.high
+      }
+    } by {
+      prove fills(group, ticks[at])
     }
 
     low += range.low
     high += range.high
   }
 
+  prove every ticks: List<List<Bool>> {
+    if is_covered(listing, given, ticks) {
+      low <= number_among(order_of(listing, ticks), among) <= high
+    }
+  } by {
+    count_of_order(listing, ticks, among, listing.groups.size)
+  }
+
   Range { low, high }
 }
 
-fn group_range(group: Group, among: [Id]) -> Range {
+// The same, for what one group adds. `pick` is an option that's known to be picked from it.
+fn group_range(group: Group, pick: Option?, among: [Id]) -> Range {
+  claim every ticks: List<Bool> {
+    if is_filled_with(group, pick, ticks) {
+      result.low <= ticked_count(group.options, ticks, among) <= result.high
+    }
+  }
+
+  if pick is some(option) and group.max == 1 {
+    count = count_among(option.choices, among)
+    prove every ticks: List<Bool> {
+      if is_filled_with(group, pick, ticks) { ticked_count(group.options, ticks, among) == count }
+    } by {
+      count_of_only_pick(group, ticks, option, among)
+    }
+
+    return Range { low: count, high: count }
+  }
+
   var least = 0, most = 0, total = 0
   for at, option in group.options {
+    invariant least >= 0 and most >= 0
+    invariant every done in group.options[..at] {
+      least <= number_among(done.choices, among) <= most
+    }
+
+    invariant total == group.options[..at].sum(done => number_among(done.choices, among))
+
     count = count_among(option.choices, among)
     if at == 0 or count < least { least = count }
     most = max(most, count)
     total += count
   }
 
-  Range { low: group.min * least, high: min(group.max * most, total) }
+  range = Range { low: group.min * least, high: min(group.max * most, total) }
+  prove every ticks: List<Bool> {
+    if fills(group, ticks) {
+      range.low <= ticked_count(group.options, ticks, among) <= range.high
+    }
+  } by {
+    group_count_bounds(group, ticks, among, least, most)
+  }
+
+  range
 }
 
-fn count_among(choices: [Id], among: [Id]) -> Int { choices.count(id => among.has(id)) }
+fn count_among(choices: [Id], among: [Id]) -> Int {
+  claim result == number_among(choices, among)
+
+  choices.count(id => among.has(id))
+}
 
 fn has_right_notes(dish: Dish, listing: Listing) -> Bool {
-  shows_notes(dish, listing.allergens, dish.allergens, listing.included)
-    and listing.groups.all(group => {
-      group.options.all(option => shows_notes(dish, option.allergens, [], option.choices))
-    })
+  claim if result { keeps_notes(dish, listing) }
+
+  if not shows_notes(dish, listing.allergens, dish.allergens, listing.included) { return false }
+  for at, group in listing.groups {
+    invariant every done in listing.groups[..at] {
+      every option in done.options { option_is_noted(dish, option) }
+    }
+
+    if not group.options.all(option => shows_notes(dish, option.allergens, [], option.choices)) {
+      return false
+    }
+  }
+
+  prove every ticks: List<List<Bool>> {
+    every note: Text {
+      new_warns(listing, ticks, note) == old_warns(dish, order_of(listing, ticks), note)
+    }
+  } by {
+    note_is_right(dish, listing, ticks, note)
+  }
+
+  true
 }
 
 // Returns true if `shown` has the notes of `choices` and those in `base`, and no others.
 fn shows_notes(dish: Dish, shown: [Text], base: [Text], choices: [Id]) -> Bool {
-  choices.all(
-    id => id < dish.choices.size and dish.choices[id].allergens.all(note => shown.has(note))
-  )
+  claim if result { shows_exactly(dish, shown, base, choices) }
+
+  choices.all(id => {
+    id < dish.choices.size and dish.choices[id].allergens.all(note => shown.has(note))
+  })
     and base.all(note => shown.has(note))
     and shown.all(note => base.has(note) or choices.any(id => dish.choices[id].allergens.has(note)))
 }

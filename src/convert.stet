@@ -17,7 +17,7 @@ pub data Settings { limits: Limits, max_reported: Limit }
 pub data Conversion { menu: flat.Menu, reports: List<DishReport> }
 
 pub fn convert(source: [u8], settings: Settings) -> Conversion {
-  var conversion = Conversion { menu: flat.Menu { listings: [] }, reports: [] }
+  var conversion = Conversion { menu: flat.Menu(), reports: [] }
   var names = Set<Text>()
   for dish in nested.read(source) { conversion.add(dish, settings, edit names) }
   conversion
@@ -25,6 +25,10 @@ pub fn convert(source: [u8], settings: Settings) -> Conversion {
 
 // `names` has those of the listings so far.
 fn Conversion.add(edit self, dish: Dish, settings: Settings, edit names: Set<Text>) {
+  claim before flat.Menu.add(_, _, added) {
+    every group in added.groups { group.options.size <= settings.limits.max_options }
+  }
+
   var counter = Counter()
   impossible = InvalidMenu { message: "{dish.name}: its rules allow no order at all" }
   whole = partial.of_dish(dish) else fail impossible

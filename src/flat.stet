@@ -1,6 +1,7 @@
 // The new menu, which has only independent groups and fixed surcharges, and how it's written.
 import json { Json }
 import ./dish { Dish, Id, Money }
+import ./meaning
 
 // `included` has the old menu's choices that come with every order of the listing.
 pub data Listing {
@@ -21,7 +22,10 @@ pub fn Listing.choices(self) -> List<Id> {
   @included + @groups.flat_map(group => group.options.flat_map(option => option.choices))
 }
 
-pub data Menu is Json { listings: List<MenuListing> }
+// Only `add` can put a listing here, and it takes only those that keep the promises.
+pub type Menu { pub readonly listings: List<MenuListing> }
+
+pub Menu is Json
 
 pub data MenuListing is Json {
   name: Text,
@@ -37,7 +41,11 @@ pub data MenuGroup is Json { name: Text, min: Size, max: Size, options: List<Men
 
 pub data MenuOption is Json { name: Text, price: Money, allergens: List<Text>, choices: List<Text> }
 
+pub fn Menu.new() -> Menu { Menu { listings: [] } }
+
 pub fn Menu.add(edit self, dish: Dish, listing: Listing) {
+  proved require meaning.keeps_rules_and_prices(dish, listing), meaning.keeps_notes(dish, listing)
+
   @listings.push(MenuListing {
     name: listing.name,
     dish: dish.name,
