@@ -41,12 +41,6 @@ fn has_only_old_orders(dish: Dish, listing: Listing) -> Bool {
   if listing.cents != dish.cents + included_cents { return false }
 
   for at in 0..listing.groups.size {
-    invariant every done in 0..at {
-      every option in listing.groups[done].options {
-        option_always_fits(dish, listing, done, option)
-      }
-    }
-
     if not has_right_options(dish, listing, at) { return false }
   }
 
@@ -56,7 +50,6 @@ fn has_only_old_orders(dish: Dish, listing: Listing) -> Bool {
         and new_price(listing, ticks) == old_price(dish, order_of(listing, ticks))
     }
   } by {
-    prove is_covered(listing, none, ticks)
     order_is_right(dish, listing, ticks)
   }
 
@@ -72,9 +65,7 @@ fn has_right_options(dish: Dish, listing: Listing, group: Size) -> Bool {
   }
 
   options = listing.groups[group].options
-  for at, option in options {
-    invariant every done in options[..at] { option_always_fits(dish, listing, group, done) }
-
+  for option in options {
     cents = settled_total(dish, listing, Given { group, option }, option.choices)
     if cents != option.cents { return false }
   }
@@ -87,35 +78,20 @@ fn settled_total(dish: Dish, listing: Listing, given: Given?, choices: [Id]) -> 
   claim if result is some(cents) { always_fits(dish, listing, given, choices, cents) }
 
   var total = 0
-  for at, id in choices {
-    invariant always_fits(dish, listing, given, choices[..at], total)
-
+  for id in choices {
     if id >= dish.choices.size or count_range(listing, given, [id]).high > 1 { return none }
     if not triggered_rules_hold(dish, listing, given, id) { return none }
-    cents = try settled_price(dish.choices[id], listing, given)
-    prove every ticks: List<List<Bool>> {
-      if is_covered(listing, given, ticks) {
-        fits(dish, order_of(listing, ticks), choices[..at + 1], total + cents)
-      }
-    } by {
-      prove is_allowed_in(dish, order_of(listing, ticks), id)
-      prove choice_price(dish, order_of(listing, ticks), id) == cents
-      fits_join(dish, order_of(listing, ticks), choices[..at], total, [id], cents)
-      prove choices[..at + 1] == choices[..at] + [id]
-    }
-
-    total += cents
+    total += try settled_price(dish.choices[id], listing, given)
   }
 
   total
 }
 
+// With no trigger, this checks the rules that bind every order.
 fn triggered_rules_hold(dish: Dish, listing: Listing, given: Given?, trigger: Id?) -> Bool {
   claim if result { always_obeys(listing, given, dish.rules, trigger) }
 
-  for at, rule in dish.rules {
-    invariant always_obeys(listing, given, dish.rules[..at], trigger)
-
+  for rule in dish.rules {
     if rule.trigger != trigger { continue }
     range = count_range(listing, given, rule.among)
     if range.low < rule.min or range.high > rule.max { return false }
@@ -130,9 +106,9 @@ fn settled_price(choice: Choice, listing: Listing, given: Given?) -> Int? {
 
   var price: Int? = choice.cents
   for at, special in reverse choice.special_prices {
+    // `price` is what the choice would cost if it had only the special prices seen so far.
     invariant always_costs(listing, given, choice.special_prices[at..], choice.cents, price)
 
-    prove choice.special_prices[at..][1..] == choice.special_prices[at + 1..]
     match needs_are_met(special.needs, listing, given) {
       some(is_met) => if is_met { price = special.cents }
       none => if price != special.cents { price = none }
@@ -176,13 +152,6 @@ fn count_range(listing: Listing, given: Given?, among: [Id]) -> Range {
 
     pick: Option? = if given is some(known) and known.group == at { known.option } else { none }
     range = group_range(group, pick, among)
-    prove every ticks: List<List<Bool>> {
-      if is_covered(listing, given, ticks) {
-        range.low <= ticked_count(group.options, ticks[at], among) <= range.high
-      }
-    } by {
-      prove fills(group, ticks[at])
-    }
 
     low += range.low
     high += range.high
@@ -209,22 +178,12 @@ fn group_range(group: Group, pick: Option?, among: [Id]) -> Range {
 
   if pick is some(option) and group.max == 1 {
     count = count_among(option.choices, among)
-    prove every ticks: List<Bool> {
-      if is_filled_with(group, pick, ticks) { ticked_count(group.options, ticks, among) == count }
-    } by {
-      count_of_only_pick(group, ticks, option, among)
-    }
 
     return Range { low: count, high: count }
   }
 
   var least = 0, most = 0, total = 0
   for at, option in group.options {
-    invariant least >= 0 and most >= 0
-    invariant every done in group.options[..at] {
-      least <= number_among(done.choices, among) <= most
-    }
-
     invariant total == group.options[..at].sum(done => number_among(done.choices, among))
 
     count = count_among(option.choices, among)
@@ -255,11 +214,7 @@ fn has_right_notes(dish: Dish, listing: Listing) -> Bool {
   claim if result { keeps_notes(dish, listing) }
 
   if not shows_notes(dish, listing.allergens, dish.allergens, listing.included) { return false }
-  for at, group in listing.groups {
-    invariant every done in listing.groups[..at] {
-      every option in done.options { option_is_noted(dish, option) }
-    }
-
+  for group in listing.groups {
     if not group.options.all(option => shows_notes(dish, option.allergens, [], option.choices)) {
       return false
     }

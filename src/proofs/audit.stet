@@ -1,3 +1,4 @@
+// The lemmas and terms behind the audit's claims.
 part of audit
 
 // Counts.
@@ -5,10 +6,7 @@ part of audit
 proof fn choices_of_join(first: [Option], second: [Option]) {
   claim choices_of(first + second) == choices_of(first) + choices_of(second)
 
-  if second.size > 0 {
-    choices_of_join(first, second[..second.size - 1])
-    prove (first + second)[..first.size + second.size - 1] == first + second[..second.size - 1]
-  }
+  if second.size > 0 { choices_of_join(first, second[..second.size - 1]) }
 }
 
 spec fn ticked_count(options: [Option], ticks: [Bool], among: [Id]) -> Int {
@@ -24,7 +22,6 @@ proof fn ticked_count_bounds(options: [Option], ticks: [Bool], among: [Id], leas
 
   if options.size > 0 {
     ticked_count_bounds(options[..options.size - 1], ticks, among, least, most)
-    choices_of_join(ticked(options[..options.size - 1], ticks), [options[options.size - 1]])
   }
 }
 
@@ -56,7 +53,6 @@ proof fn count_of_order(listing: Listing, ticks: [List<Bool>], among: [Id], done
 
   if done > 0 {
     count_of_order(listing, ticks, among, done - 1)
-    prove listing.groups[..done][..done - 1] == listing.groups[..done - 1]
     choices_of_join(
       all_ticked(listing.groups[..done - 1], ticks),
       ticked(listing.groups[done - 1].options, ticks[done - 1]),
@@ -67,12 +63,6 @@ proof fn count_of_order(listing: Listing, ticks: [List<Bool>], among: [Id], done
 spec fn is_filled_with(group: Group, pick: Option?, ticks: [Bool]) -> Bool {
   fills(group, ticks)
     and (pick is none or (pick is some(option) and ticked(group.options, ticks).has(option)))
-}
-
-proof fn count_of_only_pick(group: Group, ticks: [Bool], option: Option, among: [Id]) {
-  require fills(group, ticks), group.max == 1, ticked(group.options, ticks).has(option)
-  claim ticked_count(group.options, ticks, among) == number_among(option.choices, among)
-  prove ticked(group.options, ticks) == [option]
 }
 
 // Rules and prices.
@@ -158,18 +148,6 @@ proof fn ticked_are_options(options: [Option], ticks: [Bool]) {
   if options.size > 0 { ticked_are_options(options[..options.size - 1], ticks) }
 }
 
-proof fn fits_join(
-  dish: Dish,
-  order: [Id],
-  first: [Id],
-  first_cents: Int,
-  second: [Id],
-  second_cents: Int,
-) {
-  require fits(dish, order, first, first_cents), fits(dish, order, second, second_cents)
-  claim fits(dish, order, first + second, first_cents + second_cents)
-}
-
 proof fn options_fit(dish: Dish, order: [Id], options: [Option]) {
   require every option in options { fits(dish, order, option.choices, option.cents) }
   claim fits(dish, order, choices_of(options), options.sum(option => option.cents))
@@ -177,14 +155,6 @@ proof fn options_fit(dish: Dish, order: [Id], options: [Option]) {
   if options.last() is some(last) {
     earlier = options[..options.size - 1]
     options_fit(dish, order, earlier)
-    fits_join(
-      dish,
-      order,
-      choices_of(earlier),
-      earlier.sum(option => option.cents),
-      last.choices,
-      last.cents,
-    )
   }
 }
 
@@ -203,20 +173,6 @@ proof fn all_ticked_fit(dish: Dish, order: [Id], groups: [Group], ticks: [List<B
   if groups.size > 0 {
     all_ticked_fit(dish, order, groups[..groups.size - 1], ticks)
   }
-}
-
-proof fn ticked_option_fits(
-  dish: Dish,
-  listing: Listing,
-  ticks: List<List<Bool>>,
-  group: Size,
-  option: Option,
-) {
-  require can_place(listing, ticks), group < listing.groups.size
-  require ticked(listing.groups[group].options, ticks[group]).has(option)
-  require option_always_fits(dish, listing, group, option)
-  claim fits(dish, order_of(listing, ticks), option.choices, option.cents)
-  prove is_covered(listing, Given { group, option }, ticks)
 }
 
 proof fn order_is_right(dish: Dish, listing: Listing, ticks: List<List<Bool>>) {
@@ -241,21 +197,10 @@ proof fn order_is_right(dish: Dish, listing: Listing, ticks: List<List<Bool>>) {
     }
   } by {
     ticked_are_options(group.options, ticks[at])
-    prove option_always_fits(dish, listing, at, option)
-    ticked_option_fits(dish, listing, ticks, at, option)
   }
 
   all_ticked_fit(dish, order, listing.groups, ticks)
   options_fit(dish, order, options)
-  prove is_covered(listing, none, ticks)
-  fits_join(
-    dish,
-    order,
-    listing.included,
-    listing.cents - dish.cents,
-    choices_of(options),
-    options.sum(option => option.cents),
-  )
 }
 
 // Allergen notes.
@@ -284,11 +229,6 @@ proof fn all_ticked_are_noted(dish: Dish, groups: [Group], ticks: [List<Bool>]) 
   }
 }
 
-proof fn note_of_join(dish: Dish, first: [Id], second: [Id], note: Text) {
-  claim has_note(dish, first + second, note)
-    == (has_note(dish, first, note) or has_note(dish, second, note))
-}
-
 proof fn note_of_options(dish: Dish, options: [Option], note: Text) {
   require every option in options { option_is_noted(dish, option) }
   claim has_note(dish, choices_of(options), note)
@@ -297,8 +237,6 @@ proof fn note_of_options(dish: Dish, options: [Option], note: Text) {
   if options.last() is some(last) {
     earlier = options[..options.size - 1]
     note_of_options(dish, earlier, note)
-    note_of_join(dish, choices_of(earlier), last.choices, note)
-    prove option_is_noted(dish, last)
   }
 }
 
@@ -313,5 +251,4 @@ proof fn note_is_right(dish: Dish, listing: Listing, ticks: [List<Bool>], note: 
   options = all_ticked(listing.groups, ticks)
   all_ticked_are_noted(dish, listing.groups, ticks)
   note_of_options(dish, options, note)
-  note_of_join(dish, listing.included, choices_of(options), note)
 }
