@@ -37,8 +37,8 @@ fn Conversion.add(edit self, dish: Dish, settings: Settings, edit names: Set<Tex
 
   var listings = List<ListingReport>(), offered = Set<Id>()
   for draft in plan.drafts(dish, whole, settings.limits, edit counter) {
-    name = naming.claim_name(edit names, naming.listing_name(dish, draft.order, draft.asked))
-    built = listing.build(dish, name, draft.order, draft.sections, edit counter)
+    var built = listing.build(dish, draft, edit counter)
+    built.name = naming.claim_name(edit names, built.name)
     if not audit.passes(dish, built, settings.limits.max_options) {
       panic("a listing differs from the old menu, so nothing was written")
     }
@@ -47,7 +47,12 @@ fn Conversion.add(edit self, dish: Dish, settings: Settings, edit names: Set<Tex
     offered.extend(built.choices())
 
     removals = report.removals(draft, settings.max_reported, edit counter)
-    listings.push(ListingReport { name, scope: draft.scope, lost: draft.lost, removals })
+    listings.push(ListingReport {
+      name: built.name,
+      scope: draft.scope,
+      lost: draft.lost,
+      removals,
+    })
   }
 
   var discontinued = List<Id>(), unreachable = List<Id>()

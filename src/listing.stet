@@ -1,21 +1,17 @@
 // Turns an arranged order into a listing, with its names, prices and allergen notes.
 import ./combinations { Counter }
 import ./dish { Dish, Id }
+import ./draft { Draft }
 import ./flat { Group, Listing, Option }
-import ./layout { Plain, Section }
+import ./layout { Plain }
 import ./naming
 import ./partial { Partial }
 import ./pricing
 
-pub fn build(
-  dish: Dish,
-  name: Str,
-  order: Partial,
-  sections: [Section],
-  edit counter: Counter,
-) -> Listing {
+pub fn build(dish: Dish, draft: Draft, edit counter: Counter) -> Listing {
+  order = draft.order
   var included = copy order.chosen, groups = List<Group>()
-  for section in sections {
+  for section in draft.sections {
     match section {
       :plain(plain) => groups += plain_groups(dish, order, plain)
       :combined(combined) => {
@@ -29,6 +25,8 @@ pub fn build(
   groups.retain(group => not group.options.is_empty())
   make_names_distinct(edit groups)
 
+  offered = groups.flat_map(group => group.options.flat_map(each => each.choices))
+  name = naming.listing_name(dish, order, draft.asked, offered)
   base = option(dish, order, included, name)
   Listing {
     name,

@@ -60,8 +60,8 @@ pub fn title(dish: Dish, ids: [Id]) -> Text {
 }
 
 // Names a listing after what sets it apart, as in "Pizza (Large, no Salad)". `asked` has the
-// choices that its dish was split on.
-pub fn listing_name(dish: Dish, scope: Partial, asked: [Id]) -> Text {
+// choices that its dish was split on, and `offered` has those in its groups.
+pub fn listing_name(dish: Dish, scope: Partial, asked: [Id], offered: [Id]) -> Text {
   peers = dish.groups.filter(group => group.parent is none).flat_map(group => group.choices)
   var details = List<Text>()
   if not scope.chosen.is_empty() { details.push(combination(dish, scope.chosen, peers)) }
@@ -70,12 +70,13 @@ pub fn listing_name(dish: Dish, scope: Partial, asked: [Id]) -> Text {
     if asked_here.is_empty() or (group.parent is some(id) and scope.is_ruled_out(id)) { continue }
 
     open = group.choices.filter(id => scope.is_open(id))
+    on_offer = open.filter(id => offered.has(id))
     is_one_of_open = group.max == 1 and scope.has_any(open) == true
     gone =
       (if is_one_of_open { group.choices } else { asked_here }).filter(id => scope.is_ruled_out(id))
     is_full = group.choices.count(id => scope.chosen.has(id)) == group.max
-    if is_one_of_open and open.size <= max(gone.size, max_alternatives) {
-      details.push(alternatives(dish, open, peers))
+    if is_one_of_open and on_offer.size <= max(gone.size, max_alternatives) {
+      details.push(alternatives(dish, on_offer, peers))
     } else if not gone.is_empty() and not is_full {
       details.push("no {alternatives(dish, gone, peers)}")
     }
