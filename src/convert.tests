@@ -144,3 +144,31 @@ test "under any limit, the new menu and the report account for each old order on
 ) {
   compare_with_model(seed, within(max_options, max_listings))
 }
+
+// The audit would panic if the planner ever relied on something that it can't confirm.
+test "dishes too large for the model pass the audit" (
+  seed: u64,
+  max_options: SmallLimit,
+  max_listings: SmallLimit,
+) {
+  source = json.encode_deep(nested.Menu { dishes: [random_dish(seed, 30)] })
+  conversion = convert(source, within(max_options * 3, max_listings)) catch InvalidMenu {
+    message: "Dish: its rules allow no order at all",
+  } {
+    return
+  }
+
+  expect 1 <= conversion.menu.listings.size <= max_listings
+}
+
+test "a listing never takes another dish's name" {
+  source = `
+    {"dishes": [
+      {"name": "Tea (Pot)", "price": 3},
+      {"name": "Tea", "price": 2, "groups": [
+        {"name": "Size", "min": 1, "max": 1, "options": [{"name": "Cup"}, {"name": "Pot"}]}]}]}
+    `
+
+  expect convert(source, within(1, 2)).menu.listings.map(listing => listing.name)
+    == ["Tea (Pot)", "Tea (Cup)", "Tea (Pot) #2"]
+}

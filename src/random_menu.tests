@@ -9,10 +9,10 @@ const allergens: List<Text> = ["milk", "egg", "soy"]
 // `option_names` has those of each group so far, by its path.
 type Maker { rng: random.Rng, room: Int, option_names: Map<Text, List<Text>> }
 
-pub fn random_dish(seed: u64) -> MenuDish {
-  var maker = Maker { rng: random.new(seed), room: 12, option_names: Map() }
-  var groups = maker.groups("", maker.rng.between(1, 4))
-  maker.add_conditions(edit groups, "", maker.rng.float() * 0.4)
+pub fn random_dish(seed: u64, max_choices: Int = 12) -> MenuDish {
+  var maker = Maker { rng: random.new(seed), room: max_choices, option_names: Map() }
+  var groups = maker.groups("", maker.rng.between(1, max_choices / 3))
+  maker.add_conditions(edit groups, "", maker.rng.float() * 5.0 / F64(max_choices))
   MenuDish { name: "Dish", price: maker.price(), allergens: ["wheat"], groups }
 }
 
