@@ -1,4 +1,5 @@
 // These tests run the real main on a simulated machine.
+import json
 import server/scenarios { CommandResult, check_all_or_nothing, read_file, run_command, write_file }
 
 const tea = `{"dishes": [{"name": "Tea", "price": 2}]}`
@@ -20,6 +21,8 @@ const flat_tea = `
 
 const tea_report =
   "Tea: 1 listing, 1 order, none lost\n1 dish became 1 listing. No orders were lost.\n"
+
+const family: [u8] = embed "../examples/family.json"
 
 fn with_tool(scene: fn()) {
   scenarios.run(main, autostart: false, files: [("tea.json", tea)], scene)
@@ -74,4 +77,37 @@ test "no menu is written if its report can't be" with scenarios {
 
 test "whatever fails, the new menu is saved whole or not at all" with scenarios {
   with_tool(() => check_all_or_nothing("tea.json -o new.json"))
+}
+
+test "the family restaurant's menu converts without loss" with scenarios {
+  with_tool(() => {
+    write_file("family.json", family)
+    run = run_command("family.json")
+    expect run.stderr.lines() == [
+      "Pizza: 3 listings, 120 orders, none lost",
+      "Burger: 1 listing, 16 orders, none lost",
+      "Lemonade: 1 listing, 1 order, none lost",
+      "3 dishes became 5 listings. No orders were lost.",
+    ]
+
+    listings = json.parse(run.stdout).at("listings").tree()
+    expect listings.root().item(2).at("name").text() == "Pizza (Large)"
+    expect listings.root().item(3).at("description").text() == "Beef in a toasted bun"
+    expect listings.root().item(3).at("groups").item(0).at("options").item(1).json()
+      == `{"name":"Salad (Ranch)","price":1.00,"allergens":["celery","milk","egg"],`
+        + `"choices":["Side > Salad","Side > Salad > Dressing > Ranch"]}`
+  })
+}
+
+test "a tight limit on the family restaurant's menu is reported" with scenarios {
+  with_tool(() => {
+    write_file("family.json", family)
+    expect run_command("family.json --max-options 3").stderr.lines()[0]
+      == "Pizza: 6 listings, 120 orders, none lost"
+    expect run_command("family.json --max-options 3 --max-listings 3").stderr.lines()[..3] == [
+      "Pizza: 3 listings, 24 of 120 orders can no longer be placed",
+      "  Pizza (Small) loses 6 orders:",
+      "    - any with more than 1 of these from Toppings: Ham, Anchovies",
+    ]
+  })
 }

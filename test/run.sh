@@ -20,6 +20,16 @@ expect_text() {
 
 echo '{"dishes": [{"name": "Tea", "price": 2}]}' > tea.json
 expect_exit 0 "$PROGRAM" tea.json
+expect_text out '"price": 2.00'
+expect_text err 'No orders were lost.'
+
+# The old menu is recognized through a link too.
+ln -s tea.json link.json
+expect_exit 2 "$PROGRAM" tea.json --out link.json
+expect_text tea.json '"dishes"'
+
+echo '{"dishes": [' > cut.json
+expect_exit 1 "$PROGRAM" cut.json
 
 expect_exit 2 "$PROGRAM" missing
 expect_text err 'no such file or folder'
