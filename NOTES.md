@@ -17,3 +17,24 @@
 5. Every order that can no longer be placed is in the report, and the report names no other.
 6. There is only one way to place each order.
 7. A run never overwrites the old menu, and never writes a new menu without its report.
+
+## Other rules
+- Losing fewer orders comes before tidiness, and every order counts the same, however unlikely. If
+  some must be lost anyway, a more cluttered plan has to save over 1% of those lost or those kept.
+- The tidier menu has the lower score, at 1 for a plain option, 2 for a combined one and 6 for a
+  listing.
+- A "pick several" group that's too long becomes "Toppings (1 of 2)" and so on, with its minimum and
+  maximum shared out. A "pick one" group that's too long is divided among listings, and loses its
+  last options if those run out.
+- If a combined group is still too long, it keeps the simplest combination for each choice, and then
+  the simplest others. But if more orders survive that way, an awkward extra is withdrawn instead, or
+  "up to 3 toppings" becomes three picks of one from different toppings.
+- Choosing nothing in an optional group doesn't count toward the limit.
+- A choice that every order of a listing has is in that listing's name, and isn't asked again unless
+  its price still depends on another.
+- A name that would be repeated in the new menu gets "#2", "#3" and so on.
+- The report's reasons for one listing may overlap. Its totals count each order once.
+- A choice that the old menu never allowed is left out, and the report says so. A dish with no
+  possible order is an error, as are a repeated name and a condition on the option itself.
+- Names and allergen notes are compared exactly as they're spelled.
+- Prices have at most two decimal places. A `max` above the number of options means any number.
