@@ -7,12 +7,12 @@
 import ./dish { Choice, Dish, Id, Rule, SpecialPrice }
 import ./flat { Group, Listing, Option }
 import ./meaning {
-  all_ticked, can_place, choice_price, choices_of, fills, first_price, has_note, keeps_notes,
-  keeps_rules_and_prices, meets, new_price, new_warns, number_among, obeys, old_price, old_warns,
-  order_of, ticked, was_allowed,
+  all_ticked, can_be_ordered, can_pick, can_place, choice_price, choices_of, fills, first_price,
+  has_note, keeps_notes, keeps_rules_and_prices, meets, new_price, new_warns, number_among, obeys,
+  old_price, old_warns, order_of, ticked, was_allowed,
 }
 
-part proofs/audit
+part proofs/audit, proofs/filling
 
 data Range { low: Int, high: Int }
 
@@ -21,7 +21,7 @@ data Given { group: Size, option: Option }
 
 pub fn passes(dish: Dish, listing: Listing, max_options: Int) -> Bool {
   claim if result {
-    keeps_rules_and_prices(dish, listing) and keeps_notes(dish, listing)
+    keeps_rules_and_prices(dish, listing) and keeps_notes(dish, listing) and can_be_ordered(listing)
   }
 
   claim if result {
@@ -29,9 +29,20 @@ pub fn passes(dish: Dish, listing: Listing, max_options: Int) -> Bool {
   }
 
   listing.groups.all(group => group.options.size <= max_options)
+    and can_fill_groups(listing)
     and has_only_old_orders(dish, listing)
     and has_right_notes(dish, listing)
 }
+
+fn can_fill_groups(listing: Listing) -> Bool {
+  claim if result { can_be_ordered(listing) }
+
+  if not listing.groups.all(has_sound_bounds) { return false }
+  proof listing_can_be_ordered(listing)
+  true
+}
+
+fn has_sound_bounds(group: Group) -> Bool { max(group.min, 1) <= group.max <= group.options.size }
 
 fn has_only_old_orders(dish: Dish, listing: Listing) -> Bool {
   claim if result { keeps_rules_and_prices(dish, listing) }

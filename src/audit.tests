@@ -60,3 +60,13 @@ test "a missing or an extra allergen note fails" {
   expect not passes_after(listing => listing.groups[1].options[1].allergens = ["celery"])
   expect not passes_after(listing => listing.allergens = ["milk"])
 }
+
+test "a group that can't be filled, or whose options can't be picked, fails" {
+  expect not passes_after(listing => listing.groups[1].options = [])
+  expect not passes_after(listing => listing.groups[0].min = 3)
+  expect not passes_after(listing => listing.groups[0].max = 0)
+  expect not passes_after(listing => {
+    listing.groups[0].min = 2
+    _ = listing.groups[0].options.pop()
+  })
+}

@@ -45,6 +45,7 @@ pub fn Menu.new() -> Menu { Menu { listings: [] } }
 
 pub fn Menu.add(edit self, dish: Dish, listing: Listing) {
   proved require meaning.keeps_rules_and_prices(dish, listing), meaning.keeps_notes(dish, listing)
+  proved require meaning.can_be_ordered(listing)
 
   @listings.push(MenuListing {
     name: listing.name,

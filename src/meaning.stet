@@ -111,3 +111,17 @@ pub spec fn keeps_notes(dish: Dish, listing: Listing) -> Bool {
     }
   }
 }
+
+// Without this, a listing that allows no order would keep the other promises.
+pub spec fn can_be_ordered(listing: Listing) -> Bool {
+  (any ticks: List<List<Bool>> { can_place(listing, ticks) })
+    and every at, group in listing.groups {
+      every option in group.options { can_pick(listing, at, option) }
+    }
+}
+
+pub spec fn can_pick(listing: Listing, group: Int, option: Option) -> Bool {
+  0 <= group < listing.groups.size and any ticks: List<List<Bool>> {
+    can_place(listing, ticks) and ticked(listing.groups[group].options, ticks[group]).has(option)
+  }
+}
