@@ -8,8 +8,8 @@ import ./dish { Choice, Dish, Id, Rule, SpecialPrice }
 import ./flat { Group, Listing, Option }
 import ./meaning {
   all_ticked, can_be_ordered, can_pick, can_place, choice_price, choices_of, fills, first_price,
-  has_note, keeps_notes, keeps_rules_and_prices, meets, new_price, new_warns, number_among, obeys,
-  old_price, old_warns, order_of, ticked, was_allowed,
+  has_note, keeps_notes, keeps_promises, keeps_rules_and_prices, meets, new_price, new_warns,
+  number_among, obeys, old_price, old_warns, order_of, ticked, was_allowed,
 }
 
 part proofs/audit, proofs/filling
@@ -20,10 +20,7 @@ data Range { low: Int, high: Int }
 data Given { group: Size, option: Option }
 
 pub fn passes(dish: Dish, listing: Listing, max_options: Int) -> Bool {
-  claim if result {
-    keeps_rules_and_prices(dish, listing) and keeps_notes(dish, listing) and can_be_ordered(listing)
-  }
-
+  claim if result { keeps_promises(dish, listing) }
   claim if result {
     every group in listing.groups { group.options.size <= max_options }
   }

@@ -43,11 +43,16 @@ pub data MenuOption is Json { name: Text, price: Money, allergens: List<Text>, c
 
 pub fn Menu.new() -> Menu { Menu { listings: [] } }
 
-pub fn Menu.add(edit self, dish: Dish, listing: Listing) {
-  proved require meaning.keeps_rules_and_prices(dish, listing), meaning.keeps_notes(dish, listing)
-  proved require meaning.can_be_ordered(listing)
+// Adds all of a dish's listings.
+pub fn Menu.add(edit self, dish: Dish, listings: [Listing]) {
+  proved require every listing in listings { meaning.keeps_promises(dish, listing) }
+  proved require meaning.place_each_order_once(listings)
 
-  @listings.push(MenuListing {
+  @listings += listings.map(listing => written_listing(dish, listing))
+}
+
+fn written_listing(dish: Dish, listing: Listing) -> MenuListing {
+  MenuListing {
     name: listing.name,
     dish: dish.name,
     description: dish.description,
@@ -60,7 +65,7 @@ pub fn Menu.add(edit self, dish: Dish, listing: Listing) {
       max: group.max,
       options: group.options.map(option => written_option(dish, option)),
     }),
-  })
+  }
 }
 
 fn written_option(dish: Dish, option: Option) -> MenuOption {

@@ -95,6 +95,10 @@ pub spec fn new_warns(listing: Listing, ticks: [List<Bool>], note: Text) -> Bool
 
 // The promises about one listing, for every way of ticking it.
 
+pub spec fn keeps_promises(dish: Dish, listing: Listing) -> Bool {
+  keeps_rules_and_prices(dish, listing) and keeps_notes(dish, listing) and can_be_ordered(listing)
+}
+
 pub spec fn keeps_rules_and_prices(dish: Dish, listing: Listing) -> Bool {
   every ticks: List<List<Bool>> {
     if can_place(listing, ticks) {
@@ -123,5 +127,54 @@ pub spec fn can_be_ordered(listing: Listing) -> Bool {
 pub spec fn can_pick(listing: Listing, group: Int, option: Option) -> Bool {
   0 <= group < listing.groups.size and any ticks: List<List<Bool>> {
     can_place(listing, ticks) and ticked(listing.groups[group].options, ticks[group]).has(option)
+  }
+}
+
+// The promises about a dish's listings together.
+
+pub spec fn is_same_order(first: [Id], second: [Id]) -> Bool {
+  every id: Id { first.has(id) == second.has(id) }
+}
+
+pub spec fn is_ticked(ticks: [List<Bool>], group: Int, option: Int) -> Bool {
+  0 <= group < ticks.size and ticks[group].get(option) == true
+}
+
+pub spec fn tick_the_same(listing: Listing, first: [List<Bool>], second: [List<Bool>]) -> Bool {
+  every at, group in listing.groups {
+    every option in 0..group.options.size {
+      is_ticked(first, at, option) == is_ticked(second, at, option)
+    }
+  }
+}
+
+pub spec fn has_one_way(listing: Listing) -> Bool {
+  every first: List<List<Bool>> {
+    every second: List<List<Bool>> {
+      if place_same_order(listing, first, listing, second) { tick_the_same(listing, first, second) }
+    }
+  }
+}
+
+pub spec fn share_no_order(one: Listing, other: Listing) -> Bool {
+  every first: List<List<Bool>> {
+    every second: List<List<Bool>> { not place_same_order(one, first, other, second) }
+  }
+}
+
+pub spec fn place_same_order(
+  one: Listing,
+  first: [List<Bool>],
+  other: Listing,
+  second: [List<Bool>],
+) -> Bool {
+  can_place(one, first)
+    and can_place(other, second)
+    and is_same_order(order_of(one, first), order_of(other, second))
+}
+
+pub spec fn place_each_order_once(listings: [Listing]) -> Bool {
+  every at, listing in listings {
+    has_one_way(listing) and every earlier in 0..at { share_no_order(listings[earlier], listing) }
   }
 }
