@@ -20,7 +20,7 @@ pub data Conversion { menu: flat.Menu, reports: List<DishReport> }
 pub fn convert(source: [u8], settings: Settings) -> Conversion {
   var conversion = Conversion { menu: flat.Menu(), reports: [] }
   var names = Set<Text>()
-  for dish in nested.read(source) { conversion.add(dish, settings, edit names) }
+  for dish in nested.read(nested.parse(source)) { conversion.add(dish, settings, edit names) }
   conversion
 }
 

@@ -20,6 +20,7 @@ pub data Group { name: Text, path: Text, parent: Id?, choices: List<Id>, min: Si
 
 pub data Choice {
   name: Text,
+  path: Text,  // its full name, such as "Side > Salad > Dressing > Ranch"
   group: Size,
   allergens: List<Text>,
   special_prices: List<SpecialPrice>,  // the first that applies is charged
@@ -35,8 +36,4 @@ pub data Rule { trigger: Id?, among: List<Id>, min: Size, max: Size }
 
 pub fn join_path(outer: Str, name: Str) -> Text { "{outer} > {name}" }
 
-// Returns a choice's full name, such as "Side > Salad > Dressing > Ranch".
-pub fn Dish.path(self, id: Id) -> Text {
-  choice = @choices[id]
-  join_path(@groups[choice.group].path, choice.name)
-}
+pub fn Dish.path(self, id: Id) -> Text { @choices[id].path }

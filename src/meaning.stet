@@ -4,6 +4,11 @@ import ./flat { Group, Listing, Option }
 
 // On the old menu, an order is a list of choices.
 
+// The same order, as the files have it.
+pub spec fn paths_of(dish: Dish, order: [Id]) -> [Text] {
+  order.map(id => if id < dish.choices.size { dish.choices[id].path } else { "" })
+}
+
 pub spec fn number_among(order: [Id], among: [Id]) -> Int { order.count(id => among.has(id)) }
 
 pub spec fn obeys(order: [Id], rule: Rule) -> Bool {

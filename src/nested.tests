@@ -7,7 +7,7 @@ fn with_options(options: Str) -> Text {
 }
 
 fn refusal(source: Str) -> Text {
-  _ = read(source) catch e { return e.message }
+  _ = read(parse(source)) catch e { return e.message }
   "accepted"
 }
 
@@ -19,7 +19,7 @@ test "nesting and conditions become rules" {
       {"name": "Dressing", "min": 1, "max": 5, "options": [{"name": "Ranch"}]}]}
     `
 
-  dish = read(with_options(options))[0]
+  dish = read(parse(with_options(options)))[0]
   expect dish.cents == 950
   expect dish.path(2) == "Extras > Salad > Dressing > Ranch"
   expect dish.choices[0].special_prices == [SpecialPrice { needs: [[2]], cents: 75 }]

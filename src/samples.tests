@@ -8,7 +8,7 @@ pub fn menu_with(groups: Str) -> Text {
   `{"dishes": [{"name": "Pizza", "price": 10, "groups": [` + groups + "]}]}"
 }
 
-pub fn dish_with(groups: Str) -> Dish { nested.read(menu_with(groups))[0] }
+pub fn dish_with(groups: Str) -> Dish { nested.read(nested.parse(menu_with(groups)))[0] }
 
 // Each option is a name, which may be followed by a bar and more of its fields.
 pub fn group(name: Str, least: Int, most: Int, options: [Str]) -> Text {
