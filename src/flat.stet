@@ -2,6 +2,10 @@
 import json { Json }
 import ./dish { Dish, Id, Money }
 import ./meaning
+import ./nested { MenuDish }
+import ./promises
+
+part proofs/flat
 
 // `included` has the old menu's choices that come with every order of the listing.
 pub data Listing {
@@ -47,11 +51,15 @@ pub fn Menu.new() -> Menu { Menu { listings: [] } }
 pub fn Menu.add(edit self, dish: Dish, listings: [Listing]) {
   proved require every listing in listings { meaning.keeps_promises(dish, listing) }
   proved require meaning.place_each_order_once(listings)
+  claim (old @listings).is_prefix_of(@listings)
+  claim are_written_as(@listings[old @listings.size..], dish, listings)
 
   @listings += listings.map(listing => written_listing(dish, listing))
 }
 
 fn written_listing(dish: Dish, listing: Listing) -> MenuListing {
+  claim is_written_as(result, dish, listing)
+
   MenuListing {
     name: listing.name,
     dish: dish.name,
@@ -77,4 +85,42 @@ fn written_option(dish: Dish, option: Option) -> MenuOption {
   }
 }
 
-pub fn Menu.to_json(self) -> Text { json.pretty(json.encode(self)) + "\n" }
+pub fn Menu.to_json(self) -> Text {
+  claim json.means(result, self)
+
+  json.pretty(json.encode(self)) + "\n"
+}
+
+// What the audit found about a dish's listings is true of the two menus as they're written.
+pub proof fn writing_keeps_promises(
+  source: MenuDish,
+  dish: Dish,
+  listings: [Listing],
+  written: [MenuListing],
+  max_options: Int,
+) {
+  require nested.is_read_from(dish, source), are_written_as(written, dish, listings)
+  require listings.size > 0, meaning.place_each_order_once(listings)
+  require every listing in listings {
+    meaning.keeps_promises(dish, listing) and meaning.is_within(listing, max_options)
+  }
+
+  claim promises.keeps_dish(source, written, max_options)
+  claim every listing in written { listing.dish == source.name }
+
+  prove every at, listing in written {
+    promises.has_only_old_orders(source, listing)
+      and promises.can_be_ordered(listing)
+      and promises.has_one_way(listing)
+  } by {
+    orders_are_kept(source, dish, listings[at], listing)
+    can_still_be_ordered(dish, listings[at], listing)
+    still_has_one_way(dish, listings[at], listing)
+  }
+
+  prove every at, listing in written {
+    every earlier in 0..at { promises.share_no_order(written[earlier], listing) }
+  } by {
+    still_share_no_order(dish, listings[earlier], written[earlier], listings[at], listing)
+  }
+}

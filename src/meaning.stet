@@ -104,6 +104,10 @@ pub spec fn keeps_promises(dish: Dish, listing: Listing) -> Bool {
   keeps_rules_and_prices(dish, listing) and keeps_notes(dish, listing) and can_be_ordered(listing)
 }
 
+pub spec fn is_within(listing: Listing, max_options: Int) -> Bool {
+  every group in listing.groups { group.options.size <= max_options }
+}
+
 pub spec fn keeps_rules_and_prices(dish: Dish, listing: Listing) -> Bool {
   every ticks: List<List<Bool>> {
     if can_place(listing, ticks) {

@@ -1,5 +1,7 @@
-// What the menus mean as they're written in JSON. None of this runs, and it uses none of the
-// converter's code.
+// What the menus mean as they're written in JSON, and what the new one promises about the old. None
+// of this runs, and it uses none of the converter's code.
+import json
+import ./flat { MenuListing }
 import ./nested { Condition, MenuDish, MenuGroup, MenuOption, MenuPrice }
 
 // An order is a list of paths, such as "Side > Salad".
@@ -94,5 +96,134 @@ pub spec fn old_price(dish: MenuDish, order: [Text]) -> Int {
 pub spec fn old_warns(dish: MenuDish, order: [Text], note: Text) -> Bool {
   (any own in dish.allergens { own == note }) or any entry in dish_entries(dish) {
     has(order, entry.path) and any own in entry.option.allergens { own == note }
+  }
+}
+
+// The new menu. A customer ticks options, and `ticks[g][i]` is for option i of group g.
+
+pub spec fn ticked(options: [flat.MenuOption], ticks: [Bool]) -> [flat.MenuOption] {
+  last = options.last() else return []
+  at = options.size - 1
+  earlier = ticked(options[..at], ticks)
+  if ticks.get(at) == true { earlier + [last] } else { earlier }
+}
+
+pub spec fn all_ticked(groups: [flat.MenuGroup], ticks: [List<Bool>]) -> [flat.MenuOption] {
+  last = groups.last() else return []
+  at = groups.size - 1
+  earlier = all_ticked(groups[..at], ticks)
+  if at < ticks.size { earlier + ticked(last.options, ticks[at]) } else { earlier }
+}
+
+pub spec fn can_place(listing: MenuListing, ticks: [List<Bool>]) -> Bool {
+  ticks.size == listing.groups.size and every at, group in listing.groups {
+    group.min <= ticked(group.options, ticks[at]).size <= group.max
+  }
+}
+
+// The order that the kitchen makes for these ticks.
+pub spec fn order_of(listing: MenuListing, ticks: [List<Bool>]) -> [Text] {
+  listing.choices + all_ticked(listing.groups, ticks).flat_map(option => option.choices)
+}
+
+pub spec fn new_price(listing: MenuListing, ticks: [List<Bool>]) -> Int {
+  listing.price.units + all_ticked(listing.groups, ticks).sum(option => option.price.units)
+}
+
+pub spec fn new_warns(listing: MenuListing, ticks: [List<Bool>], note: Text) -> Bool {
+  listing.allergens.has(note)
+    or any option in all_ticked(listing.groups, ticks) { option.allergens.has(note) }
+}
+
+// The promises.
+
+pub spec fn keeps_order(dish: MenuDish, listing: MenuListing, ticks: [List<Bool>]) -> Bool {
+  order = order_of(listing, ticks)
+  was_allowed(dish, order)
+    and new_price(listing, ticks) == old_price(dish, order)
+    and every note: Text {
+      new_warns(listing, ticks, note) == old_warns(dish, order, note)
+    }
+}
+
+pub spec fn has_only_old_orders(dish: MenuDish, listing: MenuListing) -> Bool {
+  every ticks: List<List<Bool>> {
+    if can_place(listing, ticks) { keeps_order(dish, listing, ticks) }
+  }
+}
+
+pub spec fn can_pick(listing: MenuListing, group: Int, option: flat.MenuOption) -> Bool {
+  0 <= group < listing.groups.size and any ticks: List<List<Bool>> {
+    can_place(listing, ticks) and ticked(listing.groups[group].options, ticks[group]).has(option)
+  }
+}
+
+pub spec fn can_be_ordered(listing: MenuListing) -> Bool {
+  (any ticks: List<List<Bool>> { can_place(listing, ticks) })
+    and every at, group in listing.groups {
+      every option in group.options { can_pick(listing, at, option) }
+    }
+}
+
+pub spec fn place_same_order(
+  one: MenuListing,
+  first: [List<Bool>],
+  other: MenuListing,
+  second: [List<Bool>],
+) -> Bool {
+  can_place(one, first) and can_place(other, second) and every path: Text {
+    order_of(one, first).has(path) == order_of(other, second).has(path)
+  }
+}
+
+pub spec fn has_one_way(listing: MenuListing) -> Bool {
+  every first: List<List<Bool>> {
+    every second: List<List<Bool>> {
+      if place_same_order(listing, first, listing, second) {
+        every at, group in listing.groups {
+          every option in 0..group.options.size {
+            (first[at].get(option) == true) == (second[at].get(option) == true)
+          }
+        }
+      }
+    }
+  }
+}
+
+pub spec fn share_no_order(one: MenuListing, other: MenuListing) -> Bool {
+  every first: List<List<Bool>> {
+    every second: List<List<Bool>> { not place_same_order(one, first, other, second) }
+  }
+}
+
+pub spec fn keeps_dish(dish: MenuDish, listings: [MenuListing], max_options: Int) -> Bool {
+  opaque
+
+  listings.size > 0 and every at, listing in listings {
+    listing.description == dish.description
+      and has_only_old_orders(dish, listing)
+      and (every group in listing.groups { group.options.size <= max_options })
+      and can_be_ordered(listing)
+      and has_one_way(listing)
+      and every earlier in 0..at { share_no_order(listings[earlier], listing) }
+  }
+}
+
+pub spec fn listings_of(dish: MenuDish, listings: [MenuListing]) -> [MenuListing] {
+  listings.filter(listing => listing.dish == dish.name)
+}
+
+pub spec fn keeps_menu(dishes: [MenuDish], listings: [MenuListing], max_options: Int) -> Bool {
+  (every listing in listings {
+    any dish in dishes { listing.dish == dish.name }
+  }) and every dish in dishes { keeps_dish(dish, listings_of(dish, listings), max_options) }
+}
+
+// `source` and `output` are the contents of the two files.
+pub spec fn is_flattened(source: [u8], output: [u8], max_options: Int) -> Bool {
+  any old_menu: nested.Menu {
+    json.means_strictly(json.unmarked(source), old_menu) and any new_menu: flat.Menu {
+      json.means(output, new_menu) and keeps_menu(old_menu.dishes, new_menu.listings, max_options)
+    }
   }
 }
