@@ -2,30 +2,79 @@
 import ./audit
 import ./combinations { Counter }
 import ./dish { Dish, Id }
-import ./flat { Listing }
+import ./flat { Listing, MenuListing }
 import ./layout { Limit, Limits }
 import ./listing
+import ./meaning
 import ./naming
-import ./nested { InvalidMenu }
+import ./nested { InvalidMenu, MenuDish }
 import ./overlap
 import ./partial
 import ./plan
+import ./promises
 import ./report { DishReport, ListingReport }
+
+part proofs/convert
 
 // `max_reported` is how many of a group's removed combinations the report spells out.
 pub data Settings { limits: Limits, max_reported: Limit }
 
 pub data Conversion { menu: flat.Menu, reports: List<DishReport> }
 
+// All that one dish becomes.
+data Flattened { listings: List<Listing>, report: DishReport }
+
 pub fn convert(source: [u8], settings: Settings) -> Conversion {
-  var conversion = Conversion { menu: flat.Menu(), reports: [] }
-  var names = Set<Text>()
-  for dish in nested.read(nested.parse(source)) { conversion.add(dish, settings, edit names) }
-  conversion
+  claim if succeeds {
+    promises.is_flattened(source, result.menu, settings.limits.max_options)
+  }
+
+  old_menu = nested.parse(source)
+  dishes = nested.read(old_menu)
+  max_options = settings.limits.max_options
+  var menu = flat.Menu(), reports = List<DishReport>(), names = Set<Text>()
+  for at, dish in dishes {
+    invariant promises.keeps_menu(old_menu.dishes[..at], menu.listings, max_options)
+
+    flattened = flatten(dish, settings, edit names)
+    verify(dish, flattened, max_options)
+
+    spec earlier = menu.listings
+    menu.add(dish, flattened.listings)
+    spec added = menu.listings[earlier.size..]
+    proof flat.writing_keeps_promises(
+      old_menu.dishes[at],
+      dish,
+      flattened.listings,
+      added,
+      max_options,
+    )
+    proof one_more_dish(old_menu.dishes, at, earlier, added, max_options)
+    reports.push(flattened.report)
+  }
+
+  Conversion { menu, reports }
+}
+
+// Nothing that `flatten` makes is trusted until it has come through here.
+fn verify(dish: Dish, flattened: Flattened, max_options: Limit) {
+  claim flattened.listings.size > 0 and meaning.place_each_order_once(flattened.listings)
+  claim every each in flattened.listings {
+    meaning.keeps_promises(dish, each) and meaning.is_within(each, max_options)
+  }
+
+  listings = flattened.listings
+  if listings.is_empty() or not listings.all(each => audit.passes(dish, each, max_options)) {
+    panic("a listing differs from the old menu, so nothing was written")
+  }
+
+  if not overlap.is_ruled_out(listings) {
+    panic("an order could be placed in two ways, so nothing was written")
+  }
 }
 
 // `names` has those of the listings so far.
-fn Conversion.add(edit self, dish: Dish, settings: Settings, edit names: Set<Text>) {
+fn flatten(dish: Dish, settings: Settings, edit names: Set<Text>) -> Flattened {
   var counter = Counter()
   impossible = InvalidMenu { message: "{dish.name}: its rules allow no order at all" }
   whole = partial.of_dish(dish) else fail impossible
@@ -50,32 +99,8 @@ fn Conversion.add(edit self, dish: Dish, settings: Settings, edit names: Set<Tex
     if was_possible { discontinued.push(id) } else { unreachable.push(id) }
   }
 
-  dish_report = DishReport { dish, old_count, listings: reports, discontinued, unreachable }
-  @record(dish, listings, dish_report, settings.limits.max_options)
-}
-
-// Checks a dish's listings, and only then takes them and their report.
-fn Conversion.record(
-  edit self,
-  dish: Dish,
-  listings: [Listing],
-  dish_report: DishReport,
-  max_options: Limit,
-) {
-  claim before flat.Menu.add(_, _, added) {
-    every each in added {
-      every group in each.groups { group.options.size <= max_options }
-    }
+  Flattened {
+    listings,
+    report: DishReport { dish, old_count, listings: reports, discontinued, unreachable },
   }
-
-  if not listings.all(each => audit.passes(dish, each, max_options)) {
-    panic("a listing differs from the old menu, so nothing was written")
-  }
-
-  if not overlap.is_ruled_out(listings) {
-    panic("an order could be placed in two ways, so nothing was written")
-  }
-
-  @menu.add(dish, listings)
-  @reports.push(dish_report)
 }

@@ -1,10 +1,18 @@
 // The command itself. Only this module touches files and streams.
 import cli
 import io
+import json
 import system
 import ./convert { Settings }
+import ./flat
 import ./layout { Limit, Limits }
+import ./promises
 import ./report
+
+// The claims on `run` are about these two functions, and nothing else can change a file.
+claim never uses files except [files.read, write_report, write_menu]
+claim never uses write_report except [run]
+claim never uses write_menu except [run]
 
 // Converts a menu with nested choices into a flat one, and reports the orders that it loses.
 data Options {
@@ -31,8 +39,27 @@ table Problem  | exit_code: u8 {
 data Failure { problem: Problem, message: Text }
 
 fn run(options: Options) {
+  // The new menu keeps its promises about the file that was read.
+  claim before write_menu(file, text) {
+    file == options.out and any io.read(path, _) returned source {
+      path == options.menu.path() and any menu: flat.Menu {
+        json.means(text, menu) and promises.is_flattened(source, menu, options.max_options)
+      }
+    }
+  }
+
   // Nobody gets a new menu without being told what it loses.
   claim before write_menu(_, _) { write_report returned _ }
+  claim if succeeds { write_menu returned _ }
+
+  // Neither output replaces the old menu, and the new menu doesn't replace its report.
+  claim before write_report(file, _) { refuse_same_file(options.menu, file, _) returned _ }
+  claim before write_menu(file, _) { refuse_same_file(options.menu, file, _) returned _ }
+  claim before write_menu(file, _) {
+    after write_report(report_file, _) returned _ {
+      refuse_same_file(report_file, file, _) returned _
+    }
+  }
 
   source = io.read(options.menu.path()) catch e {
     fail Failure { problem: :bad_argument, message: "{e}" }
@@ -62,6 +89,10 @@ fn refuse_shared_output(options: Options) {
 }
 
 fn refuse_same_file(first: cli.File?, second: cli.File?, message: Str) {
+  claim if succeeds and first is some(one) and second is some(other) {
+    io.is_same_file(one.path(), other.path()) returned false
+  }
+
   (some(one), some(other)) = (first, second) else return
   is_same = io.is_same_file(one.path(), other.path()) catch e {
     fail Failure { problem: :bad_argument, message: "{e}" }
@@ -71,6 +102,12 @@ fn refuse_same_file(first: cli.File?, second: cli.File?, message: Str) {
 }
 
 fn write_report(file: cli.File?, text: Str) {
+  claim never uses files except [io.save_or_print]
+  claim before io.save_or_print(path, _) { path == file?.path() }
+  claim if succeeds {
+    io.save_or_print returned _ or Stderr.write(text) returned :done
+  }
+
   if file is some(named) {
     io.save_or_print(named.path(), add => add(text)) catch e {
       fail Failure { problem: :lost_output, message: "can't write the report: {e}" }
@@ -81,6 +118,10 @@ fn write_report(file: cli.File?, text: Str) {
 }
 
 fn write_menu(file: cli.File?, text: Str) {
+  claim never uses files except [io.save_or_print]
+  claim before io.save_or_print(path, _) { path == file?.path() }
+  claim if succeeds { io.save_or_print returned _ }
+
   io.save_or_print(file?.path(), add => add(text)) catch e {
     fail Failure { problem: :lost_output, message: "can't write the new menu: {e}" }
   }

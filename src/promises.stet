@@ -219,11 +219,10 @@ pub spec fn keeps_menu(dishes: [MenuDish], listings: [MenuListing], max_options:
   }) and every dish in dishes { keeps_dish(dish, listings_of(dish, listings), max_options) }
 }
 
-// `source` and `output` are the contents of the two files.
-pub spec fn is_flattened(source: [u8], output: [u8], max_options: Int) -> Bool {
+// `source` is the contents of the old menu's file.
+pub spec fn is_flattened(source: [u8], new_menu: flat.Menu, max_options: Int) -> Bool {
   any old_menu: nested.Menu {
-    json.means_strictly(json.unmarked(source), old_menu) and any new_menu: flat.Menu {
-      json.means(output, new_menu) and keeps_menu(old_menu.dishes, new_menu.listings, max_options)
-    }
+    json.means_strictly(json.unmarked(source), old_menu)
+      and keeps_menu(old_menu.dishes, new_menu.listings, max_options)
   }
 }
