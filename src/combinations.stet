@@ -4,6 +4,8 @@ import big { Nat }
 import ./dish { Id }
 import ./partial { Partial }
 
+part proofs/combinations
+
 // `fewest` is the number of choices in the smallest combination, if there is one.
 data Tally { count: Nat, fewest: Size }
 
@@ -14,10 +16,32 @@ pub fn Counter.new() -> Counter { Counter { known: Map() } }
 
 pub fn nat(n: Size) -> Nat { Nat.from_u64(u64(n)) }
 
+// Pascal's triangle.
+spec fn subsets(size: Int, picked: Int) -> Int {
+  claim (result > 0) == (picked == 0 or 0 < picked <= size) and result >= 0
+
+  if picked == 0 { return 1 }
+  if picked < 0 or size <= 0 { return 0 }
+  subsets(size - 1, picked - 1) + subsets(size - 1, picked)
+}
+
+spec fn subsets_between(size: Int, least: Int, most: Int) -> Int {
+  decreases most - least + 1
+  claim result >= 0 and (result > 0 or not (0 <= least <= most <= size))
+
+  if most < least { 0 } else { subsets_between(size, least, most - 1) + subsets(size, most) }
+}
+
 // Returns the number of ways to pick from `least` to `most` of `size` things.
 pub fn ways_to_pick(size: Size, least: Size, most: Size) -> Nat {
+  claim result.value() == subsets_between(size, least, min(most, size))
+
   var total = nat(0), ways = nat(1)
-  for picked in 0..=min(most, size) {
+  for picked in 0..min(most, size) + 1 {
+    invariant ways.value() == subsets(size, picked)
+    invariant total.value() == subsets_between(size, least, picked - 1)
+
+    proof next_subsets(size, picked)
     if picked >= least { total = total.add(ways) }
     next = ways.mul(nat(size - picked)).div_rem(nat(picked + 1)) else panic("the divisor is over 0")
     ways = next.quotient

@@ -13,6 +13,7 @@ import ./partial
 import ./plan
 import ./promises
 import ./report { DishReport, ListingReport }
+import ./totals
 
 part proofs/convert
 
@@ -22,7 +23,7 @@ pub data Settings { limits: Limits, max_reported: Limit }
 pub data Conversion { menu: flat.Menu, reports: List<DishReport> }
 
 // All that one dish becomes.
-data Flattened { listings: List<Listing>, report: DishReport }
+pub data Flattened { listings: List<Listing>, report: DishReport }
 
 pub fn convert(source: [u8], settings: Settings) -> Conversion {
   claim if succeeds {
@@ -63,6 +64,8 @@ fn verify(dish: Dish, flattened: Flattened, max_options: Limit) {
     meaning.keeps_promises(dish, each) and meaning.is_within(each, max_options)
   }
 
+  claim totals.add_up(flattened.listings, flattened.report)
+
   listings = flattened.listings
   if listings.is_empty() or not listings.all(each => audit.passes(dish, each, max_options)) {
     panic("a listing differs from the old menu, so nothing was written")
@@ -71,10 +74,14 @@ fn verify(dish: Dish, flattened: Flattened, max_options: Limit) {
   if not overlap.is_ruled_out(listings) {
     panic("an order could be placed in two ways, so nothing was written")
   }
+
+  if not totals.add_up(listings, flattened.report) {
+    panic("the orders kept and lost don't add up, so nothing was written")
+  }
 }
 
 // `names` has those of the listings so far.
-fn flatten(dish: Dish, settings: Settings, edit names: Set<Text>) -> Flattened {
+pub fn flatten(dish: Dish, settings: Settings, edit names: Set<Text>) -> Flattened {
   var counter = Counter()
   impossible = InvalidMenu { message: "{dish.name}: its rules allow no order at all" }
   whole = partial.of_dish(dish) else fail impossible

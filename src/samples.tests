@@ -1,6 +1,8 @@
 // Menus that several modules' tests use.
 import json
+import ./convert { Flattened, Settings }
 import ./dish { Dish, Id }
+import ./layout { Limit, Limits }
 import ./nested
 
 // Takes one dish's groups, as JSON.
@@ -9,6 +11,13 @@ pub fn menu_with(groups: Str) -> Text {
 }
 
 pub fn dish_with(groups: Str) -> Dish { nested.read(nested.parse(menu_with(groups)))[0] }
+
+// Converts a dish with these groups, and doesn't check the result.
+pub fn flattened(groups: [Text], max_options: Limit, max_listings: Limit) -> Flattened {
+  settings = Settings { limits: Limits { max_options, max_listings }, max_reported: 1000 }
+  var names = Set<Text>()
+  convert.flatten(dish_with(groups.join(",")), settings, edit names)
+}
 
 // Each option is a name, which may be followed by a bar and more of its fields.
 pub fn group(name: Str, least: Int, most: Int, options: [Str]) -> Text {
