@@ -2,7 +2,7 @@
 // counting never visits them one by one.
 import big { Nat }
 import ./dish { Id }
-import ./partial { Partial }
+import ./partial { Partial, follows_all }
 
 part proofs/combinations
 
@@ -11,6 +11,13 @@ data Tally { count: Nat, fewest: Size }
 
 // Remembers the parts that it has counted, since a search meets the same ones many times.
 pub type Counter { known: Map<Partial, Tally> }
+  claim every part, tally in @known {
+    if tally.count.value() == 0 { is_impossible(part) }
+  }
+
+pub spec fn is_impossible(start: Partial) -> Bool {
+  every order: List<Id> { not follows_all(order, start.rules) }
+}
 
 pub fn Counter.new() -> Counter { Counter { known: Map() } }
 
@@ -50,11 +57,19 @@ pub fn ways_to_pick(size: Size, least: Size, most: Size) -> Nat {
   total
 }
 
-pub fn Counter.count(edit self, order: Partial) -> Nat { @tally(order).count }
+pub fn Counter.count(edit self, order: Partial) -> Nat {
+  claim if result.value() == 0 { is_impossible(order) }
+
+  @tally(order).count
+}
 
 fn Counter.tally(edit self, order: Partial) -> Tally {
+  claim if result.count.value() == 0 { is_impossible(order) }
+
   var total = Tally { count: nat(1), fewest: order.chosen.size }
   for part in order.parts() {
+    invariant total.count.value() > 0
+
     tally = @tally_part(part)
     if tally.count.is_zero() { return tally }
     total = Tally { count: total.count.mul(tally.count), fewest: total.fewest + tally.fewest }
@@ -64,6 +79,8 @@ fn Counter.tally(edit self, order: Partial) -> Tally {
 }
 
 fn Counter.tally_part(edit self, part: Partial) -> Tally {
+  claim if result.count.value() == 0 { is_impossible(part) }
+
   if part.rules.is_empty() { return Tally { count: nat(2), fewest: 0 } }
   if @known.get(part) is some(tally) { return tally }
 
@@ -78,6 +95,8 @@ fn Counter.tally_part(edit self, part: Partial) -> Tally {
 }
 
 fn Counter.tally_by_cases(edit self, part: Partial, id: Id) -> Tally {
+  claim if result.count.value() == 0 { is_impossible(part) }
+
   var total = Tally { count: nat(0), fewest: part.open.size }
   for case in [part.choose(id), part.rule_out([id])] {
     tally = @tally(case else continue)

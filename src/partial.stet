@@ -2,22 +2,75 @@
 // simpler rules, which is how choices that depended on each other come apart.
 import ./dish { Dish, Id, Rule }
 
+part proofs/partial
+
 // A choice that's neither chosen nor open is ruled out. Both lists are sorted. The rules name only
 // open choices, and each of them still forbids something.
 pub data Partial { chosen: List<Id>, open: List<Id>, rules: List<Rule> }
 
 type Mark = open | chosen | ruled_out
 
+pub spec fn picks(order: [Id], among: [Id]) -> Int { among.count(id => order.has(id)) }
+
+pub spec fn follows(order: [Id], rule: Rule) -> Bool {
+  (rule.trigger is some(id) and not order.has(id))
+    or rule.min <= picks(order, rule.among) <= rule.max
+}
+
+pub spec fn follows_all(order: [Id], rules: [Rule]) -> Bool {
+  every rule in rules { follows(order, rule) }
+}
+
+pub spec fn finishes(order: [Id], start: Partial) -> Bool {
+  follows_all(order, start.rules)
+    and (every id in start.chosen { order.has(id) })
+    and (every id in order { start.chosen.has(id) or start.open.has(id) })
+}
+
+// Narrowing `start` hasn't lost this order. The first part also holds if `start` is only a part.
+pub spec fn survives(order: [Id], start: Partial, narrowed: Partial?) -> Bool {
+  if not follows_all(order, start.rules) { return true }
+  narrowed is some(next)
+    and follows_all(order, next.rules)
+    and (finishes(order, next) or not finishes(order, start))
+}
+
 // Like the methods that narrow an order, this returns none if it runs into a contradiction. It
 // doesn't search for one, so an order that it returns may still be impossible to finish.
 pub fn of_dish(dish: Dish) -> Partial? {
+  claim every order: List<Id> {
+    if follows_all(order, dish.rules) and order.all(id => id < dish.choices.size) {
+      result is some(whole) and finishes(order, whole)
+    }
+  }
+
   all = List<Id>.filled_by(dish.choices.size, id => id)
-  Partial { chosen: [], open: all, rules: dish.rules }.decide([], :chosen)
+  prove every id in 0..dish.choices.size { all[id] == id and all.has(id) }
+  start = Partial { chosen: [], open: all, rules: dish.rules }
+  prove every order: List<Id> {
+    if follows_all(order, dish.rules) and order.all(id => id < dish.choices.size) {
+      finishes(order, start)
+    }
+  }
+
+  start.decide([], :chosen)
 }
 
-pub fn Partial.choose(self, id: Id) -> Partial? { @decide([id], :chosen) }
+pub fn Partial.choose(self, id: Id) -> Partial? {
+  claim every order: List<Id> {
+    if order.has(id) { survives(order, self, result) }
+  }
 
-pub fn Partial.rule_out(self, ids: [Id]) -> Partial? { @decide(ids, :ruled_out) }
+  @decide([id], :chosen)
+}
+
+pub fn Partial.rule_out(self, ids: [Id]) -> Partial? {
+  claim every order: List<Id> {
+    if not ids.any(id => order.has(id)) { survives(order, self, result) }
+  }
+
+  @decide(ids, :ruled_out)
+}
 
 // The order can be made to have one of `ids` if it could have no more than one anyway.
 pub fn Partial.can_require_one_of(self, ids: [Id]) -> Bool {
@@ -25,9 +78,14 @@ pub fn Partial.can_require_one_of(self, ids: [Id]) -> Bool {
 }
 
 pub fn Partial.require_one_of(self, ids: [Id]) -> Partial? {
+  claim every order: List<Id> {
+    if ids.any(id => order.has(id)) { survives(order, self, result) }
+  }
+
   if ids is [id] { return @choose(id) }
 
   at = @rules.find_where(rule => allows_just_one_of(rule, ids)) else panic("can't require that")
+  proof one_pick_is_among(@rules[at], ids)
   var narrowed = copy self
   narrowed.rules[at].min = 1
   narrowed.rule_out(@rules[at].among.filter(id => not ids.has(id)))
@@ -68,18 +126,38 @@ pub fn Partial.id_limit(self) -> Size {
 
 fn Partial.decide(self, ids: [Id], decision: Mark) -> Partial? {
   require ids.all(id => @is_open(id))
+  claim every order: List<Id> {
+    if ids.all(id => fits(order, id, decision)) { survives(order, self, result) }
+  }
 
   var marks = List<Mark>.filled(@id_limit(), :open)
   for id in ids { marks[id] = decision }
 
+  spec decided = marks
+  prove every order: List<Id> {
+    if ids.all(id => fits(order, id, decision)) { fits_all(order, decided) }
+  }
+
   var rules = copy @rules, open_count = @open.size + 1
   loop {
+    invariant every order: List<Id> {
+      if follows_all(order, @rules) and fits_all(order, decided) {
+        follows_all(order, rules) and fits_all(order, marks)
+      }
+    }
+
     still_open = @open.count(id => marks[id] is :open)
     if still_open == open_count { break }
     open_count = still_open
 
     var simpler = List<Rule>()
     for rule in take rules {
+      invariant every order: List<Id> {
+        if follows_all(order, @rules) and fits_all(order, decided) {
+          follows_all(order, simpler) and fits_all(order, marks)
+        }
+      }
+
       match apply(rule, edit marks) {
         :broken => return none
         :done => {}
@@ -91,6 +169,21 @@ fn Partial.decide(self, ids: [Id], decision: Mark) -> Partial? {
   }
 
   drop_implied(edit rules)
+  prove every order: List<Id> {
+    if follows_all(order, @rules) and fits_all(order, decided) { follows_all(order, rules) }
+  }
+
+  @marked(marks, rules)
+}
+
+fn Partial.marked(self, marks: [Mark], take rules: List<Rule>) -> Partial {
+  claim result.rules == old rules
+  claim every order: List<Id> {
+    if finishes(order, self) and fits_all(order, marks) and follows_all(order, old rules) {
+      finishes(order, result)
+    }
+  }
+
   Partial {
     chosen: (copy @chosen + @open.filter(id => marks[id] is :chosen)).sorted(),
     open: @open.filter(id => marks[id] is :open),
@@ -102,11 +195,28 @@ type Outcome = broken | done | remains(Rule)
 
 // Restates a rule without the choices that are decided, and marks any that it forces.
 fn apply(take rule: Rule, edit marks: [Mark]) -> Outcome {
+  claim every order: List<Id> {
+    if follows(order, old rule) and fits_all(order, old marks) {
+      fits_all(order, marks) and match result {
+        :broken => false
+        :done => true
+        :remains(rest) => follows(order, rest)
+      }
+    }
+  }
+
   if rule.trigger is some(id) and marks[id] is :ruled_out { return :done }
   if rule.trigger is some(id) and marks[id] is :chosen { rule.trigger = none }
 
   taken = rule.among.count(id => marks[id] is :chosen)
+  spec among = rule.among
   rule.among.retain(id => marks[id] is :open)
+  prove every order: List<Id> {
+    if fits_all(order, marks) { picks(order, among) == taken + picks(order, rule.among) }
+  } by {
+    picks_by_marks(order, among, marks)
+  }
+
   if taken > rule.max or taken + rule.among.size < rule.min {
     trigger = rule.trigger else return :broken
     marks[trigger] = :ruled_out
@@ -129,6 +239,8 @@ fn apply(take rule: Rule, edit marks: [Mark]) -> Outcome {
 
 // Drops a rule such as "only with Medium or Large" once those are the only sizes left.
 fn drop_implied(edit rules: List<Rule>) {
+  claim every rule in rules { (old rules).has(rule) }
+
   for at in reverse 0..rules.size {
     rule = rules[at]
 
@@ -143,6 +255,10 @@ fn drop_implied(edit rules: List<Rule>) {
 // Divides the open choices into parts that can be decided independently, in the menu's order. The
 // choices in each of `ties` stay in one part, even if no rule joins them.
 pub fn Partial.parts(self, ties: [List<Id>] = []) -> List<Partial> {
+  claim every part in result {
+    every rule in part.rules { @rules.has(rule) }
+  }
+
   var leaders = List<Id>.filled_by(@id_limit(), id => id)
   for tie in ties { join(edit leaders, tie) }
   for rule in @rules {
