@@ -92,7 +92,7 @@ pub fn flatten(dish: Dish, settings: Settings, edit names: Set<Text>) -> Flatten
   for draft in plan.drafts(dish, whole, settings.limits, edit counter) {
     var built = listing.build(dish, draft, edit counter)
     built.name = naming.claim_name(edit names, built.name)
-    removals = report.removals(draft, settings.max_reported, edit counter)
+    removals = report.removals(draft, built.groups, settings.max_reported, edit counter)
     reports.push(ListingReport { name: built.name, scope: draft.scope, lost: draft.lost, removals })
     listings.push(built)
   }

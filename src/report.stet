@@ -4,6 +4,7 @@ import big { Nat }
 import ./combinations { Counter, nat }
 import ./dish { Dish, Id }
 import ./draft { Draft }
+import ./flat { Group }
 import ./layout { Combined, Plain }
 import ./naming
 import ./partial { Partial }
@@ -15,8 +16,9 @@ pub type Removal =
   | too_few(among: List<Id>, min: Size)   // fewer than `min` of these
   | combinations(Unoffered)               // a combination that's no longer offered
 
-// `listed` has the simplest of the `count` removed combinations of `among`.
-pub data Unoffered { among: List<Id>, count: Nat, listed: List<List<Id>> }
+// `listed` has the simplest of the `count` removed combinations of `among`, and `group` offers the
+// others.
+pub data Unoffered { group: Group, among: List<Id>, count: Nat, listed: List<List<Id>> }
 
 // A listing stands for the old orders that finish `scope`, less those that a removal describes.
 pub data ListingReport { name: Text, scope: Partial, lost: Nat, removals: List<Removal> }
@@ -29,19 +31,24 @@ pub data DishReport {
   unreachable: List<Id>,   // choices that the old menu's own rules kept from being ordered
 }
 
-pub fn removals(draft: Draft, max_reported: Size, edit counter: Counter) -> List<Removal> {
+// `groups` are those of the listing that was built from the draft.
+pub fn removals(
+  draft: Draft,
+  groups: [Group],
+  max_reported: Size,
+  edit counter: Counter,
+) -> List<Removal> {
   var found = draft.withdrawn.sorted().map(id => Removal.choice(id))
   for plain in draft.rationed { found += plain_removals(plain) }
   for section in draft.sections {
     match section {
       :plain(plain) => found += plain_removals(plain)
       :combined(combined) => if not combined.removed.is_zero() {
+        among = section.choices()
+        group = groups.first_where(group => among.has(group.options[0].choices[0]))
+          else panic("a trimmed section keeps an option")
         listed = list_removed(combined, max_reported, edit counter)
-        found.push(:combinations(Unoffered {
-          among: section.choices(),
-          count: combined.removed,
-          listed,
-        }))
+        found.push(:combinations(Unoffered { group, among, count: combined.removed, listed }))
       }
     }
   }
@@ -136,7 +143,7 @@ fn group_members(dish: Dish, ids: [Id]) -> Text {
 }
 
 fn unoffered_text(dish: Dish, unoffered: Unoffered) -> Text {
-  title = naming.title(dish, unoffered.among)
+  title = unoffered.group.name
   var text = "any with {counted(unoffered.count, "removed combination")} for \"{title}\":"
   peers = naming.outermost(dish, unoffered.among)
   for ids in unoffered.listed { text += "\n        {naming.combination(dish, ids, peers)}" }

@@ -57,3 +57,10 @@ test "a choice that nobody could ever order is pointed out, and isn't a loss" {
     "  Left out, as the old menu never allowed it: Extras > Ham",
   ]
 }
+
+test "a trimmed group is called what the new menu calls it" {
+  dearer = `D|"prices": [{"when": {"T": ["C"]}, "price": 1}]`
+  options = ["A", `B|"not_with": {"T": ["A"]}`, "C", dearer]
+  expect report_lines(group("T", 0, 4, options), limit(2))[2..4]
+    == [`    - any with 1 removed combination for "T #2":`, "        C, D"]
+}
