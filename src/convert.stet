@@ -93,7 +93,13 @@ pub fn flatten(dish: Dish, settings: Settings, edit names: Set<Text>) -> Flatten
     var built = listing.build(dish, draft, edit counter)
     built.name = naming.claim_name(edit names, built.name)
     removals = report.removals(draft, built.groups, settings.max_reported, edit counter)
-    reports.push(ListingReport { name: built.name, scope: draft.scope, lost: draft.lost, removals })
+    reports.push(ListingReport {
+      name: built.name,
+      answers: draft.answers,
+      lost: draft.lost,
+      removals,
+    })
+
     listings.push(built)
   }
 

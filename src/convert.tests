@@ -58,12 +58,8 @@ test "a dish that nobody could order is refused" {
 
 fn count_among(order: [Id], among: [Id]) -> Int { order.count(id => among.has(id)) }
 
-fn is_in_scope(order: [Id], scope: partial.Partial) -> Bool {
-  scope.chosen.all(id => order.has(id))
-    and order.all(id => scope.chosen.has(id) or scope.open.has(id))
-    and scope.rules.all(rule => {
-      rule.trigger is not none or rule.min <= count_among(order, rule.among) <= rule.max
-    })
+fn is_in_scope(order: [Id], each: ListingReport) -> Bool {
+  each.answers.all(answer => (count_among(order, answer.question) > 0) == answer.has_any)
 }
 
 fn describes(removal: report.Removal, order: [Id]) -> Bool {
@@ -82,9 +78,9 @@ fn compare_report(dish_report: DishReport, before: Set<model.Order>, after: Set<
   var lost = List.filled(dish_report.listings.size, 0)
   for order in before {
     choices = order.choices.map(path => ids.get(path) else panic("that's a choice")).sorted()
-    expect dish_report.listings.count(each => is_in_scope(choices, each.scope)) == 1
+    expect dish_report.listings.count(each => is_in_scope(choices, each)) == 1
     for at, each in dish_report.listings {
-      if not is_in_scope(choices, each.scope) { continue }
+      if not is_in_scope(choices, each) { continue }
       expect each.removals.any(removal => describes(removal, choices)) == not after.has(order)
       if not after.has(order) { lost[at] += 1 }
     }

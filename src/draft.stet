@@ -8,11 +8,11 @@ import ./combinations { Counter, nat }
 import ./dish { Dish, Id }
 import ./layout { Combined, Limit, Plain, Section }
 import ./partial { Partial }
-import ./questions
+import ./questions { Answer }
 
 pub data Draft {
   scope: Partial,         // the listing stands for the old orders that finish this
-  asked: List<Id>,        // the choices in the questions that led to that scope
+  answers: List<Answer>,  // the splits that led to that scope
   rationed: List<Plain>,  // groups whose maximum was shared out
   withdrawn: List<Id>,    // choices that the listing does without
   order: Partial,         // the scope, after those two changes
@@ -24,7 +24,7 @@ pub data Draft {
 pub fn best(
   dish: Dish,
   scope: Partial,
-  asked: [Id],
+  answers: [Answer],
   limit: Limit,
   edit counter: Counter,
 ) -> Draft? {
@@ -34,7 +34,7 @@ pub fn best(
   fitter = Fitter { dish, limit, total }
   sections = layout.arrange(dish, scope, limit, edit counter)
   lost = fitter.lost_by(sections)
-  start = Draft { scope, asked, rationed: [], withdrawn: [], order: scope, sections, lost }
+  start = Draft { scope, answers, rationed: [], withdrawn: [], order: scope, sections, lost }
 
   var found = copy start
   fitter.try_withdrawing(start, edit found, edit counter)

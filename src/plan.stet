@@ -6,7 +6,7 @@ import ./dish { Dish }
 import ./draft { Draft }
 import ./layout { Limits }
 import ./partial { Partial }
-import ./questions { Question }
+import ./questions { Answer, Question }
 
 // A menu's clutter is 1 for each plain option, and these for each combined option and each listing.
 const combination_clutter = 2
@@ -157,15 +157,16 @@ fn Planner.shortlist(
 
 // Returns none if every order gives the same answer.
 fn Planner.split(self, listing: Draft, question: Question, edit counter: Counter) -> Split? {
-  asked = listing.asked + question
-  limit = @limits.max_options
-  with_any =
-    try draft.best(@dish, try listing.scope.require_one_of(question), asked, limit, edit counter)
-  with_none =
-    try draft.best(@dish, try listing.scope.rule_out(question), asked, limit, edit counter)
+  with_any = try @branch(listing, Answer { question, has_any: true }, edit counter)
+  with_none = try @branch(listing, Answer { question, has_any: false }, edit counter)
   Split {
     change: cost_of(with_any).plus(cost_of(with_none)).minus(cost_of(listing)),
     with_any,
     with_none,
   }
+}
+
+fn Planner.branch(self, listing: Draft, answer: Answer, edit counter: Counter) -> Draft? {
+  scope = try answer.narrow(listing.scope)
+  draft.best(@dish, scope, listing.answers + [answer], @limits.max_options, edit counter)
 }

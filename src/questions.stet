@@ -2,9 +2,25 @@
 // The orders that have any of them go in one listing, and the rest go in another.
 import ./dish { Dish, Id }
 import ./layout { Combined, Limits, Plain, Section }
-import ./partial { Partial }
+import ./partial { Partial, survives }
 
 pub type Question = List<Id>
+
+// Says which side of a split a listing is on.
+pub data Answer { question: Question, has_any: Bool }
+
+pub spec fn gives(order: [Id], answer: Answer) -> Bool {
+  (any id in answer.question { order.has(id) }) == answer.has_any
+}
+
+// Keeps just the orders that give this answer.
+pub fn Answer.narrow(self, scope: Partial) -> Partial? {
+  claim every order: List<Id> {
+    if gives(order, self) { survives(order, scope, result) }
+  }
+
+  if @has_any { scope.require_one_of(@question) } else { scope.rule_out(@question) }
+}
 
 // Returns what other choices depend on in a combined section, with the most depended on first.
 pub fn by_influence(dish: Dish, order: Partial, combined: Combined) -> List<Question> {

@@ -7,7 +7,7 @@ import ./draft { Draft }
 import ./flat { Group }
 import ./layout { Combined, Plain }
 import ./naming
-import ./partial { Partial }
+import ./questions { Answer }
 
 // Describes the orders that have…
 pub type Removal =
@@ -20,8 +20,8 @@ pub type Removal =
 // others.
 pub data Unoffered { group: Group, among: List<Id>, count: Nat, listed: List<List<Id>> }
 
-// A listing stands for the old orders that finish `scope`, less those that a removal describes.
-pub data ListingReport { name: Text, scope: Partial, lost: Nat, removals: List<Removal> }
+// A listing stands for the old orders that give its `answers`, less those that a removal describes.
+pub data ListingReport { name: Text, answers: List<Answer>, lost: Nat, removals: List<Removal> }
 
 pub data DishReport {
   dish: Dish,
