@@ -2,6 +2,8 @@
 import ./dish { Dish, Id, Rule, SpecialPrice }
 import ./flat { Group, Listing, Option }
 
+part proofs/meaning
+
 // On the old menu, an order is a list of choices.
 
 // The same order, as the files have it.
@@ -143,6 +145,12 @@ pub spec fn can_pick(listing: Listing, group: Int, option: Option) -> Bool {
 
 pub spec fn is_same_order(first: [Id], second: [Id]) -> Bool {
   every id: Id { first.has(id) == second.has(id) }
+}
+
+pub spec fn can_make(listing: Listing, order: [Id]) -> Bool {
+  any ticks: List<List<Bool>> {
+    can_place(listing, ticks) and is_same_order(order_of(listing, ticks), order)
+  }
 }
 
 pub spec fn is_ticked(ticks: [List<Bool>], group: Int, option: Int) -> Bool {

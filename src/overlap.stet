@@ -2,8 +2,8 @@
 import ./dish { Id }
 import ./flat { Group, Listing, Option }
 import ./meaning {
-  all_ticked, can_place, choices_of, has_one_way, is_same_order, is_ticked, order_of,
-  place_each_order_once, place_same_order, share_no_order, tick_the_same, ticked,
+  adds, can_place, has_one_way, is_same_order, is_ticked, order_has, order_of,
+  place_each_order_once, place_same_order, share_no_order, tick_the_same, ticked_size,
 }
 
 part proofs/overlap

@@ -103,6 +103,41 @@ pub fn Partial.replace_rule(self, rule: Rule, stricter: [Rule]) -> Partial? {
   )
 }
 
+// Adds rules, which may also name choices that are already decided.
+pub fn Partial.with_rules(self, added: [Rule]) -> Partial? {
+  require added.all(rule => rule.trigger is none)
+  claim every order: List<Id> {
+    if finishes(order, self) and follows_all(order, added) {
+      result is some(next) and finishes(order, next)
+    }
+  }
+
+  var narrowed = copy self
+  for rule in added {
+    invariant every order: List<Id> {
+      if finishes(order, self) and follows_all(order, added) { finishes(order, narrowed) }
+    }
+
+    taken = rule.among.count(id => @chosen.has(id))
+    among = rule.among.filter(id => not @chosen.has(id) and @open.has(id))
+    prove every order: List<Id> {
+      if finishes(order, self) { picks(order, rule.among) == taken + picks(order, among) }
+    } by {
+      picks_by_decisions(order, rule.among, self)
+    }
+
+    if taken > rule.max { return none }
+    narrowed.rules.push(Rule {
+      trigger: none,
+      among,
+      min: max(rule.min - taken, 0),
+      max: rule.max - taken,
+    })
+  }
+
+  narrowed.decide([], :chosen)
+}
+
 pub fn Partial.is_ruled_out(self, id: Id) -> Bool { not @is_open(id) and not @chosen.has(id) }
 
 pub fn Partial.is_open(self, id: Id) -> Bool {

@@ -7,6 +7,7 @@ import ./draft { Draft }
 import ./flat { Group }
 import ./layout { Combined, Plain }
 import ./naming
+import ./partial { picks }
 import ./questions { Answer }
 
 // Describes the orders that have…
@@ -19,6 +20,36 @@ pub type Removal =
 // `listed` has the simplest of the `count` removed combinations of `among`, and `group` offers the
 // others.
 pub data Unoffered { group: Group, among: List<Id>, count: Nat, listed: List<List<Id>> }
+
+// What a line of the report says about an order.
+pub spec fn describes(removal: Removal, order: [Id]) -> Bool {
+  match removal {
+    :choice(id) => order.has(id)
+    :too_many(among, most) => picks(order, among) > most
+    :too_few(among, least) => picks(order, among) < least
+    :combinations(unoffered) => is_removed(order, unoffered)
+  }
+}
+
+// A list that was cut short ends with "all the others that this group doesn't offer".
+pub spec fn is_removed(order: [Id], unoffered: Unoffered) -> Bool {
+  has_one_of(order, unoffered.among, unoffered.listed)
+    or (unoffered.listed.size < unoffered.count.value()
+      and not is_offered(order, unoffered.among, unoffered.group))
+}
+
+pub spec fn is_offered(order: [Id], among: [Id], group: Group) -> Bool {
+  (any option in group.options { has_just(order, among, option.choices) })
+    or (group.min == 0 and has_just(order, among, []))
+}
+
+pub spec fn has_one_of(order: [Id], among: [Id], combinations: [List<Id>]) -> Bool {
+  any ids in combinations { has_just(order, among, ids) }
+}
+
+pub spec fn has_just(order: [Id], among: [Id], ids: [Id]) -> Bool {
+  every id in among { order.has(id) == ids.has(id) }
+}
 
 // A listing stands for the old orders that give its `answers`, less those that a removal describes.
 pub data ListingReport { name: Text, answers: List<Answer>, lost: Nat, removals: List<Removal> }

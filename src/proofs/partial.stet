@@ -37,3 +37,12 @@ proof fn one_pick_is_among(rule: Rule, ids: [Id]) {
     if other != id { two_picks(order, rule.among, id, other) }
   }
 }
+
+proof fn picks_by_decisions(order: [Id], among: [Id], start: Partial) {
+  require finishes(order, start)
+  claim picks(order, among)
+    == among.count(id => start.chosen.has(id))
+      + picks(order, among.filter(id => not start.chosen.has(id) and start.open.has(id)))
+
+  if among.size > 0 { picks_by_decisions(order, among[..among.size - 1], start) }
+}
