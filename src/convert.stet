@@ -5,6 +5,7 @@ import ./dish { Dish, Id }
 import ./flat { Listing, MenuListing }
 import ./layout { Limit, Limits }
 import ./listing
+import ./losses
 import ./meaning
 import ./naming
 import ./nested { InvalidMenu, MenuDish }
@@ -37,8 +38,9 @@ pub fn convert(source: [u8], settings: Settings) -> Conversion {
   for at, dish in dishes {
     invariant promises.keeps_menu(old_menu.dishes[..at], menu.listings, max_options)
 
-    flattened = flatten(dish, settings, edit names)
-    verify(dish, flattened, max_options)
+    var counter = Counter()
+    flattened = flatten(dish, settings, edit names, edit counter)
+    verify(dish, flattened, max_options, edit counter)
 
     spec earlier = menu.listings
     menu.add(dish, flattened.listings)
@@ -58,12 +60,13 @@ pub fn convert(source: [u8], settings: Settings) -> Conversion {
 }
 
 // Nothing that `flatten` makes is trusted until it has come through here.
-fn verify(dish: Dish, flattened: Flattened, max_options: Limit) {
+fn verify(dish: Dish, flattened: Flattened, max_options: Limit, edit counter: Counter) {
   claim flattened.listings.size > 0 and meaning.place_each_order_once(flattened.listings)
   claim every each in flattened.listings {
     meaning.keeps_promises(dish, each) and meaning.is_within(each, max_options)
   }
 
+  claim losses.reports_every_loss(dish, flattened.listings, flattened.report)
   claim totals.add_up(flattened.listings, flattened.report)
 
   listings = flattened.listings
@@ -75,14 +78,22 @@ fn verify(dish: Dish, flattened: Flattened, max_options: Limit) {
     panic("an order could be placed in two ways, so nothing was written")
   }
 
+  if not losses.are_all_reported(dish, listings, flattened.report, edit counter) {
+    panic("the report leaves out a lost order, so nothing was written")
+  }
+
   if not totals.add_up(listings, flattened.report) {
     panic("the orders kept and lost don't add up, so nothing was written")
   }
 }
 
 // `names` has those of the listings so far.
-pub fn flatten(dish: Dish, settings: Settings, edit names: Set<Text>) -> Flattened {
-  var counter = Counter()
+pub fn flatten(
+  dish: Dish,
+  settings: Settings,
+  edit names: Set<Text>,
+  edit counter: Counter,
+) -> Flattened {
   impossible = InvalidMenu { message: "{dish.name}: its rules allow no order at all" }
   whole = partial.of_dish(dish) else fail impossible
   old_count = counter.count(whole)

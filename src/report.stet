@@ -62,6 +62,18 @@ pub data DishReport {
   unreachable: List<Id>,   // choices that the old menu's own rules kept from being ordered
 }
 
+pub spec fn stands_for(answers: [Answer], order: [Id]) -> Bool {
+  every answer in answers { questions.gives(order, answer) }
+}
+
+// The report says that this order can no longer be placed.
+pub spec fn is_reported(report: DishReport, order: [Id]) -> Bool {
+  any listing in report.listings {
+    stands_for(listing.answers, order)
+      and any removal in listing.removals { describes(removal, order) }
+  }
+}
+
 // `groups` are those of the listing that was built from the draft.
 pub fn removals(
   draft: Draft,

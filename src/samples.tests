@@ -1,5 +1,6 @@
 // Menus that several modules' tests use.
 import json
+import ./combinations { Counter }
 import ./convert { Flattened, Settings }
 import ./dish { Dish, Id }
 import ./layout { Limit, Limits }
@@ -15,8 +16,8 @@ pub fn dish_with(groups: Str) -> Dish { nested.read(nested.parse(menu_with(group
 // Converts a dish with these groups, and doesn't check the result.
 pub fn flattened(groups: [Text], max_options: Limit, max_listings: Limit) -> Flattened {
   settings = Settings { limits: Limits { max_options, max_listings }, max_reported: 1000 }
-  var names = Set<Text>()
-  convert.flatten(dish_with(groups.join(",")), settings, edit names)
+  var names = Set<Text>(), counter = Counter()
+  convert.flatten(dish_with(groups.join(",")), settings, edit names, edit counter)
 }
 
 // Each option is a name, which may be followed by a bar and more of its fields.

@@ -1,5 +1,7 @@
-// Lemmas about which choices an order has, for all the checks.
+// Lemmas about orders, which several proofs use.
 part of meaning
+
+// Which choices an order has.
 
 pub proof fn ticked_has(options: [Option], ticks: [Bool], id: Id) {
   claim choices_of(ticked(options, ticks)).has(id)
@@ -51,4 +53,39 @@ pub proof fn ticked_size(options: [Option], ticks: [Bool]) {
   }
 
   if options.size > 0 { ticked_size(options[..options.size - 1], ticks) }
+}
+
+// Counts.
+
+pub proof fn count_swaps(order: [Id], among: [Id]) {
+  require order.all_distinct(id => id)
+  claim number_among(order, among) <= among.count(id => order.has(id))
+  claim if among.all_distinct(id => id) {
+    number_among(order, among) == among.count(id => order.has(id))
+  }
+
+  if among.last() is some(last) {
+    earlier = among[..among.size - 1]
+    count_swaps(order, earlier)
+    count_one_more(order, earlier, last)
+    prove earlier + [last] == among
+  }
+}
+
+proof fn count_one_more(order: [Id], among: [Id], extra: Id) {
+  require order.all_distinct(id => id)
+  claim number_among(order, among + [extra])
+    == number_among(order, among) + Int(order.has(extra) and not among.has(extra))
+
+  if order.size > 0 { count_one_more(order[..order.size - 1], among, extra) }
+}
+
+pub proof fn once_each(order: [Id]) {
+  claim order.all_distinct(id => id) == every id in order { number_among(order, [id]) <= 1 }
+
+  if order.last() is some(last) {
+    earlier = order[..order.size - 1]
+    once_each(earlier)
+    count_range(earlier, id => id == last)
+  }
 }

@@ -16,31 +16,6 @@ spec fn obeys_all(order: [Id], rules: [Rule]) -> Bool {
 
 spec fn is_closed(order: [Id], opener: Id?) -> Bool { opener is some(id) and not order.has(id) }
 
-// Counts.
-
-proof fn count_swaps(order: [Id], among: [Id]) {
-  require order.all_distinct(id => id)
-  claim meaning.number_among(order, among) <= among.count(id => order.has(id))
-  claim if among.all_distinct(id => id) {
-    meaning.number_among(order, among) == among.count(id => order.has(id))
-  }
-
-  if among.last() is some(last) {
-    earlier = among[..among.size - 1]
-    count_swaps(order, earlier)
-    count_one_more(order, earlier, last)
-    prove earlier + [last] == among
-  }
-}
-
-proof fn count_one_more(order: [Id], among: [Id], extra: Id) {
-  require order.all_distinct(id => id)
-  claim meaning.number_among(order, among + [extra])
-    == meaning.number_among(order, among) + Int(order.has(extra) and not among.has(extra))
-
-  if order.size > 0 { count_one_more(order[..order.size - 1], among, extra) }
-}
-
 // Groups and options.
 
 spec fn is_named(choices: [Choice], id: Int, path: [u8], name: [u8]) -> Bool {
@@ -190,7 +165,7 @@ proof fn group_rule_counts(choices: [Choice], among: [Id], options: [MenuOption]
       meaning.number_among(order.ids, among) == promises.picked_from(order.paths, options, path)
     }
   } by {
-    count_swaps(order.ids, among)
+    meaning.count_swaps(order.ids, among)
     picks_are_counted(choices, order, among, options, path)
   }
 }
@@ -201,7 +176,7 @@ proof fn parent_rule_counts(parent: Id?) {
       meaning.number_among(order.ids, [outer]) == Int(order.ids.has(outer))
     }
   } by {
-    if parent is some(opener) { count_swaps(order.ids, [opener]) }
+    if parent is some(opener) { meaning.count_swaps(order.ids, [opener]) }
   }
 }
 
@@ -289,7 +264,7 @@ proof fn named_are_counted(choices: [Choice], order: Order, ids: [Id], path: [u8
   claim (meaning.number_among(order.ids, ids) > 0) == promises.has_one_of(order.paths, path, names)
   claim meaning.number_among(order.ids, ids) <= ids.size
 
-  count_swaps(order.ids, ids)
+  meaning.count_swaps(order.ids, ids)
   count_range(order.ids, id => ids.has(id))
 }
 
@@ -373,16 +348,6 @@ proof fn paths_agree(dish: Dish, order: [Id]) {
   claim order.all_distinct(id => id) == meaning.paths_of(dish, order).all_distinct(path => path)
 }
 
-proof fn once_each(order: [Id]) {
-  claim order.all_distinct(id => id) == every id in order { meaning.number_among(order, [id]) <= 1 }
-
-  if order.last() is some(last) {
-    earlier = order[..order.size - 1]
-    once_each(earlier)
-    count_range(earlier, id => id == last)
-  }
-}
-
 proof fn rules_are_kept(dish: Dish, written: MenuDish, ids: [Id]) {
   require is_read_from(dish, written), every id in ids { id < dish.choices.size }
   claim meaning.was_allowed(dish, ids) == promises.was_allowed(written, meaning.paths_of(dish, ids))
@@ -392,7 +357,7 @@ proof fn rules_are_kept(dish: Dish, written: MenuDish, ids: [Id]) {
 
   order = Order { ids, paths: meaning.paths_of(dish, ids) }
   paths_agree(dish, ids)
-  once_each(ids)
+  meaning.once_each(ids)
   prove every path in order.paths {
     any entry in dish_entries(written) { entry.path == path.bytes }
   }
