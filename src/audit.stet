@@ -142,6 +142,20 @@ fn needs_are_met(needs: [List<Id>], listing: Listing, given: Given?) -> Bool? {
   if is_certain { true } else { none }
 }
 
+// Returns true if it's plain that every order has from `least` to `most` of these choices.
+pub fn always_has(listing: Listing, among: [Id], least: Int, most: Int) -> Bool {
+  claim if result {
+    every ticks: List<List<Bool>> {
+      if can_place(listing, ticks) {
+        least <= number_among(order_of(listing, ticks), among) <= most
+      }
+    }
+  }
+
+  range = count_range(listing, none, among)
+  least <= range.low and range.high <= most
+}
+
 // Returns bounds on how many of the choices in `among` an order can have.
 fn count_range(listing: Listing, given: Given?, among: [Id]) -> Range {
   claim every ticks: List<List<Bool>> {

@@ -66,7 +66,7 @@ fn verify(dish: Dish, flattened: Flattened, max_options: Limit, edit counter: Co
     meaning.keeps_promises(dish, each) and meaning.is_within(each, max_options)
   }
 
-  claim losses.reports_every_loss(dish, flattened.listings, flattened.report)
+  claim losses.reports_just_the_losses(dish, flattened.listings, flattened.report)
   claim totals.add_up(flattened.listings, flattened.report)
 
   listings = flattened.listings
@@ -78,8 +78,8 @@ fn verify(dish: Dish, flattened: Flattened, max_options: Limit, edit counter: Co
     panic("an order could be placed in two ways, so nothing was written")
   }
 
-  if not losses.are_all_reported(dish, listings, flattened.report, edit counter) {
-    panic("the report leaves out a lost order, so nothing was written")
+  if not losses.are_reported_exactly(dish, listings, flattened.report, edit counter) {
+    panic("the report differs from the orders that are lost, so nothing was written")
   }
 
   if not totals.add_up(listings, flattened.report) {

@@ -4,7 +4,7 @@ import ./samples { flattened, numbered }
 
 fn passes(pizza: Flattened) -> Bool {
   var counter = Counter()
-  are_all_reported(pizza.report.dish, pizza.listings, pizza.report, edit counter)
+  are_reported_exactly(pizza.report.dish, pizza.listings, pizza.report, edit counter)
 }
 
 // Twelve flavors are split into four listings, which have room for eight.

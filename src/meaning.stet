@@ -119,6 +119,12 @@ pub spec fn keeps_rules_and_prices(dish: Dish, listing: Listing) -> Bool {
   }
 }
 
+pub spec fn repeats_no_choice(listing: Listing) -> Bool {
+  every ticks: List<List<Bool>> {
+    if can_place(listing, ticks) { order_of(listing, ticks).all_distinct(id => id) }
+  }
+}
+
 pub spec fn keeps_notes(dish: Dish, listing: Listing) -> Bool {
   every ticks: List<List<Bool>> {
     every note: Text {

@@ -66,10 +66,12 @@ pub spec fn stands_for(answers: [Answer], order: [Id]) -> Bool {
   every answer in answers { questions.gives(order, answer) }
 }
 
-// The report says that this order can no longer be placed.
+// The report says that this order can no longer be placed. It's silent about a listing that counts
+// no losses.
 pub spec fn is_reported(report: DishReport, order: [Id]) -> Bool {
   any listing in report.listings {
-    stands_for(listing.answers, order)
+    listing.lost.value() > 0
+      and stands_for(listing.answers, order)
       and any removal in listing.removals { describes(removal, order) }
   }
 }
@@ -81,6 +83,8 @@ pub fn removals(
   max_reported: Size,
   edit counter: Counter,
 ) -> List<Removal> {
+  if draft.lost.is_zero() { return [] }
+
   var found = draft.withdrawn.sorted().map(id => Removal.choice(id))
   for plain in draft.rationed { found += plain_removals(plain) }
   for section in draft.sections {

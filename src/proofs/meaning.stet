@@ -89,3 +89,14 @@ pub proof fn once_each(order: [Id]) {
     count_range(earlier, id => id == last)
   }
 }
+
+pub proof fn old_orders_repeat_no_choice(dish: Dish, listing: Listing) {
+  require keeps_rules_and_prices(dish, listing)
+  claim repeats_no_choice(listing)
+
+  prove every ticks: List<List<Bool>> {
+    if can_place(listing, ticks) { order_of(listing, ticks).all_distinct(id => id) }
+  } by {
+    once_each(order_of(listing, ticks))
+  }
+}
