@@ -28,7 +28,7 @@ pub data Flattened { listings: List<Listing>, report: DishReport }
 
 pub fn convert(source: [u8], settings: Settings) -> Conversion {
   claim if succeeds {
-    promises.is_flattened(source, result.menu, settings.limits.max_options)
+    promises.is_flattened(source, result.menu, result.reports, settings.limits.max_options)
   }
 
   old_menu = nested.parse(source)
@@ -36,7 +36,7 @@ pub fn convert(source: [u8], settings: Settings) -> Conversion {
   max_options = settings.limits.max_options
   var menu = flat.Menu(), reports = List<DishReport>(), names = Set<Text>()
   for at, dish in dishes {
-    invariant promises.keeps_menu(old_menu.dishes[..at], menu.listings, max_options)
+    invariant promises.keeps_menu(old_menu.dishes[..at], menu.listings, reports, max_options)
 
     var counter = Counter()
     flattened = flatten(dish, settings, edit names, edit counter)
@@ -45,14 +45,7 @@ pub fn convert(source: [u8], settings: Settings) -> Conversion {
     spec earlier = menu.listings
     menu.add(dish, flattened.listings)
     spec added = menu.listings[earlier.size..]
-    proof flat.writing_keeps_promises(
-      old_menu.dishes[at],
-      dish,
-      flattened.listings,
-      added,
-      max_options,
-    )
-    proof one_more_dish(old_menu.dishes, at, earlier, added, max_options)
+    proof one_more_dish(old_menu.dishes, dish, flattened, earlier, added, reports, max_options)
     reports.push(flattened.report)
   }
 
@@ -61,12 +54,7 @@ pub fn convert(source: [u8], settings: Settings) -> Conversion {
 
 // Nothing that `flatten` makes is trusted until it has come through here.
 fn verify(dish: Dish, flattened: Flattened, max_options: Limit, edit counter: Counter) {
-  claim flattened.listings.size > 0 and meaning.place_each_order_once(flattened.listings)
-  claim every each in flattened.listings {
-    meaning.keeps_promises(dish, each) and meaning.is_within(each, max_options)
-  }
-
-  claim losses.reports_just_the_losses(dish, flattened.listings, flattened.report)
+  claim is_verified(dish, flattened, max_options)
   claim totals.add_up(flattened.listings, flattened.report)
 
   listings = flattened.listings
@@ -94,6 +82,8 @@ pub fn flatten(
   edit names: Set<Text>,
   edit counter: Counter,
 ) -> Flattened {
+  claim if succeeds { result.report.dish == dish }
+
   impossible = InvalidMenu { message: "{dish.name}: its rules allow no order at all" }
   whole = partial.of_dish(dish) else fail impossible
   old_count = counter.count(whole)

@@ -124,3 +124,22 @@ pub proof fn writing_keeps_promises(
     still_share_no_order(dish, listings[earlier], written[earlier], listings[at], listing)
   }
 }
+
+// Writing neither loses nor adds an order.
+pub proof fn writing_keeps_orders(
+  source: MenuDish,
+  dish: Dish,
+  listings: [Listing],
+  written: [MenuListing],
+  order: [Id],
+) {
+  require nested.is_read_from(dish, source), are_written_as(written, dish, listings)
+  require every listing in listings { meaning.keeps_promises(dish, listing) }
+  require every id in order { id < dish.choices.size }
+  claim every at, listing in listings {
+    meaning.can_make(listing, order)
+      == promises.can_order(written[at], meaning.paths_of(dish, order))
+  } by {
+    order_is_still_made(dish, listing, written[at], order)
+  }
+}

@@ -4,7 +4,6 @@ import io
 import json
 import system
 import ./convert { Settings }
-import ./flat
 import ./layout { Limit, Limits }
 import ./promises
 import ./report
@@ -39,17 +38,18 @@ table Problem  | exit_code: u8 {
 data Failure { problem: Problem, message: Text }
 
 fn run(options: Options) {
-  // The new menu keeps its promises about the file that was read.
+  // The new menu and its report keep their promises about the file that was read, and nobody gets
+  // the menu without being told what it loses.
   claim before write_menu(file, text) {
     file == options.out and any io.read(path, _) returned source {
-      path == options.menu.path() and any menu: flat.Menu {
-        json.means(text, menu) and promises.is_flattened(source, menu, options.max_options)
+      path == options.menu.path() and any convert.convert(_, _) returned conversion {
+        promises.is_flattened(source, conversion.menu, conversion.reports, options.max_options)
+          and json.means(text, conversion.menu)
+          and write_report(options.report, report.to_text(conversion.reports)) returned _
       }
     }
   }
 
-  // Nobody gets a new menu without being told what it loses.
-  claim before write_menu(_, _) { write_report returned _ }
   claim if succeeds { write_menu returned _ }
 
   // Neither output replaces the old menu, and the new menu doesn't replace its report.

@@ -1,8 +1,9 @@
-// What the menus mean as they're written in JSON, and what the new one promises about the old. None
-// of this runs, and it uses none of the converter's code.
+// What the menus mean as they're written in JSON, and what the new one and its report promise about
+// the old. None of this runs, and it uses none of the converter's code.
 import json
 import ./flat { MenuListing }
 import ./nested { Condition, MenuDish, MenuGroup, MenuOption, MenuPrice }
+import ./report { DishReport, is_reported }
 
 // An order is a list of paths, such as "Side > Salad".
 
@@ -209,20 +210,59 @@ pub spec fn keeps_dish(dish: MenuDish, listings: [MenuListing], max_options: Int
   }
 }
 
+pub spec fn can_order(listing: MenuListing, order: [Text]) -> Bool {
+  any ticks: List<List<Bool>> {
+    can_place(listing, ticks)
+      and every path: Text { order_of(listing, ticks).has(path) == order.has(path) }
+  }
+}
+
+// A report names choices by their positions in its own dish, and prints them from there.
+pub spec fn ids_in(told: DishReport, order: [Text]) -> [Size] {
+  order.map(path => told.dish.choices.find_where(choice => choice.path == path) else 0)
+}
+
+// Each old order can still be placed or is reported, and never both.
+pub spec fn reports_dish(dish: MenuDish, listings: [MenuListing], told: DishReport) -> Bool {
+  opaque
+
+  told.dish.name == dish.name and every order: List<Text> {
+    if was_allowed(dish, order) {
+      (any listing in listings { can_order(listing, order) })
+        != is_reported(told, ids_in(told, order))
+    }
+  }
+}
+
 pub spec fn listings_of(dish: MenuDish, listings: [MenuListing]) -> [MenuListing] {
   listings.filter(listing => listing.dish == dish.name)
 }
 
-pub spec fn keeps_menu(dishes: [MenuDish], listings: [MenuListing], max_options: Int) -> Bool {
-  (every listing in listings {
-    any dish in dishes { listing.dish == dish.name }
-  }) and every dish in dishes { keeps_dish(dish, listings_of(dish, listings), max_options) }
+pub spec fn keeps_menu(
+  dishes: [MenuDish],
+  listings: [MenuListing],
+  reports: [DishReport],
+  max_options: Int,
+) -> Bool {
+  reports.size == dishes.size
+    and (every listing in listings {
+      any dish in dishes { listing.dish == dish.name }
+    })
+    and every at, dish in dishes {
+      keeps_dish(dish, listings_of(dish, listings), max_options)
+        and reports_dish(dish, listings_of(dish, listings), reports[at])
+    }
 }
 
 // `source` is the contents of the old menu's file.
-pub spec fn is_flattened(source: [u8], new_menu: flat.Menu, max_options: Int) -> Bool {
+pub spec fn is_flattened(
+  source: [u8],
+  new_menu: flat.Menu,
+  reports: [DishReport],
+  max_options: Int,
+) -> Bool {
   any old_menu: nested.Menu {
     json.means_strictly(json.unmarked(source), old_menu)
-      and keeps_menu(old_menu.dishes, new_menu.listings, max_options)
+      and keeps_menu(old_menu.dishes, new_menu.listings, reports, max_options)
   }
 }

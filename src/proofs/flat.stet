@@ -240,3 +240,44 @@ proof fn still_share_no_order(
     same_order_matches(dish, one, one_written, first, other, other_written, second)
   }
 }
+
+proof fn same_order_has_same_paths(dish: Dish, first: [Id], second: [Id]) {
+  require meaning.is_same_order(first, second)
+  claim have_same_paths(meaning.paths_of(dish, first), meaning.paths_of(dish, second))
+
+  prove every id in first { second.has(id) }
+  prove every id in second { first.has(id) }
+}
+
+spec fn have_same_paths(first: [Text], second: [Text]) -> Bool {
+  every path: Text { first.has(path) == second.has(path) }
+}
+
+proof fn order_is_still_made(dish: Dish, listing: Listing, written: MenuListing, order: [Id]) {
+  require is_written_well(written, dish, listing), every id in order { id < dish.choices.size }
+  claim meaning.can_make(listing, order)
+    == promises.can_order(written, meaning.paths_of(dish, order))
+
+  paths = meaning.paths_of(dish, order)
+  prove every ticks: List<List<Bool>> {
+    if meaning.can_place(listing, ticks)
+        and meaning.is_same_order(meaning.order_of(listing, ticks), order) {
+      promises.can_place(written, ticks)
+        and have_same_paths(promises.order_of(written, ticks), paths)
+    }
+  } by {
+    ticks_match(dish, listing, written, ticks)
+    same_order_has_same_paths(dish, meaning.order_of(listing, ticks), order)
+  }
+
+  prove every ticks: List<List<Bool>> {
+    if promises.can_place(written, ticks)
+        and have_same_paths(promises.order_of(written, ticks), paths) {
+      meaning.can_place(listing, ticks)
+        and meaning.is_same_order(meaning.order_of(listing, ticks), order)
+    }
+  } by {
+    ticks_match(dish, listing, written, ticks)
+    same_paths_are_same_order(dish, meaning.order_of(listing, ticks), order)
+  }
+}
