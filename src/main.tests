@@ -93,6 +93,10 @@ test "the family restaurant's menu converts without loss" with scenarios {
     listings = json.parse(run.stdout).at("listings").tree()
     expect listings.root().item(2).at("name").text() == "Pizza (Large)"
     expect listings.root().item(3).at("description").text() == "Beef in a toasted bun"
+    expect listings.root().item(3).at("groups").item(1).json()
+      == `{"name":"Extras","min":0,"max":2,"options":[`
+        + `{"name":"Bacon","price":1.50,"allergens":[],"choices":["Extras > Bacon"]},`
+        + `{"name":"Cheddar","price":1.00,"allergens":["milk"],"choices":["Extras > Cheddar"]}]}`
     expect listings.root().item(3).at("groups").item(0).at("options").item(1).json()
       == `{"name":"Salad (Ranch)","price":1.00,"allergens":["celery","milk","egg"],`
         + `"choices":["Side > Salad","Side > Salad > Dressing > Ranch"]}`

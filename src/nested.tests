@@ -41,6 +41,29 @@ test "a misspelled field or a bad value is refused" {
     == "Pizza: the prices are too large to add up"
 }
 
+test "a field that's given twice, or as null, is refused rather than dropped" {
+  fields = each(
+    `"allergens": ["soy"], "allergens": []`,
+    `"allergens": null`,
+    `"price": null`,
+    `"not_with": {"Extras": ["Egg"], "Extras": ["Bun"]}`,
+  )
+
+  options = `{"name": "Egg"}, {"name": "Bun"}, {"name": "Ham"`
+  expect refusal(with_options(options + "}")) == "accepted"
+  expect refusal(with_options("{options}, {fields}}")) != "accepted"
+}
+
+test "two options can't have the same path, even if their names differ" {
+  salad = `
+    {"name": "Salad", "groups": [
+      {"name": "Dressing", "min": 0, "max": 1, "options": [{"name": "Oil"}]}]}
+    `
+
+  expect refusal(with_options(salad + `, {"name": "Salad > Dressing > Oil"}`))
+    == "Pizza: Extras > Salad > Dressing > Oil: this name is used twice"
+}
+
 test "a condition has to name other options that exist" {
   expect refusal(with_options(`{"name": "Ham", "only_with": {"Size": ["Large"]}}`))
     == `Pizza: Extras > Ham: there is no group "Size"`

@@ -7,10 +7,23 @@ const allergens: List<Text> = ["milk", "egg", "soy"]
 
 // `room` is how many more options the dish may have, which keeps its orders few enough to list.
 // `option_names` has those of each group so far, by its path.
-type Maker { rng: random.Rng, room: Int, option_names: Map<Text, List<Text>> }
+type Maker {
+  rng: random.Rng,
+  room: Int,
+  option_names: Map<Text, List<Text>>,
+  has_unique_names: Bool,
+  named: Int = 0,
+}
 
-pub fn random_dish(seed: u64, max_choices: Int = 12) -> MenuDish {
-  var maker = Maker { rng: random.new(seed), room: max_choices, option_names: Map() }
+// Every option is called "o" and a number.
+pub fn random_dish(seed: u64, max_choices: Int = 12, has_unique_names: Bool = false) -> MenuDish {
+  var maker = Maker {
+    rng: random.new(seed),
+    room: max_choices,
+    option_names: Map(),
+    has_unique_names,
+  }
+
   var groups = maker.groups("", maker.rng.between(1, max_choices / 3))
   maker.add_conditions(edit groups, "", maker.rng.float() * 5.0 / F64(max_choices))
   MenuDish { name: "Dish", price: maker.price(), allergens: ["wheat"], groups }
@@ -33,13 +46,15 @@ fn Maker.groups(edit self, prefix: Str, count: Int) -> List<MenuGroup> {
 fn Maker.group(edit self, path: Str, name: Str, size: Size) -> MenuGroup {
   var options = List<MenuOption>()
   for number in 0..size {
-    var option = MenuOption { name: "o{number}", price: @price() }
+    option_name = "o{if @has_unique_names { @named } else { number }}"
+    @named += 1
+    var option = MenuOption { name: option_name, price: @price() }
     for note in allergens {
       if @rng.chance(0.15) { option.allergens.push(note) }
     }
 
     if @rng.chance(0.15) {
-      option.groups = @groups("{path} > o{number} > ", @rng.between(1, 2))
+      option.groups = @groups("{path} > {option_name} > ", @rng.between(1, 2))
     }
 
     options.push(option)
@@ -79,4 +94,16 @@ fn Maker.condition(edit self, owner: Str) -> Condition {
   }
 
   condition
+}
+
+// Returns the names of the random options that a text mentions, sorted.
+pub fn options_in(text: Str) -> List<Text> {
+  words = text.split_in(ascii_set(" ,():"))
+    .filter(word => word.starts_with("o") and word[1..].to_u64() is not none)
+  words.map(word => Text(word)).sorted()
+}
+
+// Returns the names of the options that these paths lead to, sorted.
+pub fn last_names(paths: [Text]) -> List<Text> {
+  paths.map(path => Text(path.cut_last(' ').1 else panic("a path has spaces"))).sorted()
 }

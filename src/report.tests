@@ -1,4 +1,8 @@
+import json
 import ./convert { Settings }
+import ./model
+import ./nested
+import ./random_menu { last_names, options_in, random_dish }
 import ./samples { group, menu_with, numbered, sides, sizes }
 
 fn report_lines(groups: Str, settings: Settings) -> List<Text> {
@@ -63,4 +67,94 @@ test "a trimmed group is called what the new menu calls it" {
   options = ["A", `B|"not_with": {"T": ["A"]}`, "C", dearer]
   expect report_lines(group("T", 0, 4, options), limit(2))[2..4]
     == [`    - any with 1 removed combination for "T #2":`, "        C, D"]
+}
+
+// What the report prints about one listing. Each item is a "- any with" line and those below it.
+data Printed { name: Text, lost: Int, items: List<List<Text>> }
+
+fn number_in(line: Str) -> Int {
+  line.words().filter_map(word => word.replace(",", "").to_int()).first() else panic("no number")
+}
+
+fn read_back(text: Str) -> List<Printed> {
+  var found = List<Printed>()
+  for line in text.lines() {
+    if line.cut_text(" loses ") is (name, some(rest)) {
+      found.push(Printed { name: name.trim(), lost: number_in(rest), items: [] })
+    } else if line.starts_with("    ") {
+      edit items = found[found.size - 1].items
+      if line.starts_with("    - ") { items.push([]) }
+      items[items.size - 1].push(line)
+    }
+  }
+
+  found
+}
+
+// Reads an item as the restaurant's owner would, with the new menu at hand. `order` has names.
+fn is_named_by(item: [Text], listing: flat.MenuListing, order: [Text]) -> Bool {
+  line = item[0]
+  if line.cut_text(` for "`) is (_, some(rest)) {
+    trimmed =
+      listing.groups.first_where(each => rest == "{each.name}\":") else panic("no such group")
+    listed = item[1..].map(below => options_in(below))
+    expect number_in(line) == listed.size
+    among = listed.flat_map(names => names)
+      + trimmed.options.flat_map(option => last_names(option.choices))
+    return listed.has(order.filter(name => among.has(name)))
+  }
+
+  (_, some(members)) = line.cut_last(':') else return order.has(last_names([line])[0])
+  picked = options_in(members).count(name => order.has(name))
+  if line.contains("more than") { picked > number_in(line) } else { picked < number_in(line) }
+}
+
+fn is_on_side(order: model.Order, dish: Dish, told: ListingReport) -> Bool {
+  told.answers.all(
+    answer => answer.question.any(id => order.choices.has(dish.path(id))) == answer.has_any
+  )
+}
+
+type TightLimit = Int where 1 <= it <= 4
+
+// The proofs stop at the report's contents, so this starts from its text.
+test "the printed report names and counts just the orders that a model finds to be lost" (
+  seed: u64,
+  max_options: TightLimit,
+  max_listings: TightLimit,
+) {
+  dish = random_dish(seed, has_unique_names: true)
+  settings = Settings { limits: layout.Limits { max_options, max_listings }, max_reported: 4096 }
+  before = model.old_orders(dish)
+  if before.is_empty() { return }
+
+  conversion = convert.convert(json.encode_deep(nested.Menu { dishes: [dish] }), settings)
+  listings = conversion.menu.listings
+  after = Set.of(listings.flat_map(listing => model.new_orders(listing)))
+  text = to_text(conversion.reports)
+
+  var named = List<model.Order>()
+  for printed in read_back(text) {
+    at = listings.find_where(listing => listing.name == printed.name) else panic("no such listing")
+    told = conversion.reports[0]
+    orders = before.filter(order => {
+      is_on_side(order, told.dish, told.listings[at])
+        and printed.items.any(item => is_named_by(item, listings[at], last_names(order.choices)))
+    })
+
+    expect orders.size == printed.lost
+    named += orders
+  }
+
+  lost = before.filter(order => not after.has(order))
+  expect Set.of(named) == Set.of(lost) and named.size == lost.size
+
+  total = before.size.with_noun("order")
+  expect text.lines()[0].ends_with(
+    if lost.is_empty() {
+      ", {total}, none lost"
+    } else {
+      ", {lost.size.with_commas()} of {total} can no longer be placed"
+    }
+  )
 }
