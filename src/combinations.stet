@@ -46,7 +46,6 @@ pub fn ways_to_pick(size: Size, least: Size, most: Size) -> Nat {
   var total = nat(0), ways = nat(1)
   for picked in 0..min(most, size) + 1 {
     invariant ways.value() == subsets(size, picked)
-    invariant total.value() == subsets_between(size, least, picked - 1)
 
     proof next_subsets(size, picked)
     if picked >= least { total = total.add(ways) }
@@ -68,8 +67,6 @@ fn Counter.tally(edit self, order: Partial) -> Tally {
 
   var total = Tally { count: nat(1), fewest: order.chosen.size }
   for part in order.parts() {
-    invariant total.count.value() > 0
-
     tally = @tally_part(part)
     if tally.count.is_zero() { return tally }
     total = Tally { count: total.count.mul(tally.count), fewest: total.fewest + tally.fewest }

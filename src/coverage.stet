@@ -6,10 +6,7 @@
 import ./combinations { Counter, nat }
 import ./dish { Id, Rule }
 import ./flat { Group, Listing, Option }
-import ./meaning {
-  adds, can_make, can_place, choices_of, fills, is_same_order, order_has, order_of, ticked,
-  ticked_has,
-}
+import ./meaning { can_make, fills, order_has, order_of, ticked }
 import ./partial { Partial, finishes, follows, follows_all, picks }
 import ./report { Removal, Unoffered, describes, has_just, has_one_of, is_offered, is_removed }
 
@@ -33,7 +30,6 @@ pub fn is_complete(
 
   var limits = List<Rule>(), trimmed = List<Unoffered>()
   for removal in removals {
-    invariant limits.all(rule => rule.trigger is none)
     invariant every order: List<Id> {
       if not any each in removals { describes(each, order) } {
         follows_all(order, limits) and escapes(order, trimmed)
@@ -140,15 +136,11 @@ fn serves_all(rest: Partial, group: Group, edit counter: Counter) -> Bool {
 
   if group.options.all(option => option.choices.size == 1) {
     ids = group.options.map(option => option.choices[0])
-    prove every order: List<Id> { picks(order, ids) == wanted_count(group.options, order) }
     return has_at_least(rest, ids, group.min, edit counter)
       and has_at_most(rest, ids, group.max, edit counter)
   }
 
   among = Set.of(group.options.flat_map(option => option.choices)).keys()
-  prove every option in group.options {
-    every id in option.choices { among.has(id) }
-  }
 
   prove every order: List<Id> {
     if is_pick_of_one(group) and is_offered(order, among, group) { serves(group, order) }
@@ -246,13 +238,7 @@ fn none_has(rest: Partial, ids: [Id], edit counter: Counter) -> Bool {
     }
   }
 
-  for at, id in ids {
-    invariant every order: List<Id> {
-      if finishes(order, rest) {
-        every done in ids[..at] { not order.has(done) }
-      }
-    }
-
+  for id in ids {
     if not none_follows(rest, between([id], 1, 1), edit counter) { return false }
   }
 

@@ -4,7 +4,7 @@
 // group together, and then that loses nearly everything. So this also tries withdrawing such
 // extras, and rationing the group as several independent picks of one.
 import big { Nat }
-import ./combinations { Counter, nat }
+import ./combinations { Counter }
 import ./dish { Dish, Id }
 import ./layout { Combined, Limit, Plain, Section }
 import ./partial { Partial }

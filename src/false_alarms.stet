@@ -4,8 +4,8 @@ import ./audit
 import ./dish { Id }
 import ./flat { Group, Listing }
 import ./meaning {
-  adds, can_make, can_place, count_swaps, is_same_order, is_ticked, number_among, order_has,
-  order_of, ticked_size,
+  adds, can_make, can_place, count_swaps, is_same_order, number_among, order_has, order_of,
+  ticked_size,
 }
 import ./partial { picks }
 import ./questions { Answer, gives }

@@ -8,7 +8,7 @@ import ./flat { Listing }
 import ./meaning { can_make, was_allowed }
 import ./partial { Partial, finishes }
 import ./questions { Answer, gives }
-import ./report { DishReport, ListingReport, is_reported, stands_for }
+import ./report { DishReport, ListingReport, is_reported }
 import ./totals
 
 part proofs/losses
@@ -47,11 +47,11 @@ pub fn are_reported_exactly(
       false_alarms.is_true_of(report.listings[done], listings[done])
     }
 
+    // The check of counts relies on this, which follows from the audit.
     proof meaning.old_orders_repeat_no_choice(dish, listing)
     if not false_alarms.are_ruled_out(listing, report.listings[at]) { return false }
   }
 
-  prove every at in 0..listings.size { members[at] == at and members.has(at) }
   prove every order: List<Id> {
     if was_allowed(dish, order) {
       can_still_make(listings, order) != is_reported(report, order)

@@ -65,8 +65,6 @@ pub fn read(menu: Menu) -> List<Dish> {
       is_read_from(dish, menu.dishes[done]) and names.has(dish.name)
     }
 
-    invariant dishes.all_distinct(dish => dish.name)
-
     if not names.add(written.name) { fail invalid(written.name, "two dishes have this name") }
     dishes.push(read_dish(written) catch e { fail invalid(written.name, e.message) })
   }
@@ -188,13 +186,11 @@ fn Reader.add_group(edit self, written: MenuGroup, path: Str, parent: Id?) {
   spec start = @dish
   var among = List<Id>()
   for at, option in written.options {
-    invariant is_in_step(self) and extends(@dish, start)
     invariant identical(
       @entries,
       old @entries
         + written.options[..at].flat_map(done => option_entries(done, path_to(path, done.name))),
     )
-    invariant are_ids_of(among, @dish.choices, written.options[..at], path)
     invariant adds_options(@dish, start, written.options[..at], path, parent)
 
     among.push(@dish.choices.size)
@@ -241,7 +237,6 @@ fn Reader.add_option(edit self, written: MenuOption, path: Str, group: Size, par
   spec start = @dish
   spec first_entries = @entries
   for at, inner in written.groups {
-    invariant is_in_step(self) and extends(@dish, start)
     invariant identical(
       @entries,
       first_entries
@@ -279,9 +274,7 @@ fn special_prices(dish: Dish, owner: Id, prices: [MenuPrice]) -> List<SpecialPri
   claim if succeeds { are_prices_of(result, dish.choices, prices) }
 
   var specials = List<SpecialPrice>()
-  for at, special in prices {
-    invariant are_prices_of(specials, dish.choices, prices[..at])
-
+  for special in prices {
     needs = resolve(dish, owner, special.when)
     if needs.is_empty() {
       fail invalid(dish.path(owner), "a price's \"when\" names no group")
@@ -299,10 +292,7 @@ fn resolve(dish: Dish, owner: Id, condition: Condition) -> List<List<Id>> {
   claim if succeeds { resolves(result, dish.choices, condition.entry_list()) }
 
   var lists = List<List<Id>>()
-  parts = condition.entry_list()
-  for at, part in parts {
-    invariant resolves(lists, dish.choices, parts[..at])
-
+  for part in condition.entry_list() {
     lists.push(resolve_names(dish, owner, part.key, part.value))
   }
 
@@ -321,9 +311,7 @@ fn resolve_names(dish: Dish, owner: Id, path: Str, names: [Text]) -> List<Id> {
   }
 
   var ids = List<Id>()
-  for at, name in names {
-    invariant are_named(ids, dish.choices, path, names[..at])
-
+  for name in names {
     id = group.choices.first_where(id => dish.choices[id].name == name)
       else fail invalid(place, "\"{path}\" has no option \"{name}\"")
     if id == owner { fail invalid(place, "an option can't depend on itself") }

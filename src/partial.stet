@@ -27,7 +27,8 @@ pub spec fn finishes(order: [Id], start: Partial) -> Bool {
     and (every id in order { start.chosen.has(id) or start.open.has(id) })
 }
 
-// Narrowing `start` hasn't lost this order. The first part also holds if `start` is only a part.
+// Narrowing `start` hasn't lost this order. The rules are treated by themselves too, since the
+// counter narrows one part of an order at a time.
 pub spec fn survives(order: [Id], start: Partial, narrowed: Partial?) -> Bool {
   if not follows_all(order, start.rules) { return true }
   narrowed is some(next)
@@ -46,14 +47,7 @@ pub fn of_dish(dish: Dish) -> Partial? {
 
   all = List<Id>.filled_by(dish.choices.size, id => id)
   prove every id in 0..dish.choices.size { all[id] == id and all.has(id) }
-  start = Partial { chosen: [], open: all, rules: dish.rules }
-  prove every order: List<Id> {
-    if follows_all(order, dish.rules) and order.all(id => id < dish.choices.size) {
-      finishes(order, start)
-    }
-  }
-
-  start.decide([], :chosen)
+  Partial { chosen: [], open: all, rules: dish.rules }.decide([], :chosen)
 }
 
 pub fn Partial.choose(self, id: Id) -> Partial? {
@@ -114,10 +108,6 @@ pub fn Partial.with_rules(self, added: [Rule]) -> Partial? {
 
   var narrowed = copy self
   for rule in added {
-    invariant every order: List<Id> {
-      if finishes(order, self) and follows_all(order, added) { finishes(order, narrowed) }
-    }
-
     taken = rule.among.count(id => @chosen.has(id))
     among = rule.among.filter(id => not @chosen.has(id) and @open.has(id))
     prove every order: List<Id> {
@@ -187,12 +177,6 @@ fn Partial.decide(self, ids: [Id], decision: Mark) -> Partial? {
 
     var simpler = List<Rule>()
     for rule in take rules {
-      invariant every order: List<Id> {
-        if follows_all(order, @rules) and fits_all(order, decided) {
-          follows_all(order, simpler) and fits_all(order, marks)
-        }
-      }
-
       match apply(rule, edit marks) {
         :broken => return none
         :done => {}
@@ -204,10 +188,6 @@ fn Partial.decide(self, ids: [Id], decision: Mark) -> Partial? {
   }
 
   drop_implied(edit rules)
-  prove every order: List<Id> {
-    if follows_all(order, @rules) and fits_all(order, decided) { follows_all(order, rules) }
-  }
-
   @marked(marks, rules)
 }
 

@@ -14,10 +14,6 @@ proof fn ids_lead_back(source: MenuDish, told: DishReport, order: [Text]) {
   require nested.is_read_from(told.dish, source), promises.was_allowed(source, order)
   claim every id in promises.ids_in(told, order) { id < told.dish.choices.size }
   claim meaning.paths_of(told.dish, promises.ids_in(told, order)) == order
-
-  prove every path in order {
-    any choice in told.dish.choices { choice.path == path }
-  }
 }
 
 proof fn report_is_kept(
@@ -75,7 +71,6 @@ proof fn one_more_dish(
   at = reports.size
   flat.writing_keeps_promises(dishes[at], dish, flattened.listings, added, max_options)
   report_is_kept(dishes[at], flattened, added, max_options)
-  prove promises.listings_of(dishes[at], earlier + added) == added
   prove every other in dishes[..at] {
     promises.listings_of(other, earlier + added) == promises.listings_of(other, earlier)
   }

@@ -68,10 +68,6 @@ proof fn offer_serves(group: Group, among: [Id], order: [Id]) {
   }
 
   claim serves_as_one(group, order)
-
-  prove every option in group.options {
-    if has_just(order, among, option.choices) { is_match(group, order, option.choices) }
-  }
 }
 
 proof fn trimmed_groups_serve(
@@ -150,10 +146,7 @@ proof fn order_can_be_made(listing: Listing, order: [Id]) {
     ticks_supply(group, order)
   }
 
-  prove can_place(listing, ticks)
   prove every id: Id { order_of(listing, ticks).has(id) == order.has(id) } by {
     order_has(listing, ticks, id)
   }
-
-  prove is_same_order(order_of(listing, ticks), order)
 }

@@ -11,7 +11,6 @@ proof fn picks_are_counted(listing: Listing, ticks: List<List<Bool>>, order: [Id
   claim picks(order, among) == number_among(order_of(listing, ticks), among)
 
   count_swaps(order_of(listing, ticks), among)
-  count_same(among, id => order.has(id), id => order_of(listing, ticks).has(id))
 }
 
 spec fn decides(listing: Listing, home: Size, among: [Id]) -> Bool {
@@ -41,7 +40,4 @@ proof fn placed_order_is_offered(
   }
 
   ticked_size(group.options, ticks[home])
-  prove every position, option in group.options {
-    if is_ticked(ticks, home, position) { has_just(order, among, option.choices) }
-  }
 }

@@ -55,15 +55,12 @@ proof fn fillings_can_be_placed(listing: Listing, wanted: Int) {
   } by {
     filling_fills(group, wanted)
   }
-
-  prove can_place(listing, ticks)
 }
 
 proof fn listing_can_be_ordered(listing: Listing) {
   require listing.groups.all(has_sound_bounds)
   claim can_be_ordered(listing)
 
-  fillings_can_be_placed(listing, 0)
   prove every at, group in listing.groups {
     every wanted, option in group.options { can_pick(listing, at, option) }
   } by {

@@ -142,7 +142,6 @@ proof fn can_still_pick(
           .has(written.groups[at].options[position])
     }
   } by {
-    ticks_match(dish, listing, written, ticks)
     ticked_match(dish, options, written.groups[at].options, ticks[at])
   }
 }
@@ -150,12 +149,6 @@ proof fn can_still_pick(
 proof fn can_still_be_ordered(dish: Dish, listing: Listing, written: MenuListing) {
   require is_written_as(written, dish, listing), meaning.can_be_ordered(listing)
   claim promises.can_be_ordered(written)
-
-  prove every ticks: List<List<Bool>> {
-    if meaning.can_place(listing, ticks) { promises.can_place(written, ticks) }
-  } by {
-    ticks_match(dish, listing, written, ticks)
-  }
 
   prove every at, group in written.groups {
     every position, option in group.options { promises.can_pick(written, at, option) }
@@ -244,9 +237,6 @@ proof fn still_share_no_order(
 proof fn same_order_has_same_paths(dish: Dish, first: [Id], second: [Id]) {
   require meaning.is_same_order(first, second)
   claim have_same_paths(meaning.paths_of(dish, first), meaning.paths_of(dish, second))
-
-  prove every id in first { second.has(id) }
-  prove every id in second { first.has(id) }
 }
 
 spec fn have_same_paths(first: [Text], second: [Text]) -> Bool {

@@ -5,7 +5,6 @@ proof fn old_order_follows_rules(dish: Dish, order: [Id]) {
   require was_allowed(dish, order), every rule in dish.rules { rule.among.all_distinct(id => id) }
   claim partial.follows_all(order, dish.rules)
 
-  meaning.once_each(order)
   prove every rule in dish.rules { partial.follows(order, rule) } by {
     meaning.count_swaps(order, rule.among)
   }
@@ -99,15 +98,6 @@ proof fn sides_are_apart(
   }
 
   claim are_apart(depth, members, reports)
-
-  prove every order: List<Id> {
-    every at in members {
-      if is_member_for(order, depth, at, reports) {
-        is_member_for(order, depth + 1, at, reports)
-          and if gives(order, yes) { with_any.has(at) } else { with_none.has(at) }
-      }
-    }
-  }
 }
 
 proof fn placed_order_is_not_reported(
@@ -122,13 +112,4 @@ proof fn placed_order_is_not_reported(
   }
 
   claim not can_still_make(listings, order) or not is_reported(report, order)
-
-  prove every at, listing in listings {
-    every other, told in report.listings {
-      if can_make(listing, order) and stands_for(told.answers, order) { other == at }
-    }
-  } by {
-    prove is_member_for(order, 0, at, report.listings)
-      and is_member_for(order, 0, other, report.listings)
-  }
 }

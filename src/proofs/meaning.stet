@@ -67,17 +67,7 @@ pub proof fn count_swaps(order: [Id], among: [Id]) {
   if among.last() is some(last) {
     earlier = among[..among.size - 1]
     count_swaps(order, earlier)
-    count_one_more(order, earlier, last)
-    prove earlier + [last] == among
   }
-}
-
-proof fn count_one_more(order: [Id], among: [Id], extra: Id) {
-  require order.all_distinct(id => id)
-  claim number_among(order, among + [extra])
-    == number_among(order, among) + Int(order.has(extra) and not among.has(extra))
-
-  if order.size > 0 { count_one_more(order[..order.size - 1], among, extra) }
 }
 
 pub proof fn once_each(order: [Id]) {
@@ -86,17 +76,10 @@ pub proof fn once_each(order: [Id]) {
   if order.last() is some(last) {
     earlier = order[..order.size - 1]
     once_each(earlier)
-    count_range(earlier, id => id == last)
   }
 }
 
 pub proof fn old_orders_repeat_no_choice(dish: Dish, listing: Listing) {
   require keeps_rules_and_prices(dish, listing)
   claim repeats_no_choice(listing)
-
-  prove every ticks: List<List<Bool>> {
-    if can_place(listing, ticks) { order_of(listing, ticks).all_distinct(id => id) }
-  } by {
-    once_each(order_of(listing, ticks))
-  }
 }

@@ -143,21 +143,6 @@ spec fn adds_options(
   }
 }
 
-proof fn picks_are_counted(
-  choices: [Choice],
-  order: Order,
-  among: [Id],
-  options: [MenuOption],
-  path: [u8],
-) {
-  require agrees(choices, order), are_ids_of(among, choices, options, path)
-  claim among.count(id => order.ids.has(id)) == promises.picked_from(order.paths, options, path)
-
-  if among.size > 0 {
-    picks_are_counted(choices, order, among[..among.size - 1], options[..among.size - 1], path)
-  }
-}
-
 proof fn group_rule_counts(choices: [Choice], among: [Id], options: [MenuOption], path: [u8]) {
   require are_ids_of(among, choices, options, path)
   claim every order: Order {
@@ -166,7 +151,6 @@ proof fn group_rule_counts(choices: [Choice], among: [Id], options: [MenuOption]
     }
   } by {
     meaning.count_swaps(order.ids, among)
-    picks_are_counted(choices, order, among, options, path)
   }
 }
 
@@ -175,8 +159,6 @@ proof fn parent_rule_counts(parent: Id?) {
     if order.ids.all_distinct(id => id) and parent is some(outer) {
       meaning.number_among(order.ids, [outer]) == Int(order.ids.has(outer))
     }
-  } by {
-    if parent is some(opener) { meaning.count_swaps(order.ids, [opener]) }
   }
 }
 
@@ -265,7 +247,6 @@ proof fn named_are_counted(choices: [Choice], order: Order, ids: [Id], path: [u8
   claim meaning.number_among(order.ids, ids) <= ids.size
 
   meaning.count_swaps(order.ids, ids)
-  count_range(order.ids, id => ids.has(id))
 }
 
 proof fn condition_is_counted(
@@ -309,7 +290,6 @@ proof fn condition_rules_hold(
     }
   } by {
     condition_is_counted(choices, order, required, option.only_with)
-    condition_is_counted(choices, order, forbidden, option.not_with)
   }
 }
 
@@ -355,16 +335,7 @@ proof fn rules_are_kept(dish: Dish, written: MenuDish, ids: [Id]) {
     agrees(dish.choices, Order { ids, paths: meaning.paths_of(dish, ids) })
   }
 
-  order = Order { ids, paths: meaning.paths_of(dish, ids) }
   paths_agree(dish, ids)
-  meaning.once_each(ids)
-  prove every path in order.paths {
-    any entry in dish_entries(written) { entry.path == path.bytes }
-  }
-
-  prove ids.all_distinct(id => id) == agrees(dish.choices, order)
-  prove meaning.was_allowed(dish, ids)
-    == (ids.all_distinct(id => id) and obeys_all(ids, dish.rules))
 }
 
 proof fn first_price_is_kept(
@@ -379,7 +350,6 @@ proof fn first_price_is_kept(
     == promises.first_price(order.paths, prices, otherwise)
 
   if specials.size > 0 {
-    condition_is_counted(choices, order, specials[0].needs, prices[0].when)
     first_price_is_kept(choices, order, specials[1..], prices[1..], otherwise)
   }
 }
@@ -418,6 +388,4 @@ proof fn notes_are_kept(dish: Dish, written: MenuDish, order: [Id], note: Text) 
   require is_read_from(dish, written), every id in order { id < dish.choices.size }
   claim meaning.old_warns(dish, order, note)
     == promises.old_warns(written, meaning.paths_of(dish, order), note)
-
-  paths_agree(dish, order)
 }

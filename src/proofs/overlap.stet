@@ -65,13 +65,6 @@ spec fn rises(ids: [Id]) -> Bool {
   every at in 1..ids.size { ids[at - 1] < ids[at] }
 }
 
-proof fn last_is_highest(ids: [Id]) {
-  require rises(ids)
-  claim every at in 0..ids.size - 1 { ids[at] < ids[ids.size - 1] }
-
-  if ids.size > 1 { last_is_highest(ids[..ids.size - 1]) }
-}
-
 proof fn rising_lists_are_equal(first: [Id], second: [Id]) {
   require rises(first), rises(second)
   require every id in first { second.has(id) }
@@ -79,9 +72,6 @@ proof fn rising_lists_are_equal(first: [Id], second: [Id]) {
   claim first == second
 
   if first.size > 0 and second.size > 0 {
-    last_is_highest(first)
-    last_is_highest(second)
-    prove first[first.size - 1] == second[second.size - 1]
     rising_lists_are_equal(first[..first.size - 1], second[..second.size - 1])
   }
 }
@@ -121,7 +111,6 @@ proof fn comes_from_home(
   }
 
   order_has(listing, ticks, id)
-  prove homes.get(id) == home(listing.groups[at], at, position)
 }
 
 // If two options of a pick of one are ticked for the same order, one has all the other's choices.

@@ -18,13 +18,6 @@ proof fn picks_by_marks(order: [Id], among: [Id], marks: [Mark]) {
   if among.size > 0 { picks_by_marks(order, among[..among.size - 1], marks) }
 }
 
-proof fn two_picks(order: [Id], among: [Id], one: Id, other: Id) {
-  require one != other, order.has(one), order.has(other)
-  claim picks(order, among) >= Int(among.has(one)) + Int(among.has(other))
-
-  if among.size > 0 { two_picks(order, among[..among.size - 1], one, other) }
-}
-
 proof fn one_pick_is_among(rule: Rule, ids: [Id]) {
   require allows_just_one_of(rule, ids)
   claim every order: List<Id> {
@@ -33,8 +26,6 @@ proof fn one_pick_is_among(rule: Rule, ids: [Id]) {
         if follows(order, rule) and order.has(id) and order.has(other) { other == id }
       }
     }
-  } by {
-    if other != id { two_picks(order, rule.among, id, other) }
   }
 }
 
