@@ -71,18 +71,32 @@ fn describes(removal: report.Removal, order: [Id]) -> Bool {
   }
 }
 
+fn ids_of(order: model.Order, ids: Map<Text, Id>) -> List<Id> {
+  order.choices.map(path => ids.get(path) else panic("that's a choice")).sorted()
+}
+
 // Expects each old order to belong to one listing, and to be described there just if it's lost.
 fn compare_report(dish_report: DishReport, before: Set<model.Order>, after: Set<model.Order>) {
   dish = dish_report.dish
   ids = Map.of(List<Id>.filled_by(dish.choices.size, id => id), id => (dish.path(id), id))
   var lost = List.filled(dish_report.listings.size, 0)
   for order in before {
-    choices = order.choices.map(path => ids.get(path) else panic("that's a choice")).sorted()
+    choices = ids_of(order, ids)
     expect dish_report.listings.count(each => is_in_scope(choices, each)) == 1
     for at, each in dish_report.listings {
       if not is_in_scope(choices, each) { continue }
       expect each.removals.any(removal => describes(removal, choices)) == not after.has(order)
       if not after.has(order) { lost[at] += 1 }
+    }
+  }
+
+  for told in dish_report.listings {
+    orders = before.map(order => ids_of(order, ids)).filter(choices => is_in_scope(choices, told))
+    for removal in told.removals {
+      :combinations(unoffered) = removal else continue
+      were_possible = Set.of(orders.map(order => order.filter(id => unoffered.among.has(id))))
+      expect unoffered.listed.all(listed => were_possible.has(listed))
+      expect unoffered.count.decimal() == "{Set.of(unoffered.listed).size}"
     }
   }
 
