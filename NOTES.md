@@ -17,6 +17,7 @@
 5. Every order that can no longer be placed is in the report, and the report names no other.
 6. There is only one way to place each order.
 7. A run never overwrites the old menu, and never writes a new menu without its report.
+8. Every dish has a listing, and every listing and every option can be ordered.
 
 ## Other rules
 - Losing fewer orders comes before tidiness, and every order counts the same, however unlikely. If
@@ -27,12 +28,13 @@
   maximum shared out. A "pick one" group that's too long is divided among listings, and loses its
   last options if those run out.
 - If a combined group is still too long, it keeps the simplest combination for each choice, and then
-  the simplest others. But if more orders survive that way, an awkward extra is withdrawn instead, or
-  "up to 3 toppings" becomes three picks of one from different toppings.
+  the simplest others. But if more orders survive that way, an awkward extra is withdrawn instead,
+  or "up to 3 toppings" becomes three picks of one from different toppings.
 - Choosing nothing in an optional group doesn't count toward the limit.
 - A choice that every order of a listing has is in that listing's name, and isn't asked again unless
   its price still depends on another.
-- A name that would be repeated in the new menu gets "#2", "#3" and so on.
+- A name that would be repeated in the new menu gets "#2", "#3" and so on, and the report uses
+  that name.
 - The report's reasons for one listing may overlap. Its totals count each order once.
 - A choice that the old menu never allowed is left out, and the report says so. A dish with no
   possible order is an error, as are a repeated name and a condition on the option itself.

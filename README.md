@@ -34,7 +34,8 @@ Tighter limits can cost orders:
 | `--max-reported N` | how many of a group's removed combinations are spelled out. The rest are counted | 1000 |
 
 It exits with 0 once both are written, even if orders were lost, with 1 for a mistake in the menu,
-with 2 for a bad argument or an unreadable file, and with 3 if it couldn't write.
+with 2 for a bad argument or an unreadable file, and with 3 if it couldn't write. If one of the
+checks below fails, which would be a bug, it exits with 101 and writes nothing.
 
 ## The old menu
 
@@ -56,31 +57,54 @@ from each group. A nested group goes by its path, such as `"Side > Salad > Dress
 ## The new menu
 
 It's `{"listings": [...]}`. A listing has `name`, the old `dish`, [`description`], `price`,
-`allergens`, `choices` and `groups`. A group has `name`, `min`, `max` and `options`, and an option has
-`name`, `price`, `allergens` and `choices`. `choices` are the paths of the old options that a listing
-or an option stands for, so the kitchen can tell what was ordered.
+`allergens`, `choices` and `groups`. A group has `name`, `min`, `max` and `options`, and an option
+has `name`, `price`, `allergens` and `choices`. `choices` are the paths of the old options that a
+listing or an option stands for, so the kitchen can tell what was ordered.
 
 ## What's proved, checked and tested
 
-**Checked on every run.** Each listing is audited before anything is written, and the program stops
-if one fails. It's proved that no listing skips the audit, and that if a listing passes:
+The search that arranges a dish isn't proved. What it makes is **checked on every run,** before
+anything is written. It's proved that no dish skips the checks, and that these follow if they pass,
+for the JSON that was read and the JSON that's handed over to be written:
 
-- every order that it allows obeys the old dish's rules, and costs the same to the cent;
-- every such order shows exactly the allergen notes of the dish and its chosen ingredients;
-- none of its groups has more options than the limit.
+- Every order that a listing allows was allowed by the old dish, and costs the same to the cent.
+- Every such order shows exactly the allergen notes of the dish and its chosen ingredients.
+- No group has more options than the limit.
+- Every dish has a listing, every listing can be ordered, and so can each of its options.
+- No order of a dish can be placed in two ways, in one listing or in two.
+- Every old order can still be placed or is described in the report, and never both. So a dish whose
+  listings count no losses has lost nothing.
 
-That's about the dish as it was read and the listing before it's written. Reading the old JSON into
-rules, and writing the new JSON, are only tested.
+[src/promises.stet](src/promises.stet) says what both files mean, and is what to read to judge
+these. The last one also rests on what a line of the report means, at the top of src/report.stet.
 
-**Proved.** The new menu is written only after the step that writes the report has succeeded.
+**Also checked on every run:** the orders kept and the orders reported lost add up to the old
+menu's, for each listing and each dish. That the count of the old menu's orders is right is only
+tested.
 
-**Only tested,** against a plain model that lists every order of small random dishes: that the audit
-passes, that the report describes and counts exactly the lost orders, and that no order can be placed
-in two ways. The names, the report's wording, the choice of splits and the refusal to overwrite the
-old menu are tested by examples.
+**Proved outright.** Reading a dish neither loses nor adds an order, a price or an allergen note.
+The new menu is written only after its own report has been. Nothing is written to a file until the
+system has said that it isn't the old menu, and the new menu isn't written over the report.
+
+**Where the proofs stop.** These are only tested:
+
+- That the checks pass for every valid menu. A run that stopped would break no proof. The tests
+  convert random dishes, and also damage the results to see that each check notices.
+- The report's text. The proof is about its contents, before they're put into words. A test reads
+  the text back, and compares it with a plain model that lists every order of small random dishes.
+- The report's lines on choices that are in no listing, and its count of a group's removed
+  combinations. These are compared with the same model.
+- Names. The proofs go by an option's `choices`, and by the splits that led to a listing. Tests on
+  random dishes compare the names with those choices, and examples cover the rest of the wording.
+- How the JSON fields are spelled, which mistakes in a menu are refused, the choice of splits and
+  the limit on listings.
+- That the two texts reach their files, and that the new menu is saved whole or not at all. If
+  another program swaps the files during a run, or the shell redirects output onto one, nothing
+  guards that.
 
 ## Limits
 
 The search for splits is greedy, so some other arrangement may lose fewer orders. A pizza with 4
 sizes and 40 size-priced toppings takes about 0.1 s. Counting orders can take exponential time when
 many options forbid each other: 100 toppings with 200 random `not_with` pairs took 13 s and 2 GB.
+Nesting is slow too at a large scale: 300 toppings that each open a choice took about 45 s.
