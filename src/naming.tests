@@ -4,6 +4,34 @@ import ./layout { Limits }
 import ./model
 import ./nested
 import ./random_menu { last_names, options_in, random_dish }
+import ./samples { flattened, group, numbered }
+
+fn opening(name: Str, inner: Str) -> Text { "{name}|\"groups\": [{inner}]" }
+
+test "a listing doesn't say that it has no peanuts while it sells some" {
+  nuts = opening("Peanuts", numbered("Kind", 1, 1, 9))
+  salad = opening("Salad", group("Topping", 0, 2, ["Seeds", "Egg", "Corn", "Feta", nuts]))
+  sundae = opening("Sundae", group("Topping", 1, 1, ["Peanuts", "Fudge"]))
+  groups = [group("Side", 1, 1, [salad]), group("Dessert", 1, 1, [sundae])]
+  expect flattened(groups, 20, 12).listings.map(listing => listing.name)
+    == ["Pizza (Salad (Peanuts), Sundae)", "Pizza (Salad, Sundae, no Salad Topping: Peanuts)"]
+}
+
+fn group_names(groups: [Text]) -> List<Text> {
+  flattened(groups, 20, 12).listings[0].groups.map(each => each.name)
+}
+
+test "a group that's made from a choice says which half it's for" {
+  chicken = opening("Chicken", group("Style", 1, 1, ["Grilled", "Fried"]))
+  halves = [group("Left", 0, 2, ["Ham", chicken]), group("Right", 0, 2, ["Ham", chicken])]
+  expect group_names(halves) == ["Left", "Left: Chicken", "Right", "Right: Chicken"]
+}
+
+test "a nested group says whose meal it's for" {
+  pasta = opening("Pasta", group("Sauce", 1, 1, ["Pesto", "Tomato"]))
+  expect group_names([group("Adult", 1, 1, [pasta]), group("Child", 1, 1, [pasta])])
+    == ["Adult: Pasta Sauce", "Child: Pasta Sauce"]
+}
 
 type SmallLimit = Int where 1 <= it <= 8
 
