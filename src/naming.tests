@@ -1,9 +1,12 @@
 import json
 import ./convert { Settings }
+import ./dish { Group }
+import ./flat
 import ./layout { Limits }
 import ./model
 import ./nested
 import ./random_menu { last_names, options_in, random_dish }
+import ./report
 import ./samples { flattened, group, numbered }
 
 fn opening(name: Str, inner: Str) -> Text { "{name}|\"groups\": [{inner}]" }
@@ -60,6 +63,102 @@ test "a name says what the kitchen will make" (
     expect options_in(promised).all(name => orders.any(order => order.has(name)))
     for denial in listing.name.split_text("no ").list()[1..] {
       expect not orders.any(order => order.has(options_in(denial.words().first() else "")[0]))
+    }
+  }
+}
+
+// What follows reads names as someone who knows the old menu would. A phrase such as "G0: o1" is
+// the end of a path, or the whole of one, and it has to fit just one of `paths`.
+fn only_meaning(phrase: Str, paths: [Text]) -> Text {
+  ending = phrase.replace(":", "").replace(" ", " > ")
+  if paths.has(ending) { return ending }
+
+  meanings = paths.filter(path => path.ends_with(" > {ending}"))
+  expect meanings.size == 1
+  meanings[0]
+}
+
+fn choice_paths(dish: Dish) -> List<Text> { dish.choices.map(choice => choice.path) }
+
+fn paths_in(dish: Dish, groups: [Group]) -> List<Text> {
+  groups.flat_map(each => each.choices.map(id => dish.path(id)))
+}
+
+// Returns the choices that a group's name says it's about.
+fn read_title(dish: Dish, name: Str) -> List<Text> {
+  title = name.cut_text(" #").0.cut_text(" (").0.replace(" and ", ", ")
+  title.split_text(", ").list().flat_map(phrase => {
+    path = only_meaning(phrase, choice_paths(dish) + dish.groups.map(each => each.path))
+    named = dish.groups.filter(each => each.path == path)
+    if named.is_empty() { [path] } else { paths_in(dish, named) }
+  })
+}
+
+// Returns the choices in a name such as "o1 (o2, G0: o3), o4", sorted. Those in brackets are opened
+// by the one before, and the others are among `outer`.
+fn read_choices(dish: Dish, name: Str, outer: [Text]) -> List<Text> {
+  var found = List<Text>(), openers = List<Text>()
+  marked = name.replace(" (", "(, ")
+  for piece in marked.split_text(", ") {
+    inner = dish.groups.filter(each => each.parent is some(id) and dish.path(id) == openers.last())
+    phrase = piece.trim_suffix("(").cut(')').0
+    path = only_meaning(phrase, if openers.is_empty() { outer } else { paths_in(dish, inner) })
+    found.push(path)
+    if piece.ends_with("(") { openers.push(path) }
+    openers.truncate(openers.size - piece.count(")"))
+  }
+
+  found.sorted()
+}
+
+fn check_listing_name(dish: Dish, listing: flat.MenuListing) {
+  details = listing.name.cut_text(" #").0.strip_prefix("Dish (") else return
+  pieces = details.trim_suffix(")").replace(" or ", ", ").split_text(", ").map(piece => Text(piece))
+  named = pieces.filter(piece => not piece.ends_with(" others"))
+  mentioned = read_choices(dish, named.join(", ").replace("no ", ""), choice_paths(dish))
+  expect listing.choices.all(path => mentioned.has(path))
+
+  options = listing.groups.flat_map(each => each.options)
+  sold = listing.choices + options.flat_map(option => option.choices)
+  for denied in named.filter_map(piece => piece.strip_prefix("no ")) {
+    expect not sold.has(only_meaning(denied, choice_paths(dish)))
+  }
+}
+
+// The groups of a random dish all draw on the same few names, at every depth.
+test "a name in the new menu or the report can mean only one thing" (
+  seed: u64,
+  max_options: SmallLimit,
+  max_listings: SmallLimit,
+) {
+  source = json.encode_deep(nested.Menu { dishes: [random_dish(seed, 20)] })
+  settings = Settings { limits: Limits { max_options, max_listings }, max_reported: 8 }
+  conversion = convert.convert(source, settings) catch nested.InvalidMenu {
+    message: "Dish: its rules allow no order at all",
+  } {
+    return
+  }
+
+  dish = conversion.reports[0].dish
+  for listing in conversion.menu.listings {
+    check_listing_name(dish, listing)
+    for each in listing.groups {
+      about = read_title(dish, each.name)
+      for option in each.options {
+        expect read_choices(dish, option.name, about) == option.choices.sorted()
+      }
+    }
+  }
+
+  lines = report.to_text(conversion.reports).lines().map(line => Text(line))
+  printed = lines.filter(line => line.starts_with("        ") and not line.contains(" more: "))
+  var at = 0
+  for removal in conversion.reports[0].listings.flat_map(told => told.removals) {
+    :combinations(unoffered) = removal else continue
+    about = read_title(dish, unoffered.group.name)
+    for ids in unoffered.listed {
+      expect read_choices(dish, printed[at].trim(), about) == ids.map(id => dish.path(id)).sorted()
+      at += 1
     }
   }
 }
