@@ -33,8 +33,10 @@
 - Choosing nothing in an optional group doesn't count toward the limit.
 - A choice that every order of a listing has is in that listing's name, and isn't asked again unless
   its price still depends on another.
-- A name that would be repeated in the new menu gets "#2", "#3" and so on, and the report uses
-  that name.
+- If a dish uses a name twice, the new menu and the report say which is meant, as in "Left: Chicken"
+  or "Child: Pasta Sauce".
+- A name that would still be repeated in the new menu gets "#2", "#3" and so on, and the report
+  uses that name.
 - The report's reasons for one listing may overlap. Its totals count each order once.
 - A choice that the old menu never allowed is left out, and the report says so. A dish with no
   possible order is an error, as are a repeated name and a condition on the option itself.

@@ -54,7 +54,7 @@ fn plain_groups(dish: Dish, order: Partial, plain: Plain) -> List<Group> {
 }
 
 fn combined_group(dish: Dish, order: Partial, choices: [Id], offered: [List<Id>]) -> Group {
-  peers = naming.outermost(dish, choices)
+  peers = naming.peers_under_title(dish, choices)
   filled = offered.filter(ids => not ids.is_empty())
   Group {
     name: naming.title(dish, choices),

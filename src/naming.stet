@@ -8,25 +8,38 @@ const max_alternatives = 3
 fn parent(dish: Dish, id: Id) -> Id? { dish.groups[dish.choices[id].group].parent }
 
 // Returns those of `ids` that no other of them opens.
-pub fn outermost(dish: Dish, ids: [Id]) -> List<Id> {
+fn outermost(dish: Dish, ids: [Id]) -> List<Id> {
   ids.filter(id => not (parent(dish, id) is some(outer) and ids.has(outer)))
 }
 
+// Returns what a choice could be mistaken for, under the title that `ids` get.
+pub fn peers_under_title(dish: Dish, ids: [Id]) -> List<Id> {
+  groups = Set.of(outermost(dish, ids).map(id => dish.choices[id].group))
+  groups.keys().flat_map(group => dish.groups[group].choices)
+}
+
+fn all_choices(dish: Dish) -> List<Id> { List<Id>.filled_by(dish.choices.size, id => id) }
+
+fn has_namesake(dish: Dish, id: Id, peers: [Id]) -> Bool {
+  peers.any(peer => peer != id and dish.choices[peer].name == dish.choices[id].name)
+}
+
 // Names a choice, with its group if that's needed to tell it from one of `peers`.
-pub fn label(dish: Dish, id: Id, peers: [Id]) -> Text {
+fn label(dish: Dish, id: Id, peers: [Id]) -> Text {
   choice = dish.choices[id]
-  if peers.any(peer => peer != id and dish.choices[peer].name == choice.name) {
+  if has_namesake(dish, id, peers) {
     "{group_label(dish, choice.group)}: {choice.name}"
   } else {
     choice.name
   }
 }
 
+// Names a group, with as much of what opens it as is needed to tell it from the dish's others.
 pub fn group_label(dish: Dish, group: Size) -> Text {
   name = dish.groups[group].name
   is_shared = dish.groups.count(other => other.name == name) > 1
   if is_shared and dish.groups[group].parent is some(outer) {
-    "{dish.choices[outer].name} {name}"
+    "{label(dish, outer, all_choices(dish))} {name}"
   } else {
     name
   }
@@ -35,25 +48,36 @@ pub fn group_label(dish: Dish, group: Size) -> Text {
 // Names a combination, as in "Large, Salad (Ranch)". `peers` are the choices that its outermost
 // ones could be mistaken for.
 pub fn combination(dish: Dish, ids: [Id], peers: [Id]) -> Text {
-  outermost(dish, ids).map(id => with_inner(dish, id, ids, peers)).join(", ")
+  outermost(dish, ids).map(id => label(dish, id, peers) + brackets(dish, id, ids)).join(", ")
 }
 
-fn with_inner(dish: Dish, id: Id, ids: [Id], peers: [Id]) -> Text {
-  inner = ids.filter(other => parent(dish, other) == id)
-  if inner.is_empty() { return label(dish, id, peers) }
+// Names those of `ids` that `outer` opens. Its name comes just before, so theirs don't repeat it.
+fn brackets(dish: Dish, outer: Id, ids: [Id]) -> Text {
+  inner = ids.filter(id => parent(dish, id) == outer)
+  if inner.is_empty() { return "" }
 
-  siblings = dish.groups.filter(group => group.parent == id).flat_map(group => group.choices)
-  details = inner.map(other => with_inner(dish, other, ids, siblings))
-  "{label(dish, id, peers)} ({details.join(", ")})"
+  siblings = dish.groups.filter(group => group.parent == outer).flat_map(group => group.choices)
+  details = inner.map(id => {
+    choice = dish.choices[id]
+    prefix = if has_namesake(dish, id, siblings) {
+      "{dish.groups[choice.group].name}: "
+    } else {
+      ""
+    }
+
+    "{prefix}{choice.name}{brackets(dish, id, ids)}"
+  })
+
+  " ({details.join(", ")})"
 }
 
 // Names a group of combinations after what it's made of, as in "Size and Crust". If only one of a
 // group's choices takes part, that choice is named instead.
 pub fn title(dish: Dish, ids: [Id]) -> Text {
   var words = List<Text>()
-  outer = outermost(dish, ids)
-  for group, members in outer.group_by(id => dish.choices[id].group) {
-    words.push(if members is [id] { label(dish, id, outer) } else { group_label(dish, group) })
+  peers = all_choices(dish)
+  for group, members in outermost(dish, ids).group_by(id => dish.choices[id].group) {
+    words.push(if members is [id] { label(dish, id, peers) } else { group_label(dish, group) })
   }
 
   series(words, "and")
@@ -62,7 +86,7 @@ pub fn title(dish: Dish, ids: [Id]) -> Text {
 // Names a listing after what sets it apart, as in "Pizza (Large, no Salad)". `asked` has the
 // choices that its dish was split on, and `offered` has those in its groups.
 pub fn listing_name(dish: Dish, scope: Partial, asked: [Id], offered: [Id]) -> Text {
-  peers = dish.groups.filter(group => group.parent is none).flat_map(group => group.choices)
+  peers = all_choices(dish)
   var details = List<Text>()
   if not scope.chosen.is_empty() { details.push(combination(dish, scope.chosen, peers)) }
   for group in dish.groups {

@@ -192,7 +192,7 @@ fn group_members(dish: Dish, ids: [Id]) -> Text {
 fn unoffered_text(dish: Dish, unoffered: Unoffered) -> Text {
   title = unoffered.group.name
   var text = "any with {counted(unoffered.count, "removed combination")} for \"{title}\":"
-  peers = naming.outermost(dish, unoffered.among)
+  peers = naming.peers_under_title(dish, unoffered.among)
   for ids in unoffered.listed { text += "\n        {naming.combination(dish, ids, peers)}" }
 
   rest = unoffered.count.checked_sub(nat(unoffered.listed.size)) else panic("only some are listed")
