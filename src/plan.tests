@@ -59,6 +59,18 @@ test "a long pick of several is split only if that can save every order" {
   expect planned([numbered("T", 0, 2, 30)]) == "Pizza; 210 lost"
 }
 
+test "a long pick of one loses nothing if the listings can hold it" {
+  expect planned([numbered("Wine", 1, 1, 200)]).ends_with("; 0 lost")
+
+  // Six drinks in three sizes fit in a listing, so these need ten.
+  expect planned([numbered("Drink", 1, 1, 60, "|\"groups\": [{sizes()}]")]).ends_with("; 0 lost")
+}
+
+test "a long pick of several loses nothing if a few listings can hold it" {
+  expect planned([numbered("T", 0, 2, 24)]).ends_with("; 0 lost")
+  expect planned([numbered("T", 1, 25, 25)]).ends_with("; 0 lost")
+}
+
 test "one awkward topping is withdrawn, unless a split can keep it" {
   chicken = `Chicken|"groups": [` + group("Style", 1, 1, ["Grilled", "Fried"]) + "]"
   toppings = group("Toppings", 0, 3, ["A", "B", "C", "D", "E", "F", "G", "H", chicken])
