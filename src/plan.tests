@@ -1,4 +1,4 @@
-import ./convert { Settings }
+import ./convert { Conversion, Settings }
 import ./samples { group, menu_with, numbered, sides, sizes }
 
 const dearer_by_size = `
@@ -69,6 +69,49 @@ test "a long pick of one loses nothing if the listings can hold it" {
 test "a long pick of several loses nothing if a few listings can hold it" {
   expect planned([numbered("T", 0, 2, 24)]).ends_with("; 0 lost")
   expect planned([numbered("T", 1, 25, 25)]).ends_with("; 0 lost")
+}
+
+fn converted(groups: Str, max_options: layout.Limit, max_listings: layout.Limit) -> Conversion {
+  settings = Settings { limits: Limits { max_options, max_listings }, max_reported: 1 }
+  convert.convert(menu_with(groups), settings)
+}
+
+type Small = Int where 1 <= it <= 9
+type Long = Int where 1 <= it <= 60
+
+test "a pick of one loses only what its listings have no room for" (
+  count: Long,
+  is_required: Bool,
+  max_options: Small,
+  max_listings: Small,
+) {
+  flavors = numbered("F", if is_required { 1 } else { 0 }, 1, count)
+  lost = converted(flavors, max_options, max_listings).reports[0].lost()
+  expect lost.decimal() == "{max(count - max_options * max_listings, 0)}"
+}
+
+test "a pick of one whose options open choices loses nothing if they fit in the listings" (
+  per_listing: Small,
+  listings: Small,
+  styles: Small,
+  spare_options: Small,
+) {
+  opens = "|\"groups\": [{numbered("Style", 1, 1, styles)}]"
+  drinks = numbered("Drink", 1, 1, per_listing * listings, opens)
+  max_options = per_listing * styles + spare_options % styles
+  expect converted(drinks, max_options, listings).reports[0].lost().is_zero()
+}
+
+test "a pick of several loses nothing if it has the listings that it would use with no limit" (
+  count: Small,
+  one_end: Small,
+  other_end: Small,
+  max_options: Small,
+) {
+  least = min(min(one_end, other_end) - 1, count)
+  toppings = numbered("T", least, max(one_end, other_end), count)
+  used = converted(toppings, max_options, 1000).menu.listings.size
+  expect converted(toppings, max_options, used).reports[0].lost().is_zero()
 }
 
 test "one awkward topping is withdrawn, unless a split can keep it" {
