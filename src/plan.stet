@@ -149,7 +149,9 @@ fn Planner.shortlist(
       if strategy is :most_influence { continue }
     }
 
-    for question in questions.by_length(section, @limits) { found.push_unique(question) }
+    for question in questions.by_length(section, @limits, edit counter) {
+      found.push_unique(question)
+    }
   }
 
   found

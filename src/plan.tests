@@ -48,7 +48,7 @@ test "a long pick of one is divided among listings" {
   expect planned([numbered("F", 1, 1, 30)])
     == "Pizza (F1, F2 or 13 others); Pizza (F16, F17 or 13 others); 0 lost"
   expect planned([numbered("F", 1, 1, 50)], 2)
-    == "Pizza (F1, F2 or 18 others); Pizza (F26, F27 or 18 others); 10 lost"
+    == "Pizza (F1, F2 or 18 others); Pizza (F21, F22 or 18 others); 10 lost"
 
   // Each listing saves under 1% of the lost orders, but adds a lot to those that are kept.
   expect planned([numbered("F", 1, 1, 3000)], 3).ends_with("; 2940 lost")

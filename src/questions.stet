@@ -1,7 +1,8 @@
 // The questions that a dish could be split on. A question is a list of open choices from one group.
 // The orders that have any of them go in one listing, and the rest go in another.
-import ./dish { Dish, Id }
-import ./layout { Combined, Limits, Plain, Section }
+import ./combinations { Counter, nat }
+import ./dish { Dish, Id, Rule }
+import ./layout { Combined, Limit, Limits, Section }
 import ./partial { Partial, survives }
 
 pub type Question = List<Id>
@@ -52,28 +53,94 @@ pub fn by_influence(dish: Dish, order: Partial, combined: Combined) -> List<Ques
 }
 
 // Returns questions that shorten a section's groups, whatever depends on them.
-pub fn by_length(section: Section, limits: Limits) -> List<Question> {
+pub fn by_length(section: Section, limits: Limits, edit counter: Counter) -> List<Question> {
   match section {
-    :plain(plain) => for_long_group(plain, limits)
-    :combined(combined) => combined.part.rules
-      .filter(rule => rule.trigger is none and rule.max == 1)
-      .map(rule => first_half(rule.among))
+    :plain(plain) => for_long_group(plain.rule, limits)
+    :combined(combined) => {
+      var found = List<Question>()
+      for rule in combined.part.rules {
+        if rule.trigger is not none or rule.max != 1 { continue }
+        widths = widths_in(combined.part, rule.among, limits.max_options, edit counter)
+        found += if widths is some(each) {
+          cuts(rule.among, each, limits.max_options)
+        } else {
+          [first_half(rule.among)]
+        }
+      }
+
+      found
+    }
   }
 }
 
-fn for_long_group(plain: Plain, limits: Limits) -> List<Question> {
-  among = plain.rule.among
-  excess = among.size - limits.max_options
-  if excess <= 0 or (plain.rule.min == 0 and plain.rule.max == among.size) { return [] }
-  if plain.rule.max == 1 { return [first_half(among), among[..limits.max_options]] }
-
-  // Taking one choice out of a "pick several" group doubles the listings, so that's only worth
-  // starting if there's room to finish.
-  if Int(2).checked_pow(excess) is some(needed) and needed <= limits.max_listings {
-    return [among.last_items(1)]
+fn for_long_group(rule: Rule, limits: Limits) -> List<Question> {
+  among = rule.among
+  if among.size <= limits.max_options or (rule.min == 0 and rule.max == among.size) { return [] }
+  if rule.max == 1 {
+    return cuts(among, List.filled(among.size, 1), limits.max_options)
   }
 
-  []
+  // Each choice that's taken out of a "pick several" group can double the listings, so that's only
+  // worth starting if there's room to finish.
+  if has_room_to_shorten(rule, limits) { [among.last_items(1)] } else { [] }
+}
+
+// Returns how many combinations have each of `ids`, or none if one's wouldn't fit in a group.
+fn widths_in(part: Partial, ids: [Id], limit: Limit, edit counter: Counter) -> List<Int>? {
+  var widths = List<Int>()
+  for id in ids {
+    count = if part.choose(id) is some(with_it) { counter.count(with_it) } else { nat(0) }
+    if count.compare(nat(limit)) > 0 { return none }
+    widths.push(Int(count.to_u64() else panic("it's within the limit")))
+  }
+
+  widths
+}
+
+// Returns ways to divide a pick of one, whose choices take up `widths` options. Halving it again
+// and again would leave listings part empty, so a long one is cut where a full listing ends.
+fn cuts(ids: [Id], widths: [Int], limit: Limit) -> List<Question> {
+  var ends = List<Size>(), used = 0
+  for at, width in widths {
+    if used + width > limit {
+      ends.push(at)
+      used = 0
+    }
+
+    used += width
+  }
+
+  match ends {
+    [] => [first_half(ids)]
+    [end] => [first_half(ids), ids[..end]]
+    else => [ids[..ends[(ends.size - 1) / 2]]]
+  }
 }
 
 fn first_half(ids: [Id]) -> Question { ids[..ids.size.ceil_div(2)] }
+
+// Counts the listings that it takes to split on a group's last choice until what's left fits.
+fn has_room_to_shorten(rule: Rule, limits: Limits) -> Bool {
+  // `unfinished` counts listings by how many they have of the choices that were taken out.
+  var listings = 1, unfinished = Map.of_pairs([(0, 1)])
+  for size in reverse limits.max_options + 1..rule.among.size + 1 {
+    var next = Map<Int, Int>()
+    for taken, count in unfinished {
+      least = rule.min - taken
+      most = rule.max - taken
+      if least == size or (least <= 0 and most >= size) { continue }
+      if most == 1 {
+        listings += count * (size.ceil_div(limits.max_options) - 1)
+      } else {
+        listings += count
+        next.get_or_insert(taken, 0) += count
+        next.get_or_insert(taken + 1, 0) += count
+      }
+    }
+
+    if listings > limits.max_listings { return false }
+    unfinished = next
+  }
+
+  true
+}
