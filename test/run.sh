@@ -36,3 +36,10 @@ expect_text err 'no such file or folder'
 
 expect_exit 0 "$PROGRAM" --help
 expect_text out usage
+
+# The shell's redirections can't damage the old menu, or lose an output without a word.
+cp tea.json before.json
+expect_exit 2 sh -c '"$PROGRAM" tea.json >> tea.json'
+cmp tea.json before.json
+expect_exit 2 sh -c '"$PROGRAM" tea.json --out both 2> both'
+expect_exit 2 sh -c '"$PROGRAM" tea.json --report both > both'
