@@ -40,5 +40,7 @@
 - The report's reasons for one listing may overlap. Its totals count each order once.
 - A choice that the old menu never allowed is left out, and the report says so. A dish with no
   possible order is an error, as are a repeated name and a condition on the option itself.
+- The shell's `>` and `2>` count like `--out` and `--report`, so they can't name the old menu or the
+  file of the other option. If standard error is the old menu, the run exits with 2 and no message.
 - Names and allergen notes are compared exactly as they're spelled.
 - Prices have at most two decimal places. A `max` above the number of options means any number.

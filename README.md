@@ -99,8 +99,10 @@ system has said that it isn't the old menu, and the new menu isn't written over 
 - How the JSON fields are spelled, which mistakes in a menu are refused, the choice of splits and
   the limit on listings.
 - That the two texts reach their files, and that the new menu is saved whole or not at all. If
-  another program swaps the files during a run, or the shell redirects output onto one, nothing
-  guards that.
+  another program swaps the files during a run, nothing guards that.
+- That a run is refused if the shell redirects an output onto the old menu or onto the other
+  option's file. But `> menu.json` empties the old menu before the command starts, and with
+  `> f 2> f` the new menu overwrites the report.
 
 ## Limits
 

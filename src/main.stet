@@ -68,6 +68,7 @@ fn run(options: Options) {
   refuse_same_file(options.menu, options.out, "--out would overwrite the old menu")
   refuse_same_file(options.menu, options.report, "--report would overwrite the old menu")
   refuse_shared_output(options)
+  refuse_redirections(options)
 
   limits = Limits { max_options: options.max_options, max_listings: options.max_listings }
   conversion = convert.convert(source, Settings {
@@ -101,6 +102,33 @@ fn refuse_same_file(first: cli.File?, second: cli.File?, message: Str) {
   if is_same { fail Failure { problem: :bad_argument, message } }
 }
 
+// An output that no option names goes wherever the shell has sent its stream.
+fn refuse_redirections(options: Options) {
+  if options.out is none and is_redirected("/dev/stdout", options.menu) {
+    fail Failure { problem: :bad_argument, message: "standard output is the old menu" }
+  }
+
+  if options.out is none and is_redirected("/dev/stdout", options.report) {
+    fail Failure {
+      problem: :bad_argument,
+      message: "standard output and --report are the same file",
+    }
+  }
+
+  if options.report is none and is_redirected("/dev/stderr", options.out) {
+    fail Failure { problem: :bad_argument, message: "--out and standard error are the same file" }
+  }
+}
+
+// Only a regular file counts, since a terminal or a pipe can be shared.
+fn is_redirected(stream: Path, to: cli.File?) -> Bool {
+  file = to else return false
+
+  // A stream that can't be examined may still be written, and a bad path is reported where it's
+  // used.
+  (io.stat(stream)?.kind == :file and io.is_same_file(stream, file.path())) catch _ { false }
+}
+
 fn write_report(file: cli.File?, text: Str) {
   claim never uses files except [io.save_or_print]
   claim before io.save_or_print(path, _) { path == file?.path() }
@@ -129,6 +157,10 @@ fn write_menu(file: cli.File?, text: Str) {
 
 fn main() -> u8 {
   options = cli.read<Options>("flatmenu") catch e { return cli.report(e) }
+
+  // This is refused without a message, which would itself damage the old menu.
+  if is_redirected("/dev/stderr", options.menu) { return Problem.bad_argument.exit_code }
+
   run(options) catch failure {
     return io.report(failure.problem.exit_code, "flatmenu: {system.unquoted_line(failure.message)}")
   }
