@@ -182,3 +182,15 @@ test "a listing never takes another dish's name" {
   expect convert(source, within(1, 2)).menu.listings.map(listing => listing.name)
     == ["Tea (Pot)", "Tea (Cup)", "Tea (Pot) #2"]
 }
+
+test "a dish keeps its name, even if an earlier dish's listing would like it" {
+  source = `
+    {"dishes": [
+      {"name": "Tea", "price": 2, "groups": [
+        {"name": "Size", "min": 1, "max": 1, "options": [{"name": "Cup"}, {"name": "Pot"}]}]},
+      {"name": "Tea (Pot)", "price": 3}]}
+    `
+
+  expect convert(source, within(1, 2)).menu.listings.map(listing => listing.name)
+    == ["Tea (Cup)", "Tea (Pot) #2", "Tea (Pot)"]
+}
