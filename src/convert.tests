@@ -1,4 +1,5 @@
 import json
+import random
 import ./dish { Id }
 import ./model
 import ./random_menu { random_dish }
@@ -193,4 +194,26 @@ test "a dish keeps its name, even if an earlier dish's listing would like it" {
 
   expect convert(source, within(1, 2)).menu.listings.map(listing => listing.name)
     == ["Tea (Cup)", "Tea (Pot) #2", "Tea (Pot)"]
+}
+
+test "whatever their order, a dish's name is on no other dish's listing" (seed: u64) {
+  var rng = random.new(seed)
+  var names: List<Text> = ["Tea", "Tea (Pot)", "Tea (Pot) #2", "Tea (Pot) (Cup)", "Tea (Cup)"]
+  rng.shuffle(edit names)
+
+  var dishes = List<Text>()
+  for name in names {
+    groups = if rng.chance(0.5) { group("Size", 1, 1, ["Cup", "Pot"]) } else { "" }
+    dishes.push("\{\"name\": \"{name}\", \"price\": 2, \"groups\": [{groups}]}")
+  }
+
+  listings = convert("\{\"dishes\": [{dishes.join(",")}]}", within(1, 2)).menu.listings
+  expect Set.of(listings.map(listing => listing.name)).size == listings.size
+  for listing in listings {
+    if listing.choices.is_empty() {
+      expect listing.name == listing.dish
+    } else {
+      expect not names.has(listing.name)
+    }
+  }
 }
