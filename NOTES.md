@@ -36,7 +36,7 @@
 - If a dish uses a name twice, the new menu and the report say which is meant, as in "Left: Chicken"
   or "Child: Pasta Sauce".
 - A name that would still be repeated in the new menu gets "#2", "#3" and so on, and the report
-  uses that name.
+  uses that name. A listing never takes another dish's name.
 - The report's reasons for one listing may overlap. Its totals count each order once.
 - A choice that the old menu never allowed is left out, and the report says so. A dish with no
   possible order is an error, as are a repeated name and a condition on the option itself.

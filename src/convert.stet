@@ -34,7 +34,8 @@ pub fn convert(source: [u8], settings: Settings) -> Conversion {
   old_menu = nested.parse(source)
   dishes = nested.read(old_menu)
   max_options = settings.limits.max_options
-  var menu = flat.Menu(), reports = List<DishReport>(), names = Set<Text>()
+  var menu = flat.Menu(), reports = List<DishReport>()
+  var names = Set.of(dishes.map(dish => dish.name))
   for at, dish in dishes {
     invariant promises.keeps_menu(old_menu.dishes[..at], menu.listings, reports, max_options)
 
@@ -75,7 +76,7 @@ fn verify(dish: Dish, flattened: Flattened, max_options: Limit, edit counter: Co
   }
 }
 
-// `names` has those of the listings so far.
+// `names` has those of all the dishes, and of the listings so far.
 pub fn flatten(
   dish: Dish,
   settings: Settings,
@@ -88,6 +89,9 @@ pub fn flatten(
   whole = partial.of_dish(dish) else fail impossible
   old_count = counter.count(whole)
   if old_count.is_zero() { fail impossible }
+
+  // A dish's name is free only for its own listings.
+  _ = names.swap_remove(dish.name)
 
   var listings = List<Listing>(), reports = List<ListingReport>()
   for draft in plan.drafts(dish, whole, settings.limits, edit counter) {
@@ -103,6 +107,8 @@ pub fn flatten(
 
     listings.push(built)
   }
+
+  _ = names.add(dish.name)
 
   offered = Set.of(listings.flat_map(each => each.choices()))
   var discontinued = List<Id>(), unreachable = List<Id>()
