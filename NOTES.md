@@ -8,6 +8,15 @@
   pizza could become thousands of listings. So there is `--max-listings`, 12 a dish by default.
 - **Can a choice be a discount, or be taken twice?** We assume not. A negative price is refused, and
   "double cheese" has to be a choice of its own.
+- **Should a listing's name always give a choice's group?** It does so only to tell namesakes apart.
+  So if Cheese is in a group called "Leave out", "Burger (Cheese)" is the one without cheese, and
+  "Burger (no Cheese)" has it. "Burger (Leave out: Cheese)" would be clearer, but that form
+  also gives "Pizza (Size: Large)". For now, each option's name has to make sense by itself.
+- **Which matters more, the most orders or every choice?** We keep the most orders. So a deal of two
+  pizzas, each one of six with its own sizes and toppings, drops three of the six altogether, and
+  the report says so. Keeping every choice on the menu first would lose more orders.
+- **Must every removed combination be spelled out?** There can be billions, so the report lists
+  1,000 for a group and counts the rest. `--max-reported` raises that.
 
 ## Rules that must always hold
 1. A customer can't order anything that the old menu didn't allow.
@@ -25,8 +34,10 @@
 - The tidier menu has the lower score, at 1 for a plain option, 2 for a combined one and 6 for a
   listing.
 - A "pick several" group that's too long becomes "Toppings (1 of 2)" and so on, with its minimum and
-  maximum shared out. A "pick one" group that's too long is divided among listings, and loses its
-  last options if those run out.
+  maximum shared out. If that loses orders, the dish is split on the group's last options instead,
+  provided that doing so until the group fits takes no more listings than the limit.
+- A "pick one" group that's too long is divided among listings, and loses options only once those
+  are full.
 - If a combined group is still too long, it keeps the simplest combination for each choice, and then
   the simplest others. But if more orders survive that way, an awkward extra is withdrawn instead,
   or "up to 3 toppings" becomes three picks of one from different toppings.

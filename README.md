@@ -83,21 +83,25 @@ menu's, for each listing and each dish. That the count of the old menu's orders 
 tested.
 
 **Proved outright.** Reading a dish neither loses nor adds an order, a price or an allergen note.
-The new menu is written only after its own report has been. Nothing is written to a file until the
-system has said that it isn't the old menu, and the new menu isn't written over the report.
+The new menu is written only after its own report has been. Nothing is written to `--out` or
+`--report` until the system has said that it isn't the old menu, and the new menu isn't written over
+`--report`.
 
 **Where the proofs stop.** These are only tested:
 
 - That the checks pass for every valid menu. A run that stopped would break no proof. The tests
   convert random dishes, and also damage the results to see that each check notices.
+- That few orders are lost. A menu that kept one order of each dish and reported the rest would
+  break no proof. Tests check that a dish with one long group makes full use of its listings, and
+  examples cover the other splits.
 - The report's text. The proof is about its contents, before they're put into words. A test reads
   the text back, and compares it with a plain model that lists every order of small random dishes.
 - The report's lines on choices that are in no listing, and its count of a group's removed
   combinations. These are compared with the same model.
-- Names. The proofs go by an option's `choices`, and by the splits that led to a listing. Tests on
-  random dishes compare the names with those choices, and examples cover the rest of the wording.
-- How the JSON fields are spelled, which mistakes in a menu are refused, the choice of splits and
-  the limit on listings.
+- Names. The proofs go by an option's `choices`, and by the splits that led to a listing, which the
+  report shows only through that listing's name. Tests on random dishes check that each name has one
+  meaning and matches those choices, and examples cover the rest of the wording.
+- How the JSON fields are spelled, which mistakes in a menu are refused, and the limit on listings.
 - That the two texts reach their files, and that the new menu is saved whole or not at all. If
   another program swaps the files during a run, nothing guards that.
 - That a run is refused if the shell redirects an output onto the old menu or onto the other
