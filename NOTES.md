@@ -1,22 +1,10 @@
 # Notes
 
 ## Open questions about the spec
-- **Which file formats?** The spec names none, so both menus are JSON of our own design. A real
-  ordering service would need a small adapter.
-- **What is the option limit?** The spec gives no number. It is `--max-options`, 20 by default.
-- **How far may a dish be split?** With no end to splitting, nothing would ever be removed, but one
-  pizza could become thousands of listings. So there is `--max-listings`, 12 a dish by default.
-- **Can a choice be a discount, or be taken twice?** We assume not. A negative price is refused, and
-  "double cheese" has to be a choice of its own.
 - **Should a listing's name always give a choice's group?** It does so only to tell namesakes apart.
   So if Cheese is in a group called "Leave out", "Burger (Cheese)" is the one without cheese, and
   "Burger (no Cheese)" has it. "Burger (Leave out: Cheese)" would be clearer, but that form
   also gives "Pizza (Size: Large)". For now, each option's name has to make sense by itself.
-- **Which matters more, the most orders or every choice?** We keep the most orders. So a deal of two
-  pizzas, each one of six with its own sizes and toppings, drops three of the six altogether, and
-  the report says so. Keeping every choice on the menu first would lose more orders.
-- **Must every removed combination be spelled out?** There can be billions, so the report lists
-  1,000 for a group and counts the rest. `--max-reported` raises that.
 
 ## Rules that must always hold
 1. A customer can't order anything that the old menu didn't allow.
@@ -29,6 +17,15 @@
 8. Every dish has a listing, and every listing and every option can be ordered.
 
 ## Other rules
+- Both menus are JSON of our own design. By default a group has at most 20 options, and a dish at
+  most 12 listings.
+- There are no discounts, so a negative price is refused. No choice is taken twice, so "double
+  cheese" has to be a choice of its own.
+- Keeping the most orders comes before keeping every choice, so long as the report names each choice
+  that's gone.
+- The report spells out 1,000 removed combinations for a group by default, and counts the rest.
+- The slow cases, `> menu.json`, `> f 2> f` and a file swapped during a run are accepted limits,
+  which README.md describes.
 - Losing fewer orders comes before tidiness, and every order counts the same, however unlikely. If
   some must be lost anyway, a more cluttered plan has to save over 1% of those lost or those kept.
 - The tidier menu has the lower score, at 1 for a plain option, 2 for a combined one and 6 for a
