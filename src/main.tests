@@ -68,6 +68,14 @@ test "no output overwrites the old menu, or the other output" with scenarios {
   })
 }
 
+test "a run that's refused for naming one new file twice doesn't create it" with scenarios {
+  with_tool(() => {
+    expect run_command("tea.json --out x --report {each("x", "./x")}")
+      == refused(2, "--out and --report are the same file")
+    expect run_command("x") == refused(2, `"x": no such file or folder`)
+  })
+}
+
 test "no menu is written if its report can't be" with scenarios {
   with_tool(() => {
     expect run_command("tea.json -o new.json -r missing/report.txt").exit_code == 3
