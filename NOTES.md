@@ -15,6 +15,8 @@
 6. There is only one way to place each order.
 7. A run never overwrites the old menu, and never writes a new menu without its report.
 8. Every dish has a listing, and every listing and every option can be ordered.
+9. A run that's refused creates no file, unless only writing it can show that `--out` and `--report`
+   are the same.
 
 ## Other rules
 - Both menus are JSON of our own design. By default a group has at most 20 options, and a dish at

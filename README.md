@@ -107,6 +107,9 @@ The new menu is written only after its own report has been. Nothing is written t
 - That a run is refused if the shell redirects an output onto the old menu or onto the other
   option's file. But `> menu.json` empties the old menu before the command starts, and with
   `> f 2> f` the new menu overwrites the report.
+- That a run creates nothing if it's refused because `--out` and `--report` are one file. There's an
+  exception where only writing the file can show that, as with a link to a file that isn't there
+  yet. That run exits with 2 too, but leaves the report in the file.
 
 ## Limits
 

@@ -80,7 +80,7 @@ fn run(options: Options) {
 
   write_report(options.report, report.to_text(conversion.reports))
 
-  // Two names for a new file can only be recognized once it exists.
+  // A link to a new file can only be recognized once that file exists.
   refuse_shared_output(options)
   write_menu(options.out, conversion.menu.to_json())
 }
@@ -99,7 +99,16 @@ fn refuse_same_file(first: cli.File?, second: cli.File?, message: Str) {
     fail Failure { problem: :bad_argument, message: "{e}" }
   }
 
-  if is_same { fail Failure { problem: :bad_argument, message } }
+  if is_same or is_same_path(one.path(), other.path()) {
+    fail Failure { problem: :bad_argument, message }
+  }
+}
+
+// Unlike `io.is_same_file`, this recognizes a file that doesn't exist yet.
+fn is_same_path(one: Path, other: Path) -> Bool {
+  // A pipe such as /dev/fd/3 has no full path but may still be written, and a bad path is reported
+  // where it's used.
+  (io.is_within(one, other) and io.is_within(other, one)) catch _ { false }
 }
 
 // An output that no option names goes wherever the shell has sent its stream.
