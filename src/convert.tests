@@ -172,6 +172,46 @@ test "dishes too large for the model pass the audit" (
   expect 1 <= conversion.menu.listings.size <= max_listings
 }
 
+fn erase_names(edit group: flat.Group) {
+  group.name = ""
+  for edit option in group.options { option.name = "" }
+}
+
+// Returns all that a random dish becomes, apart from names, or none if it has no order.
+fn nameless(seed: u64, short_share: F64, settings: Settings) -> Flattened? {
+  dish = nested.read(nested.Menu { dishes: [random_dish(seed, 20, short_share: short_share)] })[0]
+  var names = Set<Text>(), counter = Counter()
+  var made = flatten(dish, settings, edit names, edit counter) catch InvalidMenu {
+    message: "Dish: its rules allow no order at all",
+  } {
+    return none
+  }
+
+  for edit each in made.report.dish.groups { each.has_short_names = false }
+  for edit each in made.listings {
+    each.name = ""
+    for edit offered in each.groups { erase_names(edit offered) }
+  }
+
+  for edit told in made.report.listings {
+    told.name = ""
+    for edit removal in told.removals {
+      if edit removal is :combinations(unoffered) { erase_names(edit unoffered.group) }
+    }
+  }
+
+  made
+}
+
+test "short names change no order, price, allergen note or loss" (
+  seed: u64,
+  max_options: SmallLimit,
+  max_listings: SmallLimit,
+) {
+  settings = Settings { limits: Limits { max_options, max_listings }, max_reported: 8 }
+  expect nameless(seed, each(0.5, 1.0), settings) == nameless(seed, 0.0, settings)
+}
+
 test "a listing never takes another dish's name" {
   source = `
     {"dishes": [

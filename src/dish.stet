@@ -15,8 +15,15 @@ pub data Dish {
   rules: List<Rule>,
 }
 
-// `parent` is the choice that opens the group, if it's nested.
-pub data Group { name: Text, path: Text, parent: Id?, choices: List<Id>, min: Size, max: Size }
+pub data Group {
+  name: Text,
+  path: Text,
+  parent: Id?,  // the choice that opens the group, if it's nested
+  choices: List<Id>,
+  min: Size,
+  max: Size,
+  has_short_names: Bool,  // whether its choices make sense without the group's name
+}
 
 pub data Choice {
   name: Text,

@@ -24,7 +24,13 @@ pub data MenuDish is Json {
   groups: List<MenuGroup> = [],
 }
 
-pub data MenuGroup is Json { name: Name, min: Size, max: Size, options: List<MenuOption> }
+pub data MenuGroup is Json {
+  name: Name,
+  min: Size,
+  max: Size,
+  short_names: Bool = false,
+  options: List<MenuOption>,
+}
 
 pub data MenuOption is Json {
   name: Name,
@@ -181,6 +187,7 @@ fn Reader.add_group(edit self, written: MenuGroup, path: Str, parent: Id?) {
     choices: [],
     min: written.min,
     max: most,
+    has_short_names: written.short_names,
   })
 
   spec start = @dish

@@ -41,6 +41,20 @@ test "a misspelled field or a bad value is refused" {
     == "Pizza: the prices are too large to add up"
 }
 
+fn with_short_names(value: Str) -> Text {
+  with_groups(
+    `{"name": "A", "min": 0, "max": 1, "options": [{"name": "Ham"}], "short_names": ` + value + "}"
+  )
+}
+
+test "short_names is true or false, and false if it's left out" {
+  expect read(parse(with_short_names("true")))[0].groups[0].has_short_names
+  expect not read(parse(with_short_names("false")))[0].groups[0].has_short_names
+  expect not read(parse(with_options(`{"name": "Ham"}`)))[0].groups[0].has_short_names
+  expect refusal(with_short_names(each("null", "0", "1", `"true"`, `""`, "[]", "\{}")))
+    .contains("groups[0].short_names")
+}
+
 test "a field that's given twice, or as null, is refused rather than dropped" {
   fields = each(
     `"allergens": ["soy"], "allergens": []`,

@@ -12,16 +12,24 @@ type Maker {
   room: Int,
   option_names: Map<Text, List<Text>>,
   has_unique_names: Bool,
+  short_share: F64,
   named: Int = 0,
 }
 
-// Every option is called "o" and a number.
-pub fn random_dish(seed: u64, max_choices: Int = 12, has_unique_names: Bool = false) -> MenuDish {
+// Every option is called "o" and a number. `short_share` is the chance that a group has short
+// names, and changes nothing else about the dish.
+pub fn random_dish(
+  seed: u64,
+  max_choices: Int = 12,
+  has_unique_names: Bool = false,
+  short_share: F64 = 0.5,
+) -> MenuDish {
   var maker = Maker {
     rng: random.new(seed),
     room: max_choices,
     option_names: Map(),
     has_unique_names,
+    short_share,
   }
 
   var groups = maker.groups("", maker.rng.between(1, max_choices / 3))
@@ -63,7 +71,7 @@ fn Maker.group(edit self, path: Str, name: Str, size: Size) -> MenuGroup {
   @option_names[path] = options.map(option => Text(option.name))
   most = if @rng.chance(0.4) { 1 } else { @rng.between(1, size + 1) }
   least = if @rng.chance(0.4) { 0 } else { @rng.between(1, min(most, size)) }
-  MenuGroup { name, min: least, max: most, options }
+  MenuGroup { name, min: least, max: most, short_names: @rng.float() < @short_share, options }
 }
 
 fn Maker.add_conditions(edit self, edit groups: [MenuGroup], prefix: Str, chance: F64) {
