@@ -11,6 +11,58 @@ import ./samples { flattened, group, numbered }
 
 fn opening(name: Str, inner: Str) -> Text { "{name}|\"groups\": [{inner}]" }
 
+fn dearer_with(group_name: Str, option: Str) -> Text {
+  `|"prices": [{"when": {"` + group_name + `": ["` + option + `"]}, "price": 1}]`
+}
+
+fn listing_names(groups: [Text]) -> List<Text> {
+  flattened(groups, 20, 12).listings.map(listing => listing.name)
+}
+
+// Returns the title of the first group, and then the names of its options.
+fn first_group(groups: [Text]) -> List<Text> {
+  first = flattened(groups, 20, 1).listings[0].groups[0]
+  [first.name] + first.options.map(option => option.name)
+}
+
+fn fries_or_salad() -> Text {
+  salad = opening("Salad", group("Leave out", 0, 2, ["Walnuts", "Feta"]))
+  group("Side", 1, 1, ["Fries", salad])
+}
+
+test "a salad without walnuts isn't named as if it had them" {
+  expect first_group([fries_or_salad()]) == [
+    "Side",
+    "Fries",
+    "Salad",
+    "Salad (Leave out: Walnuts)",
+    "Salad (Leave out: Walnuts, Feta)",
+    "Salad (Leave out: Feta)",
+  ]
+
+  expect report.to_text([flattened([fries_or_salad()], 4, 1).report]).lines()[2..4] == [
+    `    - any with 1 removed combination for "Side":`,
+    "        Salad (Leave out: Walnuts, Feta)",
+  ]
+}
+
+test "the listing with cheese doesn't say that it has none" {
+  extras = numbered("Extra", 0, 3, 3, dearer_with("Leave out", "Cheese"))
+  expect listing_names([group("Leave out", 0, 2, ["Cheese", "Onion"]), extras])
+    == ["Pizza (Leave out: not Cheese)", "Pizza (Leave out: Cheese)"]
+}
+
+test "a combined option says what its yes or no is about" {
+  size = group("Size", 1, 1, ["Single", "Double" + dearer_with("Add cheese", "Yes")])
+  expect first_group([group("Add cheese", 1, 1, ["Yes", "No"]), size]) == [
+    "Add cheese and Size",
+    "Add cheese: Yes; Size: Single",
+    "Add cheese: Yes; Size: Double",
+    "Add cheese: No; Size: Single",
+    "Add cheese: No; Size: Double",
+  ]
+}
+
 test "a listing doesn't say that it has no peanuts while it sells some" {
   nuts = opening("Peanuts", numbered("Kind", 1, 1, 9))
   salad = opening("Salad", group("Topping", 0, 2, ["Seeds", "Egg", "Corn", "Feta", nuts]))
