@@ -119,6 +119,68 @@ test "a name says what the kitchen will make" (
   }
 }
 
+fn is_group(word: Str) -> Bool { word.starts_with("G") }
+
+// Reads a name as a customer would, who takes each choice to be from the group that's in front of
+// it. That's `heading` at the start, and a semicolon or a bracket ends it. The dish's options must
+// have unique names.
+fn check_groups_are_given(dish: Dish, name: Str, heading: Text? = none) {
+  var headings: List<Text?> = [heading]
+  spaced = name.replace(" >", ":").replace("(", " ( ").replace(")", " ) ").replace(";", " ; ")
+  for word in spaced.split_in(ascii_set(` ,"`)) {
+    depth = headings.size - 1
+    if word == "(" {
+      headings.push(none)
+    } else if word == ")" {
+      headings.truncate(depth)
+    } else if word == ";" or is_group(word) {
+      headings[depth] = word.strip_suffix(":").map(given => Text(given))
+    } else if options_in(word) is [option] {
+      own = dish.groups[dish.choices[samples.id(dish, option)].group]
+      expect headings[depth] == own.name or (headings[depth] is none and own.has_short_names)
+    }
+  }
+}
+
+// Returns the old group that a title's options are listed under, if it names just one.
+fn listed_under(title: Str) -> Text? {
+  if title.contains(";") or title.contains(" and ") { return none }
+  Text((try title.words().filter(word => is_group(word)).last()).trim_suffix(":"))
+}
+
+test "no name in the new menu or the report gives a choice without its group" (
+  seed: u64,
+  max_options: SmallLimit,
+  max_listings: SmallLimit,
+) {
+  written = random_dish(seed, 20, has_unique_names: true, short_share: each(0.0, 0.5))
+  source = json.encode_deep(nested.Menu { dishes: [written] })
+  settings = Settings { limits: Limits { max_options, max_listings }, max_reported: 8 }
+  conversion = convert.convert(source, settings) catch nested.InvalidMenu {
+    message: "Dish: its rules allow no order at all",
+  } {
+    return
+  }
+
+  dish = conversion.reports[0].dish
+  for listing in conversion.menu.listings {
+    check_groups_are_given(dish, listing.name)
+    for each in listing.groups {
+      check_groups_are_given(dish, each.name)
+      for option in each.options {
+        check_groups_are_given(dish, option.name, listed_under(each.name))
+      }
+    }
+  }
+
+  var heading: Text? = none
+  text = report.to_text(conversion.reports)
+  for line in text.lines() {
+    check_groups_are_given(dish, line, if line.starts_with("        ") { heading } else { none })
+    if line.split('"').get(1) is some(title) { heading = listed_under(title) }
+  }
+}
+
 // What follows reads names as someone who knows the old menu would. A phrase such as "G0: o1" is
 // the end of a path, or the whole of one, and it has to fit just one of `paths`.
 fn only_meaning(phrase: Str, paths: [Text]) -> Text {
