@@ -1,10 +1,7 @@
 # Notes
 
 ## Open questions about the spec
-- **Should a listing's name always give a choice's group?** It does so only to tell namesakes apart.
-  So if Cheese is in a group called "Leave out", "Burger (Cheese)" is the one without cheese, and
-  "Burger (no Cheese)" has it. "Burger (Leave out: Cheese)" would be clearer, but that form
-  also gives "Pizza (Size: Large)". For now, each option's name has to make sense by itself.
+None.
 
 ## Rules that must always hold
 1. A customer can't order anything that the old menu didn't allow.
@@ -17,6 +14,10 @@
 8. Every dish has a listing, and every listing and every option can be ordered.
 9. A run that's refused creates no file, unless only writing it can show that `--out` and `--report`
    are the same.
+10. No name in the new menu or the report gives a choice without its group, unless that group is the
+    one it's listed under, is shown in its path, or has short names.
+11. `short_names` changes only names: never a listing's orders, prices or allergen notes, nor which
+    orders are lost.
 
 ## Other rules
 - Both menus are JSON of our own design. By default a group has at most 20 options, and a dish at
@@ -43,8 +44,14 @@
 - Choosing nothing in an optional group doesn't count toward the limit.
 - A choice that every order of a listing has is in that listing's name, and isn't asked again unless
   its price still depends on another.
-- If a dish uses a name twice, the new menu and the report say which is meant, as in "Left: Chicken"
-  or "Child: Pasta Sauce".
+- Parts of a name that stand side by side are in the menu's order, and are separated by "; " if any
+  of them begins with a group. A title of groups alone is joined by "and" even so.
+- Choices from one group that are named together give it once. But a listing names what every order
+  has before what it may have or lacks, as separate parts: "Pizza (Extras: Ham; Extras: not Egg)".
+- If a dish has two groups of one name, a nested one is named after the choice that opens it, as in
+  "Child: Pasta Sauce".
+- A choice with short names gets its group back if it has a namesake, as in "Left: Chicken" or
+  "Left: not Chicken". The group then goes in front of all its choices that are named with it.
 - A name that would still be repeated in the new menu gets "#2", "#3" and so on, and the report
   uses that name. A listing never takes another dish's name.
 - The report's reasons for one listing may overlap. Its totals count each order once.

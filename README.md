@@ -8,8 +8,8 @@ no longer place.
     stet build
     tmp/main examples/family.json --out new.json
 
-The pizza becomes one listing for each size, and the burger's salad becomes "Salad (Ranch)" and so
-on. The report says:
+The pizza becomes one listing for each size, and the burger's salad becomes
+"Salad (Dressing: Ranch)" and so on. The report says:
 
     Pizza: 3 listings, 120 orders, none lost
     Burger: 1 listing, 16 orders, none lost
@@ -43,7 +43,8 @@ It's JSON, as in [examples/family.json](examples/family.json): `{"dishes": [...]
 brackets may be left out, and unknown fields are refused.
 
 - **A dish** has `name`, `price`, [`description`], [`allergens`] and [`groups`].
-- **A group** has `name`, `min`, `max` and `options`. A customer picks from `min` to `max` of them.
+- **A group** has `name`, `min`, `max`, `options` and [`short_names`]. A customer picks from `min`
+  to `max` of its options.
 - **An option** has `name`, and may have:
   - `price`, its surcharge, and `allergens`, a list of notes.
   - `groups`, which choosing it opens.
@@ -60,6 +61,26 @@ It's `{"listings": [...]}`. A listing has `name`, the old `dish`, [`description`
 `allergens`, `choices` and `groups`. A group has `name`, `min`, `max` and `options`, and an option
 has `name`, `price`, `allergens` and `choices`. `choices` are the paths of the old options that a
 listing or an option stands for, so the kitchen can tell what was ordered.
+
+## Names
+
+A choice that's named away from its own group comes with that group, in the new menu and the report:
+
+| Name of | Examples |
+|-|-|
+| a listing | "Pizza (Size: Small or Medium)", "Burger (Leave out: not Cheese)" |
+| a group | "Add cheese and Size", "Leave out: Peanuts; Size" |
+| an option made from several groups | "Add cheese: Yes; Size: Single" |
+| an option under its own group, "Side" | "Fries", "Salad (Leave out: Walnuts, Feta)" |
+
+If a group's options speak for themselves, give it `"short_names": true` in the old menu. Its
+choices are then named without it, as in "Pizza (Large)", "Salad (Ranch)" and "no Soup", except
+where that would confuse two choices with the same name. It doesn't pass to the groups inside it,
+and it changes only names. `false` is the same as leaving it out, and any other value is a mistake.
+
+**Don't use `short_names` on a group like "Leave out",** or on one whose options are "Yes" and "No".
+The salad without walnuts would be called "Salad (Walnuts)", so a customer who's avoiding them would
+pick "Salad", which has them.
 
 ## What's proved, checked and tested
 
@@ -100,7 +121,9 @@ The new menu is written only after its own report has been. Nothing is written t
   combinations. These are compared with the same model.
 - Names. The proofs go by an option's `choices`, and by the splits that led to a listing, which the
   report shows only through that listing's name. Tests on random dishes check that each name has one
-  meaning and matches those choices, and examples cover the rest of the wording.
+  meaning, matches those choices and gives their groups, and examples cover the rest of the wording.
+- That `short_names` changes nothing but names. The checks hold with or without it, and a test on
+  random dishes finds the same listings and the same lost orders either way.
 - How the JSON fields are spelled, which mistakes in a menu are refused, and the limit on listings.
 - That the two texts reach their files, and that the new menu is saved whole or not at all. If
   another program swaps the files during a run, nothing guards that.

@@ -1,6 +1,6 @@
 {"dishes": [
   {"name": "Pizza", "price": 9.00, "allergens": ["wheat", "milk"], "groups": [
-    {"name": "Size", "min": 1, "max": 1, "options": [
+    {"name": "Size", "min": 1, "max": 1, "short_names": true, "options": [
       {"name": "Small"},
       {"name": "Medium", "price": 3.00},
       {"name": "Large", "price": 5.50}]},

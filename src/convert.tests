@@ -3,7 +3,7 @@ import random
 import ./dish { Id }
 import ./model
 import ./random_menu { random_dish }
-import ./samples { group, menu_with, numbered, sides, sizes }
+import ./samples { group, menu_with, numbered, short, sides, sizes }
 
 fn within(max_options: layout.Limit, max_listings: layout.Limit) -> Settings {
   Settings { limits: Limits { max_options, max_listings }, max_reported: 4096 }
@@ -29,7 +29,8 @@ test "a salad is combined with its dressing, and keeps the notes of both" {
   expect outline([sizes(), sides()]) == [
     "Pizza 10.00",
     "Size 1-1: Small 0.00; Medium 2.00; Large 4.00",
-    "Side 1-1: Fries 0.00; Salad (Ranch) 1.00 !celery !milk; Salad (Oil) 1.25 !celery",
+    "Side 1-1: Fries 0.00; Salad (Dressing: Ranch) 1.00 !celery !milk; "
+      + "Salad (Dressing: Oil) 1.25 !celery",
   ]
 }
 
@@ -38,15 +39,15 @@ test "an optional extra with choices of its own gets an optional group" {
   expect outline([group("Extras", 0, 3, ["Ham", chicken, "Egg"])]) == [
     "Pizza 10.00",
     "Extras 0-2: Ham 0.00; Egg 0.00",
-    "Chicken 0-1: Chicken (Grilled) 0.00; Chicken (Fried) 0.00",
+    "Extras: Chicken 0-1: Chicken (Style: Grilled) 0.00; Chicken (Style: Fried) 0.00",
   ]
 }
 
 test "choices with the same name are told apart by their groups" {
   right = group("Right", 1, 1, ["Ham", `Egg|"not_with": {"Left": ["Egg"]}`])
-  expect outline([group("Left", 1, 1, ["Ham", "Egg"]), right])[1]
-    == "Left and Right 1-1: Left: Ham, Right: Ham 0.00; Left: Ham, Right: Egg 0.00; "
-      + "Left: Egg, Right: Ham 0.00"
+  expect outline([short(group("Left", 1, 1, ["Ham", "Egg"])), short(right)])[1]
+    == "Left and Right 1-1: Left: Ham; Right: Ham 0.00; Left: Ham; Right: Egg 0.00; "
+      + "Left: Egg; Right: Ham 0.00"
 }
 
 test "a dish that nobody could order is refused" {
@@ -217,7 +218,8 @@ test "a listing never takes another dish's name" {
     {"dishes": [
       {"name": "Tea (Pot)", "price": 3},
       {"name": "Tea", "price": 2, "groups": [
-        {"name": "Size", "min": 1, "max": 1, "options": [{"name": "Cup"}, {"name": "Pot"}]}]}]}
+        {"name": "Size", "min": 1, "max": 1, "short_names": true,
+         "options": [{"name": "Cup"}, {"name": "Pot"}]}]}]}
     `
 
   expect convert(source, within(1, 2)).menu.listings.map(listing => listing.name)
@@ -228,7 +230,8 @@ test "a dish keeps its name, even if an earlier dish's listing would like it" {
   source = `
     {"dishes": [
       {"name": "Tea", "price": 2, "groups": [
-        {"name": "Size", "min": 1, "max": 1, "options": [{"name": "Cup"}, {"name": "Pot"}]}]},
+        {"name": "Size", "min": 1, "max": 1, "short_names": true,
+         "options": [{"name": "Cup"}, {"name": "Pot"}]}]},
       {"name": "Tea (Pot)", "price": 3}]}
     `
 
@@ -243,7 +246,7 @@ test "whatever their order, a dish's name is on no other dish's listing" (seed: 
 
   var dishes = List<Text>()
   for name in names {
-    groups = if rng.chance(0.5) { group("Size", 1, 1, ["Cup", "Pot"]) } else { "" }
+    groups = if rng.chance(0.5) { short(group("Size", 1, 1, ["Cup", "Pot"])) } else { "" }
     dishes.push("\{\"name\": \"{name}\", \"price\": 2, \"groups\": [{groups}]}")
   }
 

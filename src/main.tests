@@ -106,7 +106,7 @@ test "the family restaurant's menu converts without loss" with scenarios {
         + `{"name":"Bacon","price":1.50,"allergens":[],"choices":["Extras > Bacon"]},`
         + `{"name":"Cheddar","price":1.00,"allergens":["milk"],"choices":["Extras > Cheddar"]}]}`
     expect listings.root().item(3).at("groups").item(0).at("options").item(1).json()
-      == `{"name":"Salad (Ranch)","price":1.00,"allergens":["celery","milk","egg"],`
+      == `{"name":"Salad (Dressing: Ranch)","price":1.00,"allergens":["celery","milk","egg"],`
         + `"choices":["Side > Salad","Side > Salad > Dressing > Ranch"]}`
   })
 }

@@ -5,6 +5,19 @@ import ./partial { Partial }
 // A listing's name spells out no more alternatives than this.
 const max_alternatives = 3
 
+// Part of a name. It has a heading if it begins with a group, as "Leave out: Walnuts" does.
+data Phrase { text: Text, has_heading: Bool = false }
+
+fn headed(heading: Str, text: Str) -> Phrase {
+  Phrase { text: "{heading}: {text}", has_heading: true }
+}
+
+// A comma would make the next phrase look like more of the same group.
+fn side_by_side(phrases: [Phrase]) -> Text {
+  separator = if phrases.any(phrase => phrase.has_heading) { "; " } else { ", " }
+  phrases.map(phrase => phrase.text).join(separator)
+}
+
 fn parent(dish: Dish, id: Id) -> Id? { dish.groups[dish.choices[id].group].parent }
 
 // Returns those of `ids` that no other of them opens.
@@ -24,72 +37,94 @@ fn has_namesake(dish: Dish, id: Id, peers: [Id]) -> Bool {
   peers.any(peer => peer != id and dish.choices[peer].name == dish.choices[id].name)
 }
 
-// Names a choice, with its group if that's needed to tell it from one of `peers`.
-fn label(dish: Dish, id: Id, peers: [Id]) -> Text {
-  choice = dish.choices[id]
-  if has_namesake(dish, id, peers) {
-    "{group_label(dish, choice.group)}: {choice.name}"
-  } else {
-    choice.name
-  }
+// Returns whether `group` has to be given when its `members` are named away from it. `peers` are
+// the choices that they could be mistaken for.
+fn needs_heading(dish: Dish, group: Size, members: [Id], peers: [Id]) -> Bool {
+  not dish.groups[group].has_short_names or members.any(id => has_namesake(dish, id, peers))
 }
 
+// Names one choice away from its group.
+fn label(dish: Dish, id: Id) -> Phrase { phrases(dish, [id], [id], all_choices(dish))[0] }
+
 // Names a group, with as much of what opens it as is needed to tell it from the dish's others.
-pub fn group_label(dish: Dish, group: Size) -> Text {
+pub fn group_label(dish: Dish, group: Size) -> Text { group_phrase(dish, group).text }
+
+fn group_phrase(dish: Dish, group: Size) -> Phrase {
   name = dish.groups[group].name
   is_shared = dish.groups.count(other => other.name == name) > 1
   if is_shared and dish.groups[group].parent is some(outer) {
-    "{label(dish, outer, all_choices(dish))} {name}"
+    opener = label(dish, outer)
+    Phrase { text: "{opener.text} {name}", has_heading: opener.has_heading }
   } else {
-    name
+    Phrase { text: name }
   }
 }
 
-// Names a combination, as in "Large, Salad (Ranch)". `peers` are the choices that its outermost
-// ones could be mistaken for.
+// Names a combination, as in "Size: Large; Side: Salad (Dressing: Ranch)". `peers` are the choices
+// of the old groups in its title. If that's just one group, the name doesn't repeat it.
 pub fn combination(dish: Dish, ids: [Id], peers: [Id]) -> Text {
-  outermost(dish, ids).map(id => label(dish, id, peers) + brackets(dish, id, ids)).join(", ")
+  outer = outermost(dish, ids)
+  if peers.all(id => dish.choices[id].group == dish.choices[peers[0]].group) {
+    listed(dish, outer, ids)
+  } else {
+    side_by_side(phrases(dish, outer, ids, peers))
+  }
 }
 
-// Names those of `ids` that `outer` opens. Its name comes just before, so theirs don't repeat it.
+// Names some of the combination `ids` away from their groups. A group's heading is given once, in
+// the place of its first choice.
+fn phrases(dish: Dish, named: [Id], ids: [Id], peers: [Id]) -> List<Phrase> {
+  var found = List<Phrase>()
+  for run in named.chunks_by(id => dish.choices[id].group) {
+    group = dish.choices[run[0]].group
+    members = named.filter(id => dish.choices[id].group == group)
+    if not needs_heading(dish, group, members, peers) {
+      found.push(Phrase { text: listed(dish, run, ids) })
+    } else if run[0] == members[0] {
+      // In brackets, what opens the group has just been named.
+      is_in_brackets = dish.groups[group].parent is some(outer) and ids.has(outer)
+      heading = if is_in_brackets { dish.groups[group].name } else { group_label(dish, group) }
+      found.push(headed(heading, listed(dish, members, ids)))
+    }
+  }
+
+  found
+}
+
+// Names `members` of one group without it, each with those of `ids` that it opens.
+fn listed(dish: Dish, members: [Id], ids: [Id]) -> Text {
+  members.map(id => dish.choices[id].name + brackets(dish, id, ids)).join(", ")
+}
+
 fn brackets(dish: Dish, outer: Id, ids: [Id]) -> Text {
   inner = ids.filter(id => parent(dish, id) == outer)
   if inner.is_empty() { return "" }
 
   siblings = dish.groups.filter(group => group.parent == outer).flat_map(group => group.choices)
-  details = inner.map(id => {
-    choice = dish.choices[id]
-    prefix = if has_namesake(dish, id, siblings) {
-      "{dish.groups[choice.group].name}: "
-    } else {
-      ""
-    }
-
-    "{prefix}{choice.name}{brackets(dish, id, ids)}"
-  })
-
-  " ({details.join(", ")})"
+  " ({side_by_side(phrases(dish, inner, ids, siblings))})"
 }
 
 // Names a group of combinations after what it's made of, as in "Size and Crust". If only one of a
-// group's choices takes part, that choice is named instead.
+// group's choices takes part, that choice is named instead, as in "Leave out: Peanuts; Size".
 pub fn title(dish: Dish, ids: [Id]) -> Text {
-  var words = List<Text>()
-  peers = all_choices(dish)
-  for group, members in outermost(dish, ids).group_by(id => dish.choices[id].group) {
-    words.push(if members is [id] { label(dish, id, peers) } else { group_label(dish, group) })
-  }
+  by_group = outermost(dish, ids).group_by(id => dish.choices[id].group)
+  named = by_group.map((group, members) => {
+    if members is [id] { label(dish, id) } else { group_phrase(dish, group) }
+  })
 
-  series(words, "and")
+  names_a_choice = by_group.any((_, members) => members.size == 1)
+  if names_a_choice and named.any(phrase => phrase.has_heading) {
+    side_by_side(named)
+  } else {
+    series(named.map(phrase => phrase.text), "and")
+  }
 }
 
-// Names a listing after what sets it apart, as in "Pizza (Large, no Salad)". `asked` has the
-// choices that its dish was split on, and `offered` has those in its groups.
+// Names a listing after what sets it apart, as in "Pizza (Size: Large; Side: not Salad)". `asked`
+// has the choices that its dish was split on, and `offered` has those in its groups.
 pub fn listing_name(dish: Dish, scope: Partial, asked: [Id], offered: [Id]) -> Text {
-  peers = all_choices(dish)
-  var details = List<Text>()
-  if not scope.chosen.is_empty() { details.push(combination(dish, scope.chosen, peers)) }
-  for group in dish.groups {
+  var details = phrases(dish, outermost(dish, scope.chosen), scope.chosen, all_choices(dish))
+  for at, group in dish.groups {
     asked_here = group.choices.filter(id => asked.has(id))
     if asked_here.is_empty() or (group.parent is some(id) and scope.is_ruled_out(id)) { continue }
 
@@ -100,20 +135,25 @@ pub fn listing_name(dish: Dish, scope: Partial, asked: [Id], offered: [Id]) -> T
       (if is_one_of_open { group.choices } else { asked_here }).filter(id => scope.is_ruled_out(id))
     is_full = group.choices.count(id => scope.chosen.has(id)) == group.max
     if is_one_of_open and on_offer.size <= max(gone.size, max_alternatives) {
-      details.push(alternatives(dish, on_offer, peers))
+      details.push(alternatives(dish, at, on_offer, are_denied: false))
     } else if not gone.is_empty() and not is_full {
-      details.push("no {alternatives(dish, gone, peers)}")
+      details.push(alternatives(dish, at, gone, are_denied: true))
     }
   }
 
-  if details.is_empty() { dish.name } else { "{dish.name} ({details.join(", ")})" }
+  if details.is_empty() { dish.name } else { "{dish.name} ({side_by_side(details)})" }
 }
 
-fn alternatives(dish: Dish, ids: [Id], peers: [Id]) -> Text {
+fn alternatives(dish: Dish, group: Size, ids: [Id], are_denied: Bool) -> Phrase {
   shown = if ids.size > max_alternatives { max_alternatives - 1 } else { ids.size }
-  var words = ids[..shown].map(id => label(dish, id, peers))
+  var words = ids[..shown].map(id => dish.choices[id].name)
   if shown < ids.size { words.push("{ids.size - shown} others") }
-  series(words, "or")
+  text = series(words, "or")
+  if needs_heading(dish, group, ids[..shown], all_choices(dish)) {
+    headed(group_label(dish, group), if are_denied { "not {text}" } else { text })
+  } else {
+    Phrase { text: if are_denied { "no {text}" } else { text } }
+  }
 }
 
 // Joins words as in "a, b and c".

@@ -7,7 +7,7 @@ import ./model
 import ./nested
 import ./random_menu { last_names, options_in, random_dish }
 import ./report
-import ./samples { flattened, group, numbered }
+import ./samples { dish_with, flattened, group, numbered, short, sizes }
 
 fn opening(name: Str, inner: Str) -> Text { "{name}|\"groups\": [{inner}]" }
 
@@ -68,8 +68,10 @@ test "a listing doesn't say that it has no peanuts while it sells some" {
   salad = opening("Salad", group("Topping", 0, 2, ["Seeds", "Egg", "Corn", "Feta", nuts]))
   sundae = opening("Sundae", group("Topping", 1, 1, ["Peanuts", "Fudge"]))
   groups = [group("Side", 1, 1, [salad]), group("Dessert", 1, 1, [sundae])]
-  expect flattened(groups, 20, 12).listings.map(listing => listing.name)
-    == ["Pizza (Salad (Peanuts), Sundae)", "Pizza (Salad, Sundae, no Salad Topping: Peanuts)"]
+  expect listing_names(groups) == [
+    "Pizza (Side: Salad (Topping: Peanuts); Dessert: Sundae)",
+    "Pizza (Side: Salad; Dessert: Sundae; Side: Salad Topping: not Peanuts)",
+  ]
 }
 
 fn group_names(groups: [Text]) -> List<Text> {
@@ -78,14 +80,79 @@ fn group_names(groups: [Text]) -> List<Text> {
 
 test "a group that's made from a choice says which half it's for" {
   chicken = opening("Chicken", group("Style", 1, 1, ["Grilled", "Fried"]))
-  halves = [group("Left", 0, 2, ["Ham", chicken]), group("Right", 0, 2, ["Ham", chicken])]
-  expect group_names(halves) == ["Left", "Left: Chicken", "Right", "Right: Chicken"]
+  halves: List<Text> = [
+    group("Left", 0, 2, ["Ham", chicken]),
+    group("Right", 0, 2, ["Ham", chicken]),
+  ]
+  expect group_names(each(halves, halves.map(half => short(half))))
+    == ["Left", "Left: Chicken", "Right", "Right: Chicken"]
 }
 
 test "a nested group says whose meal it's for" {
   pasta = opening("Pasta", group("Sauce", 1, 1, ["Pesto", "Tomato"]))
-  expect group_names([group("Adult", 1, 1, [pasta]), group("Child", 1, 1, [pasta])])
+  meals: List<Text> = [group("Adult", 1, 1, [pasta]), group("Child", 1, 1, [pasta])]
+  expect group_names(each(meals, meals.map(meal => short(meal))))
     == ["Adult: Pasta Sauce", "Child: Pasta Sauce"]
+}
+
+test "a listing gives a group once for its alternatives, unless it has short names" {
+  toppings = numbered("T", 0, 3, 3, dearer_with("Size", "Large"))
+  expect listing_names([sizes(), toppings])
+    == ["Pizza (Size: Small or Medium)", "Pizza (Size: Large)"]
+  expect listing_names([short(sizes()), toppings]) == ["Pizza (Small or Medium)", "Pizza (Large)"]
+
+  side = group("Side", 0, 1, ["Fries", "Rice", "Soup", "Salad"])
+  extras = numbered("T", 0, 5, 5, `|"prices": [{"when": {"Side": ["Soup", "Salad"]}, "price": 1}]`)
+  expect listing_names([side, extras])[0] == "Pizza (Side: not Soup or Salad)"
+  expect listing_names([short(side), extras])[0] == "Pizza (no Soup or Salad)"
+}
+
+test "short names don't pass to the groups inside, or to those outside" {
+  expect first_group([short(fries_or_salad())]) == first_group([fries_or_salad()])
+
+  dressing = short(group("Dressing", 1, 1, ["Ranch", "Oil"]))
+  salad = opening("Salad", "{dressing}, {group("Leave out", 0, 1, ["Feta"])}")
+  expect first_group([group("Extras", 0, 2, [salad, "Egg"])]) == [
+    "Extras: Salad",
+    "Salad (Ranch)",
+    "Salad (Ranch; Leave out: Feta)",
+    "Salad (Oil)",
+    "Salad (Oil; Leave out: Feta)",
+  ]
+}
+
+test "semicolons separate the parts of a name if any begins with a group" {
+  peanuts = group("Leave out", 0, 1, ["Peanuts"])
+  size = short(group("Size", 1, 1, ["Small", `Large|"not_with": {"Leave out": ["Peanuts"]}`]))
+  expect first_group([peanuts, size])
+    == ["Leave out: Peanuts; Size", "Leave out: Peanuts; Small", "Small", "Large"]
+  expect first_group([short(peanuts), size])
+    == ["Peanuts and Size", "Peanuts, Small", "Small", "Large"]
+}
+
+test "a group is given once even if a nested choice comes between its own" {
+  chicken = opening("Chicken", group("Style", 1, 1, ["Grilled"]))
+  extras = group("Extras", 0, 3, ["Ham", chicken, "Egg"])
+  ids: List<Id> = [0, 2, 3]
+  long = dish_with(extras)
+  expect combination(long, ids, all_choices(long)) == "Extras: Ham, Egg; Style: Grilled"
+  brief = dish_with(short(extras))
+  expect combination(brief, ids, all_choices(brief)) == "Ham; Style: Grilled; Egg"
+}
+
+test "a listing names what it has, and then what it lacks" {
+  dish = dish_with("{group("Extras", 0, 3, ["Egg", "Ham", "Corn"])}, {short(sizes())}")
+  scope = Partial { chosen: [1, 5], open: [2], rules: [] }
+  expect listing_name(dish, scope, asked: [0, 1, 5], offered: [2])
+    == "Pizza (Extras: Ham; Large; Extras: not Egg)"
+}
+
+test "a namesake brings back the group of the short names beside it" {
+  left = short(group("Left", 0, 3, ["Egg", "Ham", "Corn"]))
+  dish = dish_with("{left}, {short(group("Right", 0, 1, ["Ham"]))}")
+  expect combination(dish, [0, 2], all_choices(dish)) == "Egg, Corn"
+  expect combination(dish, [0, 1], all_choices(dish)) == "Left: Egg, Ham"
+  expect alternatives(dish, 0, [0, 1], are_denied: true).text == "Left: not Egg or Ham"
 }
 
 type SmallLimit = Int where 1 <= it <= 8
@@ -110,10 +177,11 @@ test "a name says what the kitchen will make" (
     mentioned = options_in(listing.name)
     expect last_names(listing.choices).all(name => mentioned.has(name))
 
-    // A name such as "Dish (o1, no o2 or o3)" only says "no" of what no order has.
-    (promised, _) = listing.name.cut_text("no ")
+    // A name such as "Dish (o1; no o2 or o3; G0: not o4)" only denies what no order has.
+    worded = listing.name.replace("not ", "no ")
+    (promised, _) = worded.cut_text("no ")
     expect options_in(promised).all(name => orders.any(order => order.has(name)))
-    for denial in listing.name.split_text("no ").list()[1..] {
+    for denial in worded.split_text("no ").list()[1..] {
       expect not orders.any(order => order.has(options_in(denial.words().first() else "")[0]))
     }
   }
@@ -200,7 +268,7 @@ fn paths_in(dish: Dish, groups: [Group]) -> List<Text> {
 
 // Returns the choices that a group's name says it's about.
 fn read_title(dish: Dish, name: Str) -> List<Text> {
-  title = name.cut_text(" #").0.cut_text(" (").0.replace(" and ", ", ")
+  title = name.cut_text(" #").0.cut_text(" (").0.replace(" and ", ", ").replace("; ", ", ")
   title.split_text(", ").list().flat_map(phrase => {
     path = only_meaning(phrase, choice_paths(dish) + dish.groups.map(each => each.path))
     named = dish.groups.filter(each => each.path == path)
@@ -208,35 +276,48 @@ fn read_title(dish: Dish, name: Str) -> List<Text> {
   })
 }
 
-// Returns the choices in a name such as "o1 (o2, G0: o3), o4", sorted. Those in brackets are opened
-// by the one before, and the others are among `outer`.
-fn read_choices(dish: Dish, name: Str, outer: [Text]) -> List<Text> {
-  var found = List<Text>(), openers = List<Text>()
-  marked = name.replace(" (", "(, ")
+data Mention { path: Text, is_denied: Bool }
+
+// Returns the choices in a name such as "G0: o1 (G0: o2, o3; o4), o5; G1: not o6". Those in
+// brackets are opened by the one before, and the others are among `outer`. A heading lasts until
+// the next semicolon.
+fn read_mentions(dish: Dish, name: Str, outer: [Text]) -> List<Mention> {
+  var found = List<Mention>(), openers = List<Text>(), headings: List<Text> = [""]
+  marked = name.replace(" (", "(, ").replace("; ", ";, ")
   for piece in marked.split_text(", ") {
     inner = dish.groups.filter(each => each.parent is some(id) and dish.path(id) == openers.last())
-    phrase = piece.trim_suffix("(").cut(')').0
-    path = only_meaning(phrase, if openers.is_empty() { outer } else { paths_in(dish, inner) })
-    found.push(path)
-    if piece.ends_with("(") { openers.push(path) }
+    words = piece.trim_chars(ascii_set("();")).replace("not ", "").replace("no ", "")
+    if words.cut_last(':') is (heading, some(_)) { headings[openers.size] = "{heading}: " }
+    if not words.ends_with(" others") {
+      phrase = headings[openers.size] + (words.cut_last(' ').1 else words)
+      path = only_meaning(phrase, if openers.is_empty() { outer } else { paths_in(dish, inner) })
+      found.push(Mention { path, is_denied: piece.contains("no ") or piece.contains("not ") })
+      if piece.ends_with("(") {
+        openers.push(path)
+        headings.push("")
+      }
+    }
+
     openers.truncate(openers.size - piece.count(")"))
+    headings.truncate(openers.size + 1)
+    if piece.ends_with(";") { headings[openers.size] = "" }
   }
 
-  found.sorted()
+  found
+}
+
+fn read_choices(dish: Dish, name: Str, outer: [Text]) -> List<Text> {
+  read_mentions(dish, name, outer).map(mention => mention.path).sorted()
 }
 
 fn check_listing_name(dish: Dish, listing: flat.MenuListing) {
   details = listing.name.cut_text(" #").0.strip_prefix("Dish (") else return
-  pieces = details.trim_suffix(")").replace(" or ", ", ").split_text(", ").map(piece => Text(piece))
-  named = pieces.filter(piece => not piece.ends_with(" others"))
-  mentioned = read_choices(dish, named.join(", ").replace("no ", ""), choice_paths(dish))
-  expect listing.choices.all(path => mentioned.has(path))
+  mentions = read_mentions(dish, details.trim_suffix(")").replace(" or ", ", "), choice_paths(dish))
+  expect listing.choices.all(path => mentions.has(Mention { path, is_denied: false }))
 
   options = listing.groups.flat_map(each => each.options)
   sold = listing.choices + options.flat_map(option => option.choices)
-  for denied in named.filter_map(piece => piece.strip_prefix("no ")) {
-    expect not sold.has(only_meaning(denied, choice_paths(dish)))
-  }
+  expect not mentions.any(mention => mention.is_denied and sold.has(mention.path))
 }
 
 // The groups of a random dish all draw on the same few names, at every depth.

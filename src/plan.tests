@@ -16,46 +16,47 @@ fn planned(groups: [Text], max_listings: layout.Limit = 12) -> Text {
 
 test "a dish is split by size if its toppings' prices depend on that" {
   expect planned([sizes(), numbered("T", 0, 40, 40, dearer_by_size), sides()])
-    == "Pizza (Small); Pizza (Medium); Pizza (Large); 0 lost"
+    == "Pizza (Size: Small); Pizza (Size: Medium); Pizza (Size: Large); 0 lost"
 }
 
 test "small groups are combined, until splitting is tidier" {
   expect planned([sizes(), numbered("Crust", 1, 1, 2, dearer_by_size)]) == "Pizza; 0 lost"
   expect planned([sizes(), numbered("Crust", 1, 1, 6, dearer_by_size)])
-    == "Pizza (Small); Pizza (Medium); Pizza (Large); 0 lost"
+    == "Pizza (Size: Small); Pizza (Size: Medium); Pizza (Size: Large); 0 lost"
 }
 
 test "sizes that share their prices share a listing" {
   dearer = `|"prices": [{"when": {"Size": ["L", "XL"]}, "price": 2}]`
   expect planned([group("Size", 1, 1, ["S", "M", "L", "XL"]), numbered("T", 0, 5, 9, dearer)])
-    == "Pizza (S or M); Pizza (L or XL); 0 lost"
+    == "Pizza (Size: S or M); Pizza (Size: L or XL); 0 lost"
 }
 
 test "prices that depend on two groups take two splits" {
   dearer = `|"prices": [{"when": {"Size": ["Large"], "Crust": ["Deep"]}, "price": 2}]`
   crusts = group("Crust", 1, 1, ["Thin", "Deep"])
   expect planned([numbered("T", 0, 15, 15, dearer), sizes(), crusts])
-    == "Pizza (Small or Medium); Pizza (Large, Thin); Pizza (Large, Deep); 0 lost"
+    == "Pizza (Size: Small or Medium); Pizza (Size: Large; Crust: Thin); "
+      + "Pizza (Size: Large; Crust: Deep); 0 lost"
 }
 
 test "a pick of two sides is split on the one that opens more choices" {
   salad = `Salad|"groups": [` + numbered("Dressing", 1, 1, 5) + "]"
   expect planned([group("Sides", 2, 2, ["Fries", "Rice", "Corn", "Beans", "Slaw", salad])])
-    == "Pizza (no Salad); Pizza (Salad); 0 lost"
+    == "Pizza (Sides: not Salad); Pizza (Sides: Salad); 0 lost"
 }
 
 test "a long pick of one is divided among listings" {
   expect planned([numbered("F", 1, 1, 30)])
-    == "Pizza (F1, F2 or 13 others); Pizza (F16, F17 or 13 others); 0 lost"
+    == "Pizza (F: F1, F2 or 13 others); Pizza (F: F16, F17 or 13 others); 0 lost"
   expect planned([numbered("F", 1, 1, 50)], 2)
-    == "Pizza (F1, F2 or 18 others); Pizza (F21, F22 or 18 others); 10 lost"
+    == "Pizza (F: F1, F2 or 18 others); Pizza (F: F21, F22 or 18 others); 10 lost"
 
   // Each listing saves under 1% of the lost orders, but adds a lot to those that are kept.
   expect planned([numbered("F", 1, 1, 3000)], 3).ends_with("; 2940 lost")
 }
 
 test "a long pick of several is split only if that can save every order" {
-  expect planned([numbered("T", 0, 2, 21)]) == "Pizza (no T21); Pizza (T21); 0 lost"
+  expect planned([numbered("T", 0, 2, 21)]) == "Pizza (T: not T21); Pizza (T: T21); 0 lost"
   expect planned([numbered("T", 0, 2, 30)]) == "Pizza; 210 lost"
 }
 
@@ -120,7 +121,8 @@ test "one awkward topping is withdrawn, unless a split can keep it" {
 
   // Only the 74 orders with chicken are lost. Keeping 21 combinations would lose 146.
   expect planned([toppings], 1) == "Pizza; 74 lost"
-  expect planned([toppings], 2) == "Pizza (no Chicken); Pizza (Chicken); 0 lost"
+  expect planned([toppings], 2)
+    == "Pizza (Toppings: not Chicken); Pizza (Toppings: Chicken); 0 lost"
 }
 
 test "toppings that all open choices are rationed, so that each can still be ordered" {

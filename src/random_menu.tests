@@ -104,9 +104,11 @@ fn Maker.condition(edit self, owner: Str) -> Condition {
   condition
 }
 
-// Returns the names of the random options that a text mentions, sorted.
+// Returns the names of the random options that a text mentions, sorted. In "o1 G0: o2", o1 only
+// says which G0 is meant, so it doesn't count.
 pub fn options_in(text: Str) -> List<Text> {
-  words = text.split_in(ascii_set(" ,():"))
+  joined = text.replace(" G", "G")
+  words = joined.split_in(ascii_set(" ,;():"))
     .filter(word => word.starts_with("o") and word[1..].to_u64() is not none)
   words.map(word => Text(word)).sorted()
 }

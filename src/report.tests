@@ -28,7 +28,7 @@ test "removed choices and combinations are named" {
     "  Pizza loses 5 orders:",
     "    - any with Size > Large",
     `    - any with 1 removed combination for "Side":`,
-    "        Salad (Oil)",
+    "        Salad (Dressing: Oil)",
     "1 dish became 1 listing. 1 dish lost orders.",
   ]
 }
@@ -47,9 +47,9 @@ test "combinations that are too many to list are counted" {
   expect report_lines("{sizes()}, {numbered("T", 0, 30, 30, dearer)}", limit(4)).last_items(6)[..5]
     == [
       `    - any with 3,221,225,468 removed combinations for "Size and T":`,
-      "        Small, T2",
-      "        Small, T3",
-      "        Small, T4",
+      "        Size: Small; T: T2",
+      "        Size: Small; T: T3",
+      "        Size: Small; T: T4",
       "        and 3,221,225,465 more: all the others that this group doesn't offer",
     ]
 }

@@ -37,6 +37,9 @@ pub fn numbered(name: Str, least: Int, most: Int, count: Size, fields: Str = "")
   group(name, least, most, options.map(option => option[..]))
 }
 
+// Gives short names to a group that's written as JSON.
+pub fn short(written: Str) -> Text { `{"short_names": true, ` + written[1..] }
+
 pub fn sizes() -> Text {
   group("Size", 1, 1, ["Small", `Medium|"price": 2`, `Large|"price": 4`])
 }
