@@ -44,8 +44,8 @@ None.
 - Choosing nothing in an optional group doesn't count toward the limit.
 - A choice that every order of a listing has is in that listing's name, and isn't asked again unless
   its price still depends on another.
-- Parts of a name that stand side by side are in the menu's order, and are separated by "; " if any
-  of them begins with a group. A title of groups alone is joined by "and" even so.
+- Parts of a name that stand side by side are separated by "; " if any of them begins with a group.
+  A title of groups alone is joined by "and" even so.
 - Choices from one group that are named together give it once. But a listing names what every order
   has before what it may have or lacks, as separate parts: "Pizza (Extras: Ham; Extras: not Egg)".
 - If a dish has two groups of one name, a nested one is named after the choice that opens it, as in

@@ -1,5 +1,5 @@
 #!/bin/sh
-# Gives --out and --report each pair of names for a few files, which are either new or there already.
+# Gives --out and --report each pair of names for a few files, which are new or there already.
 # Two files get the two outputs. One file is refused, and then nothing is created or changed.
 set -eu
 
@@ -21,7 +21,8 @@ contents() {
 }
 
 # Each is a file's own name, a colon and one way to spell it. down/.. is sub, despite how it looks.
-names='x:x x:./x x:.//x x:sub/../x x:../work/x x:here/x x:ABSOLUTE xx:xx sub/x:sub/x sub/x:down/../x'
+names='x:x x:./x x:.//x x:sub/../x x:../work/x x:here/x x:ABSOLUTE
+  xx:xx sub/x:sub/x sub/x:down/../x'
 spelling() {
   if [ "${1#*:}" = ABSOLUTE ]; then echo "$PWD/x"; else echo "${1#*:}"; fi
 }
