@@ -10,7 +10,7 @@ None.
 4. No group has more options than the limit.
 5. Every order that can no longer be placed is in the report, and the report names no other.
 6. There is only one way to place each order.
-7. A run never overwrites the old menu, and never writes a new menu without its report.
+7. A run never overwrites the old menu or the sales, and never writes a new menu without its report.
 8. Every dish has a listing, and every listing and every option can be ordered.
 9. A run that's refused creates no file, unless only writing it can show that `--out` and `--report`
    are the same.
@@ -18,19 +18,33 @@ None.
     one it's listed under, is shown in its path, or has short names.
 11. `short_names` changes only names: never a listing's orders, prices or allergen notes, nor which
     orders are lost.
+12. The sales reported lost are exactly those that the old menu allows and the new one doesn't.
+13. No dish loses more sales than it would in the menu made without `--sales`, under the same limits.
+    One that would lose none there is arranged exactly as it is there.
+14. The sequence of the sales entries never changes the new menu.
+15. Rules 1 to 11 hold whatever sells.
 
 ## Other rules
 - Both menus are JSON of our own design. By default a group has at most 20 options, and a dish at
   most 12 listings.
 - There are no discounts, so a negative price is refused. No choice is taken twice, so "double
   cheese" has to be a choice of its own.
+- With `--sales`, losing the fewest sales comes before everything below about what's kept and how
+  it's arranged, which then settles ties. So one more sale is worth another listing, and an option
+  may be dropped so that the rest of a "pick several" group can share one maximum.
+- A sale is lost if any of its groups loses it. So where several groups are too long, a group's best
+  sellers are counted among the sales that the others keep.
+- A sales entry that repeats a path is skipped as one that "the old menu doesn't allow". A dish whose
+  entries are all skipped has no "Sales" line.
+- A mistake in the sales names its entry by the number that the report would use, from 1. A control
+  character in a skipped entry's dish or path is printed as a JSON escape.
 - Keeping the most orders comes before keeping every choice, so long as the report names each choice
   that's gone.
 - The report spells out 1,000 removed combinations for a group by default, and counts the rest.
 - The slow cases, `> menu.json`, `> f 2> f` and a file swapped during a run are accepted limits,
   which README.md describes.
-- Losing fewer orders comes before tidiness, and every order counts the same, however unlikely. If
-  some must be lost anyway, a more cluttered plan has to save over 1% of those lost or those kept.
+- Losing fewer orders comes before tidiness, and sales aside, every order counts the same. If some
+  must be lost anyway, a more cluttered plan has to save over 1% of those lost or those kept.
 - The tidier menu has the lower score, at 1 for a plain option, 2 for a combined one and 6 for a
   listing.
 - A "pick several" group that's too long becomes "Toppings (1 of 2)" and so on, with its minimum and
@@ -57,7 +71,8 @@ None.
 - The report's reasons for one listing may overlap. Its totals count each order once.
 - A choice that the old menu never allowed is left out, and the report says so. A dish with no
   possible order is an error, as are a repeated name and a condition on the option itself.
-- The shell's `>` and `2>` count like `--out` and `--report`, so they can't name the old menu or the
-  file of the other option. If standard error is the old menu, the run exits with 2 and no message.
+- The shell's `>` and `2>` count like `--out` and `--report`, so they can't name the old menu, the
+  sales or the file of the other option. If standard error is the old menu or the sales, the run
+  exits with 2 and no message.
 - Names and allergen notes are compared exactly as they're spelled.
 - Prices have at most two decimal places. A `max` above the number of options means any number.
