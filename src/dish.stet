@@ -44,3 +44,6 @@ pub data Rule { trigger: Id?, among: List<Id>, min: Size, max: Size }
 pub fn join_path(outer: Str, name: Str) -> Text { "{outer} > {name}" }
 
 pub fn Dish.path(self, id: Id) -> Text { @choices[id].path }
+
+// Returns the choice that opens this one's group.
+pub fn Dish.parent(self, id: Id) -> Id? { @groups[@choices[id].group].parent }

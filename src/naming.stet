@@ -18,11 +18,9 @@ fn side_by_side(phrases: [Phrase]) -> Text {
   phrases.map(phrase => phrase.text).join(separator)
 }
 
-fn parent(dish: Dish, id: Id) -> Id? { dish.groups[dish.choices[id].group].parent }
-
 // Returns those of `ids` that no other of them opens.
 fn outermost(dish: Dish, ids: [Id]) -> List<Id> {
-  ids.filter(id => not (parent(dish, id) is some(outer) and ids.has(outer)))
+  ids.filter(id => not (dish.parent(id) is some(outer) and ids.has(outer)))
 }
 
 // Returns what a choice could be mistaken for, under the title that `ids` get.
@@ -97,7 +95,7 @@ fn listed(dish: Dish, members: [Id], ids: [Id]) -> Text {
 }
 
 fn brackets(dish: Dish, outer: Id, ids: [Id]) -> Text {
-  inner = ids.filter(id => parent(dish, id) == outer)
+  inner = ids.filter(id => dish.parent(id) == outer)
   if inner.is_empty() { return "" }
 
   siblings = dish.groups.filter(group => group.parent == outer).flat_map(group => group.choices)
