@@ -14,6 +14,8 @@ import ./partial
 import ./plan
 import ./promises
 import ./report { DishReport, ListingReport }
+import ./sales { Entry }
+import ./takings { SalesReport, Takings }
 import ./totals
 
 part proofs/convert
@@ -21,20 +23,22 @@ part proofs/convert
 // `max_reported` is how many of a group's removed combinations the report spells out.
 pub data Settings { limits: Limits, max_reported: Limit }
 
-pub data Conversion { menu: flat.Menu, reports: List<DishReport> }
+pub data Conversion { menu: flat.Menu, reports: List<DishReport>, sales: SalesReport? }
 
 // All that one dish becomes.
 pub data Flattened { listings: List<Listing>, report: DishReport }
 
-pub fn convert(source: [u8], settings: Settings) -> Conversion {
+// `entries` is none if the run has no record of sales.
+pub fn convert(source: [u8], settings: Settings, entries: List<Entry>? = none) -> Conversion {
   claim if succeeds {
     promises.is_flattened(source, result.menu, result.reports, settings.limits.max_options)
   }
 
   old_menu = nested.parse(source)
   dishes = nested.read(old_menu)
+  matched = sales.match_up(dishes, entries else [])
   max_options = settings.limits.max_options
-  var menu = flat.Menu(), reports = List<DishReport>()
+  var menu = flat.Menu(), reports = List<DishReport>(), sold = List<Takings>()
   var names = Set.of(dishes.map(dish => dish.name))
   for at, dish in dishes {
     invariant promises.keeps_menu(old_menu.dishes[..at], menu.listings, reports, max_options)
@@ -42,6 +46,7 @@ pub fn convert(source: [u8], settings: Settings) -> Conversion {
     var counter = Counter()
     flattened = flatten(dish, settings, edit names, edit counter)
     verify(dish, flattened, max_options, edit counter)
+    sold.push(takings.of_dish(flattened.listings, flattened.report, matched.by_dish[at]))
 
     spec earlier = menu.listings
     menu.add(dish, flattened.listings)
@@ -50,7 +55,8 @@ pub fn convert(source: [u8], settings: Settings) -> Conversion {
     reports.push(flattened.report)
   }
 
-  Conversion { menu, reports }
+  told = SalesReport { dishes: sold, skipped: matched.skipped, max_reported: settings.max_reported }
+  Conversion { menu, reports, sales: if entries is none { none } else { told } }
 }
 
 // Nothing that `flatten` makes is trusted until it has come through here.

@@ -48,6 +48,28 @@ pub fn is_complete(
   offers_all(rest, listing, trimmed, edit counter)
 }
 
+// Returns true if it's plain that a customer can place this order in the listing.
+pub fn has_order(listing: Listing, order: [Id]) -> Bool {
+  listing.included.all(id => order.has(id))
+    and order.all(
+      id => listing.included.has(id) or listing.groups.any(group => has_choice(group, id))
+    )
+    and listing.groups.all(group => can_serve(group, order))
+}
+
+fn has_choice(group: Group, id: Id) -> Bool { group.options.any(option => option.choices.has(id)) }
+
+fn can_serve(group: Group, order: [Id]) -> Bool {
+  if group.options.all(option => option.choices.size == 1) {
+    return group.min <= group.options.count(option => order.has(option.choices[0])) <= group.max
+  }
+
+  picked = order.filter(id => has_choice(group, id))
+  is_pick_of_one(group)
+    and (group.options.any(option => option.choices == picked)
+      or (group.min == 0 and picked.is_empty()))
+}
+
 fn between(among: [Id], least: Size, most: Size) -> Rule {
   Rule { trigger: none, among, min: least, max: most }
 }

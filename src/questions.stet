@@ -14,6 +14,10 @@ pub spec fn gives(order: [Id], answer: Answer) -> Bool {
   (any id in answer.question { order.has(id) }) == answer.has_any
 }
 
+pub fn Answer.is_given_by(self, order: [Id]) -> Bool {
+  order.any(id => @question.has(id)) == @has_any
+}
+
 // Keeps just the orders that give this answer.
 pub fn Answer.narrow(self, scope: Partial) -> Partial? {
   claim every order: List<Id> {

@@ -1,6 +1,8 @@
 // Makes up small dishes that use every feature of the nested menu.
 import random
 import ./dish { Money }
+import ./model
+import ./sales { Entry }
 import ./nested { Condition, MenuDish, MenuGroup, MenuOption, MenuPrice, Price }
 
 const allergens: List<Text> = ["milk", "egg", "soy"]
@@ -102,6 +104,20 @@ fn Maker.condition(edit self, owner: Str) -> Condition {
   }
 
   condition
+}
+
+// Makes up sales of some of a random dish's orders, which may repeat. Counts are often tied.
+pub fn random_sales(seed: u64, orders: [model.Order]) -> List<Entry> {
+  var rng = random.new(seed), entries = List<Entry>()
+  most = if rng.chance(0.5) { 3 } else { 2000 }
+  for _ in 0..rng.between(1, 30) {
+    order = rng.choice(orders) else break
+    var choices = copy order.choices
+    rng.shuffle(edit choices)
+    entries.push(Entry { dish: "Dish", choices, count: rng.between(1, most) })
+  }
+
+  entries
 }
 
 // Returns the names of the random options that a text mentions, sorted. In "o1 G0: o2", o1 only

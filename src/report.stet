@@ -9,6 +9,7 @@ import ./layout { Combined, Plain }
 import ./naming
 import ./partial { picks }
 import ./questions { Answer }
+import ./takings { SalesReport }
 
 // Describes the orders that have…
 pub type Removal =
@@ -133,9 +134,41 @@ pub fn DishReport.lost(self) -> Nat {
   total
 }
 
-pub fn to_text(reports: [DishReport]) -> Text {
+// Returns true if it's plain that the report has this order among those that are lost.
+pub fn DishReport.has_order(self, order: [Id]) -> Bool {
+  @listings.any(listing => {
+    not listing.lost.is_zero()
+      and listing.answers.all(answer => answer.is_given_by(order))
+      and listing.removals.any(removal => removal.has_order(order))
+  })
+}
+
+fn Removal.has_order(self, order: [Id]) -> Bool {
+  match self {
+    :choice(id) => order.has(id)
+    :too_many(among, most) => among.count(id => order.has(id)) > most
+    :too_few(among, least) => among.count(id => order.has(id)) < least
+    :combinations(unoffered) => unoffered.has_order(order)
+  }
+}
+
+fn Unoffered.has_order(self, order: [Id]) -> Bool {
+  picked = order.filter(id => @among.has(id))
+  is_cut_short = nat(@listed.size).compare(@count) < 0
+  if not is_cut_short { return @listed.has(picked) }
+
+  (@group.min > 0 or not picked.is_empty()) and @group.options.all(option => {
+    picked.any(id => not option.choices.has(id))
+      or option.choices.any(id => not order.has(id) and @among.has(id))
+  })
+}
+
+pub fn to_text(reports: [DishReport], sales: SalesReport? = none) -> Text {
   var text = ""
-  for report in reports { text += dish_text(report) }
+  for at, report in reports {
+    text += dish_text(report)
+    if sales is some(sold) { text += sold.dish_text(at, report.dish) }
+  }
 
   dishes = reports.size.with_noun("dish", "dishes")
   listings = reports.sum(report => report.listings.size).with_noun("listing")
@@ -146,7 +179,9 @@ pub fn to_text(reports: [DishReport]) -> Text {
     "{affected.with_noun("dish", "dishes")} lost orders"
   }
 
-  text + "{dishes} became {listings}. {losses}.\n"
+  text += "{dishes} became {listings}. {losses}.\n"
+  if sales is some(sold) { text += sold.closing_text() }
+  text
 }
 
 fn dish_text(report: DishReport) -> Text {
@@ -207,7 +242,7 @@ fn counted(count: Nat, noun: Str) -> Text {
   "{with_commas(count)} {noun}{if count == nat(1) { "" } else { "s" }}"
 }
 
-fn with_commas(count: Nat) -> Text {
+pub fn with_commas(count: Nat) -> Text {
   digits = count.decimal()
   var text = ""
   for at, digit in digits.bytes {

@@ -15,6 +15,8 @@ pub data InvalidSales { message: Text }
 // all the time, so the copies share their choices.
 pub data Sale { order: Frozen<List<Id>>, count: Int }
 
+pub fn total(sales: [Sale]) -> Int { sales.sum(sale => sale.count) }
+
 pub type Reason = no_dish(Text) | no_choice(Text) | not_allowed
 
 // Entries are numbered from 1.
@@ -42,7 +44,7 @@ fn explain(source: [u8], mistake: json.Error) -> Text {
     unknown_field(source, at) else "{mistake.reason}"
   }
 
-  "sales entry {at + 1}: {problem}"
+  "sales entry {(at + 1).with_commas()}: {problem}"
 }
 
 // Takes a path such as sales[0].count.

@@ -5,6 +5,7 @@ import ./convert { Flattened, Settings }
 import ./dish { Dish, Id }
 import ./layout { Limit, Limits }
 import ./nested
+import ./sales { Count, Entry }
 
 // Takes one dish's groups, as JSON.
 pub fn menu_with(groups: Str) -> Text {
@@ -48,6 +49,12 @@ pub fn sides() -> Text {
   dressings = group("Dressing", 1, 1, [`Ranch|"allergens": ["milk"]`, `Oil|"price": 0.25`])
   salad = `Salad|"price": 1, "allergens": ["celery"], "groups": [` + dressings + "]"
   group("Side", 1, 1, ["Fries", salad])
+}
+
+// Takes the paths of one order, separated by "; ".
+pub fn sold(count: Count, paths: Str = "") -> Entry {
+  choices = paths.split_text("; ").filter(path => not path.is_empty()).map(path => Text(path))
+  Entry { dish: "Pizza", choices, count }
 }
 
 pub fn id(dish: Dish, name: Str) -> Id {
