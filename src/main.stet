@@ -7,6 +7,7 @@ import ./convert { Settings }
 import ./layout { Limit, Limits }
 import ./promises
 import ./report
+import ./sales { Entry }
 
 // The claims on `run` are about these two functions, and nothing else can change a file.
 claim never uses files except [files.read, write_report, write_menu]
@@ -16,23 +17,25 @@ claim never uses write_menu except [run]
 // Converts a menu with nested choices into a flat one, and reports the orders that it loses.
 data Options {
   menu: cli.File,              // the old menu, as JSON
+  sales: cli.File?,            // what has sold, as JSON, so as to lose the fewest sales
   out: cli.File?,              // where to write the new menu, in place of standard output
   report: cli.File?,           // where to write the report, in place of standard error
   max_options: Limit = 20,     // the most options that a group may have
   max_listings: Limit = 12,    // the most listings that a dish may be split into
-  max_reported: Limit = 1000,  // the most removed combinations to spell out for one group
+  max_reported: Limit = 1000,  // the most removed combinations or lost sales in one list
 }
 
 Options is cli.Cli {
   menu as "MENU"
+  sales as "--sales FILE"
   out as "-o --out FILE"
   report as "-r --report FILE"
 }
 
-table Problem  | exit_code: u8 {
-  invalid_menu | 1
-  bad_argument | 2
-  lost_output  | 3
+table Problem   | exit_code: u8 {
+  invalid_input | 1
+  bad_argument  | 2
+  lost_output   | 3
 }
 
 data Failure { problem: Problem, message: Text }
@@ -42,19 +45,24 @@ fn run(options: Options) {
   // the menu without being told what it loses.
   claim before write_menu(file, text) {
     file == options.out and any io.read(path, _) returned source {
-      path == options.menu.path() and any convert.convert(_, _) returned conversion {
+      path == options.menu.path() and any convert.convert(_, _, _) returned conversion {
         promises.is_flattened(source, conversion.menu, conversion.reports, options.max_options)
           and json.means(text, conversion.menu)
-          and write_report(options.report, report.to_text(conversion.reports)) returned _
+          and write_report(
+            options.report,
+            report.to_text(conversion.reports, conversion.sales),
+          ) returned _
       }
     }
   }
 
   claim if succeeds { write_menu returned _ }
 
-  // Neither output replaces the old menu, and the new menu doesn't replace its report.
+  // Neither output replaces the old menu or the sales, and the new menu doesn't replace its report.
   claim before write_report(file, _) { refuse_same_file(options.menu, file, _) returned _ }
   claim before write_menu(file, _) { refuse_same_file(options.menu, file, _) returned _ }
+  claim before write_report(file, _) { refuse_same_file(options.sales, file, _) returned _ }
+  claim before write_menu(file, _) { refuse_same_file(options.sales, file, _) returned _ }
   claim before write_menu(file, _) {
     after write_report(report_file, _) returned _ {
       refuse_same_file(report_file, file, _) returned _
@@ -67,22 +75,31 @@ fn run(options: Options) {
 
   refuse_same_file(options.menu, options.out, "--out would overwrite the old menu")
   refuse_same_file(options.menu, options.report, "--report would overwrite the old menu")
+  refuse_same_file(options.sales, options.out, "--out would overwrite the sales")
+  refuse_same_file(options.sales, options.report, "--report would overwrite the sales")
   refuse_shared_output(options)
   refuse_redirections(options)
 
+  entries = read_sales(options.sales)
   limits = Limits { max_options: options.max_options, max_listings: options.max_listings }
-  conversion = convert.convert(source, Settings {
-    limits,
-    max_reported: options.max_reported,
-  }) catch e {
-    fail Failure { problem: :invalid_menu, message: e.message }
+  settings = Settings { limits, max_reported: options.max_reported }
+  conversion = convert.convert(source, settings, entries) catch e {
+    fail Failure { problem: :invalid_input, message: e.message }
   }
 
-  write_report(options.report, report.to_text(conversion.reports))
+  write_report(options.report, report.to_text(conversion.reports, conversion.sales))
 
   // A link to a new file can only be recognized once that file exists.
   refuse_shared_output(options)
   write_menu(options.out, conversion.menu.to_json())
+}
+
+fn read_sales(file: cli.File?) -> List<Entry>? {
+  source = io.read((try file).path()) catch e {
+    fail Failure { problem: :bad_argument, message: "{e}" }
+  }
+
+  sales.parse(source) catch e { fail Failure { problem: :invalid_input, message: e.message } }
 }
 
 fn refuse_shared_output(options: Options) {
@@ -115,6 +132,10 @@ fn is_same_path(one: Path, other: Path) -> Bool {
 fn refuse_redirections(options: Options) {
   if options.out is none and is_redirected("/dev/stdout", options.menu) {
     fail Failure { problem: :bad_argument, message: "standard output is the old menu" }
+  }
+
+  if options.out is none and is_redirected("/dev/stdout", options.sales) {
+    fail Failure { problem: :bad_argument, message: "standard output is the sales file" }
   }
 
   if options.out is none and is_redirected("/dev/stdout", options.report) {
@@ -167,8 +188,10 @@ fn write_menu(file: cli.File?, text: Str) {
 fn main() -> u8 {
   options = cli.read<Options>("flatmenu") catch e { return cli.report(e) }
 
-  // This is refused without a message, which would itself damage the old menu.
-  if is_redirected("/dev/stderr", options.menu) { return Problem.bad_argument.exit_code }
+  // This is refused without a message, which would itself damage the input.
+  if is_redirected("/dev/stderr", options.menu) or is_redirected("/dev/stderr", options.sales) {
+    return Problem.bad_argument.exit_code
+  }
 
   run(options) catch failure {
     return io.report(failure.problem.exit_code, "flatmenu: {system.unquoted_line(failure.message)}")

@@ -68,6 +68,43 @@ test "no output overwrites the old menu, or the other output" with scenarios {
   })
 }
 
+const tea_sales = `{"sales": [{"dish": "Tea", "count": 3}]}`
+
+test "the report counts the sales" with scenarios {
+  with_tool(() => {
+    write_file("sales.json", tea_sales)
+    run = run_command("tea.json --sales sales.json")
+    expect run.exit_code == 0 and run.stdout == flat_tea + "\n"
+    expect run.stderr.lines() == [
+      "Tea: 1 listing, 1 order, none lost",
+      "  Sales: 3, none lost",
+      "1 dish became 1 listing. No orders were lost.",
+      "All sales: 3, none lost",
+    ]
+  })
+}
+
+test "bad sales exit with 1 and missing ones with 2, and neither writes anything" with scenarios {
+  with_tool(() => {
+    write_file("bad.json", tea_sales.replace("3", "0"))
+    expect run_command("tea.json --sales bad.json -o new.json -r report.txt")
+      == refused(1, `sales entry 1: "count": must be 1 to 1000000000`)
+    expect run_command("tea.json --sales x -o new.json -r report.txt")
+      == refused(2, `"x": no such file or folder`)
+    expect read_file("new.json") is none and read_file("report.txt") is none
+  })
+}
+
+test "no output overwrites the sales" with scenarios {
+  with_tool(() => {
+    write_file("sales.json", tea_sales)
+    option = each("--out", "--report")
+    expect run_command("tea.json --sales sales.json {option} ./sales.json")
+      == refused(2, "{option} would overwrite the sales")
+    expect read_file("sales.json") == tea_sales
+  })
+}
+
 test "a run that's refused for naming one new file twice doesn't create it" with scenarios {
   with_tool(() => {
     expect run_command("tea.json --out x --report {each("x", "./x")}")

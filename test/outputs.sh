@@ -42,6 +42,20 @@ for out in menu link a b; do
   done
 done
 
+# The sales are protected in the same ways.
+echo '{"sales": [{"dish": "Tea"}]}' > original_sales
+cp original_sales sales
+ln -s sales sales_link
+for file in sales sales_link; do
+  for send in '--out' '>>' '--report' '2>>'; do
+    command="\"\$PROGRAM\" menu --sales sales $send $file"
+    code=0
+    sh -c "$command" > /dev/null 2>&1 || code=$?
+    cmp -s sales original_sales || fail "the sales changed"
+    [ "$code" = 2 ] || fail "exited with $code, and wasn't refused"
+  done
+done
+
 # A pipe or a device can be shared, since nothing in it is replaced.
 command="--report /dev/stdout | cat"
 "$PROGRAM" menu --report /dev/stdout | cat > piped
