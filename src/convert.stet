@@ -14,7 +14,7 @@ import ./partial
 import ./plan
 import ./promises
 import ./report { DishReport, ListingReport }
-import ./sales { Entry }
+import ./sales { Entry, Sale }
 import ./takings { SalesReport, Takings }
 import ./totals
 
@@ -38,15 +38,15 @@ pub fn convert(source: [u8], settings: Settings, entries: List<Entry>? = none) -
   dishes = nested.read(old_menu)
   matched = sales.match_up(dishes, entries else [])
   max_options = settings.limits.max_options
-  var menu = flat.Menu(), reports = List<DishReport>(), sold = List<Takings>()
+  var menu = flat.Menu(), reports = List<DishReport>(), all_takings = List<Takings>()
   var names = Set.of(dishes.map(dish => dish.name))
   for at, dish in dishes {
     invariant promises.keeps_menu(old_menu.dishes[..at], menu.listings, reports, max_options)
 
     var counter = Counter()
-    flattened = flatten(dish, settings, edit names, edit counter)
+    flattened = flatten(dish, matched.by_dish[at], settings, edit names, edit counter)
     verify(dish, flattened, max_options, edit counter)
-    sold.push(takings.of_dish(flattened.listings, flattened.report, matched.by_dish[at]))
+    all_takings.push(takings.of_dish(flattened.listings, flattened.report, matched.by_dish[at]))
 
     spec earlier = menu.listings
     menu.add(dish, flattened.listings)
@@ -55,7 +55,12 @@ pub fn convert(source: [u8], settings: Settings, entries: List<Entry>? = none) -
     reports.push(flattened.report)
   }
 
-  told = SalesReport { dishes: sold, skipped: matched.skipped, max_reported: settings.max_reported }
+  told = SalesReport {
+    dishes: all_takings,
+    skipped: matched.skipped,
+    max_reported: settings.max_reported,
+  }
+
   Conversion { menu, reports, sales: if entries is none { none } else { told } }
 }
 
@@ -85,6 +90,7 @@ fn verify(dish: Dish, flattened: Flattened, max_options: Limit, edit counter: Co
 // `names` has those of all the dishes, and of the listings so far.
 pub fn flatten(
   dish: Dish,
+  sold: [Sale],
   settings: Settings,
   edit names: Set<Text>,
   edit counter: Counter,
@@ -100,7 +106,7 @@ pub fn flatten(
   _ = names.swap_remove(dish.name)
 
   var listings = List<Listing>(), reports = List<ListingReport>()
-  for draft in plan.drafts(dish, whole, settings.limits, edit counter) {
+  for draft in plan.drafts(dish, whole, sold, settings.limits, edit counter) {
     var built = listing.build(dish, draft, edit counter)
     built.name = naming.claim_name(edit names, built.name)
     removals = report.removals(draft, built.groups, settings.max_reported, edit counter)

@@ -2,7 +2,7 @@ import json
 import random
 import ./dish { Id }
 import ./model
-import ./random_menu { random_dish }
+import ./random_menu { random_dish, random_sales }
 import ./samples { group, menu_with, numbered, short, sides, sizes }
 
 fn within(max_options: layout.Limit, max_listings: layout.Limit) -> Settings {
@@ -113,7 +113,7 @@ fn compare_report(dish_report: DishReport, before: Set<model.Order>, after: Set<
   expect dish_report.listings.map(each => each.lost.decimal()) == lost.map(count => "{count}")
 }
 
-fn compare_with_model(seed: u64, settings: Settings) {
+fn compare_with_model(seed: u64, settings: Settings, has_sales: Bool = false) {
   dish = random_dish(seed)
   source = json.encode_deep(nested.Menu { dishes: [dish] })
   before = Set.of(model.old_orders(dish))
@@ -125,7 +125,8 @@ fn compare_with_model(seed: u64, settings: Settings) {
     return
   }
 
-  conversion = convert(source, settings)
+  entries: List<Entry>? = if has_sales { random_sales(seed, before.keys()) } else { none }
+  conversion = convert(source, settings, entries)
   listings = json.decode<flat.Menu>(conversion.menu.to_json()).listings
   expect Set.of(listings.map(listing => listing.name)).size == listings.size
   expect listings.size <= settings.limits.max_listings
@@ -157,6 +158,43 @@ test "under any limit, the new menu and the report account for each old order on
   compare_with_model(seed, within(max_options, max_listings))
 }
 
+test "whatever sells, the new menu and the report account for each old order once" (
+  seed: u64,
+  max_options: SmallLimit,
+  max_listings: SmallLimit,
+) {
+  compare_with_model(seed, within(max_options.ceil_div(2), max_listings), has_sales: true)
+}
+
+fn lost_by_model(conversion: Conversion, entries: [Entry]) -> Int {
+  orders = conversion.menu.listings.flat_map(listing => model.new_orders(listing))
+  kept = Set.of(orders.map(order => order.choices))
+  entries.filter(entry => not kept.has(entry.choices.sorted())).sum(entry => entry.count)
+}
+
+test "sales never cost a sale, change a dish that loses none, or go by their sequence" (
+  seed: u64,
+  max_options: SmallLimit,
+  max_listings: SmallLimit,
+) {
+  dish = random_dish(seed)
+  var entries = random_sales(seed, model.old_orders(dish))
+  if entries.is_empty() { return }
+
+  source = json.encode_deep(nested.Menu { dishes: [dish] })
+  settings = within(max_options.ceil_div(2), max_listings)
+  usual = convert(source, settings)
+  conversion = convert(source, settings, entries)
+  expect lost_by_model(conversion, entries) <= lost_by_model(usual, entries)
+
+  var rng = random.new(seed)
+  rng.shuffle(edit entries)
+  expect convert(source, settings, entries).menu.to_json() == conversion.menu.to_json()
+
+  entries.retain(entry => lost_by_model(usual, [entry]) == 0)
+  expect convert(source, settings, entries).menu.to_json() == usual.menu.to_json()
+}
+
 // The audit would panic if the planner ever relied on something that it can't confirm.
 test "dishes too large for the model pass the audit" (
   seed: u64,
@@ -182,7 +220,7 @@ fn erase_names(edit group: flat.Group) {
 fn nameless(seed: u64, short_share: F64, settings: Settings) -> Flattened? {
   dish = nested.read(nested.Menu { dishes: [random_dish(seed, 20, short_share: short_share)] })[0]
   var names = Set<Text>(), counter = Counter()
-  var made = flatten(dish, settings, edit names, edit counter) catch InvalidMenu {
+  var made = flatten(dish, [], settings, edit names, edit counter) catch InvalidMenu {
     message: "Dish: its rules allow no order at all",
   } {
     return none

@@ -41,6 +41,11 @@ pub data SpecialPrice { needs: List<List<Id>>, cents: Int }
 // the orders that have that choice.
 pub data Rule { trigger: Id?, among: List<Id>, min: Size, max: Size }
 
+// `among` has to be sorted.
+pub fn is_among(id: Id, among: [Id]) -> Bool {
+  among.get(among.partition_point(other => other < id)) == id
+}
+
 pub fn join_path(outer: Str, name: Str) -> Text { "{outer} > {name}" }
 
 pub fn Dish.path(self, id: Id) -> Text { @choices[id].path }

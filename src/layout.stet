@@ -2,7 +2,7 @@
 // section down to the option limit.
 import big { Nat }
 import ./combinations { Counter, nat, ways_to_pick }
-import ./dish { Dish, Id, Rule }
+import ./dish { Dish, Id, Rule, is_among }
 import ./partial { Partial }
 import ./pricing
 
@@ -18,15 +18,17 @@ pub type Section =
   | plain(Plain)        // choices from one group, offered as they were
   | combined(Combined)  // choices that depend on each other, offered as ready-made combinations
 
-// `rule` is what the old menu asked. Each of `shares` becomes a group.
+// `rule` is what the old menu asked. Each of `shares` becomes a group, and a choice that's in none
+// is dropped.
 pub data Plain { rule: Rule, shares: List<Rule> }
 
 pub data Combined {
   part: Partial,
   carried: List<Id>,  // choices that are already made, but whose price depends on this part
   is_optional: Bool,  // whether one of the combinations is to choose nothing
-  kept: Size,         // how many of the part's combinations are offered
-  removed: Nat,       // and how many aren't
+  kept: Size,  // how many of the part's combinations are offered
+  removed: Nat,  // and how many aren't
+  favorites: List<List<Id>> = [],  // combinations that are kept for their sales
 }
 
 // A choice whose price isn't fixed yet, with the conditions that it depends on.
@@ -112,11 +114,12 @@ fn combine(part: Partial, carried: [Id], limit: Limit, edit counter: Counter) ->
 }
 
 // Returns the combinations that are kept, each with the carried choices. If some have to go, this
-// first keeps the simplest one for each choice, so that the choice stays on the menu, and then the
-// simplest of the rest.
+// first keeps the favorites, then the simplest one for each other choice, so that the choice stays
+// on the menu, and then the simplest of the rest.
 pub fn Combined.offered(self, edit counter: Counter) -> List<List<Id>> {
   var found = Set<List<Id>>()
   if @is_optional { found.add([]) }
+  found.extend(@favorites)
   if not @removed.is_zero() {
     for id in @part.open {
       if found.size == @kept { break }
@@ -145,6 +148,31 @@ pub fn order_count(sections: [Section]) -> Nat {
   }
 
   count
+}
+
+pub fn Section.loses_orders(self) -> Bool {
+  match self {
+    :plain(plain) => {
+      order_count([self]) != ways_to_pick(plain.rule.among.size, plain.rule.min, plain.rule.max)
+    }
+    :combined(combined) => not combined.removed.is_zero()
+  }
+}
+
+pub fn Plain.dropped(self) -> List<Id> {
+  @rule.among.filter(id => not @shares.any(share => is_among(id, share.among)))
+}
+
+// Takes an order that the old menu allowed.
+pub fn Plain.allows(self, order: [Id]) -> Bool {
+  var unplaced = order.count(id => is_among(id, @rule.among))
+  for share in @shares {
+    picks = order.count(id => is_among(id, share.among))
+    if not (share.min <= picks <= share.max) { return false }
+    unplaced -= picks
+  }
+
+  unplaced == 0
 }
 
 // Returns the choices that the section is about, in the menu's order.

@@ -1,5 +1,5 @@
-// Decides how to split a dish into listings: so as to lose the fewest orders, and then for the
-// tidiest menu. The search is greedy, so it may miss the best plan.
+// Decides how to split a dish into listings: so as to lose the fewest sales, then the fewest
+// orders, and then for the tidiest menu. The search is greedy, so it may miss the best plan.
 import big { Integer }
 import ./combinations { Counter }
 import ./dish { Dish }
@@ -7,6 +7,7 @@ import ./draft { Draft }
 import ./layout { Limits }
 import ./partial { Partial }
 import ./questions { Answer, Question }
+import ./sales { Sale, total }
 
 // A menu's clutter is 1 for each plain option, and these for each combined option and each listing.
 const combination_clutter = 2
@@ -16,17 +17,26 @@ const listing_clutter = 6
 const shortlist_size = 5
 
 // How bad some drafts are, or how much a split changes that.
-data Cost { lost: Integer, clutter: Int }
+data Cost { lost_sales: Int, lost: Integer, clutter: Int }
 
 fn Cost.plus(self, other: Cost) -> Cost {
-  Cost { lost: @lost.add(other.lost), clutter: @clutter + other.clutter }
+  Cost {
+    lost_sales: @lost_sales + other.lost_sales,
+    lost: @lost.add(other.lost),
+    clutter: @clutter + other.clutter,
+  }
 }
 
 fn Cost.minus(self, other: Cost) -> Cost {
-  Cost { lost: @lost.sub(other.lost), clutter: @clutter - other.clutter }
+  Cost {
+    lost_sales: @lost_sales - other.lost_sales,
+    lost: @lost.sub(other.lost),
+    clutter: @clutter - other.clutter,
+  }
 }
 
 fn Cost.is_below(self, other: Cost) -> Bool {
+  if @lost_sales != other.lost_sales { return @lost_sales < other.lost_sales }
   if @lost == other.lost { @clutter < other.clutter } else { @lost.compare(other.lost) < 0 }
 }
 
@@ -37,6 +47,7 @@ fn cost_of(listing: Draft) -> Cost {
   })
 
   Cost {
+    lost_sales: listing.lost_sales,
     lost: listing.lost.to_integer(),
     clutter: listing_clutter + listing.order.chosen.size + options,
   }
@@ -53,19 +64,54 @@ data Node { draft: Draft, split: Split?, added: Size, replaced: Size? = none }
 
 data Plan { drafts: List<Draft>, cost: Cost }
 
-type Planner { dish: read Dish, limits: Limits }
+fn plan_of(drafts: [Draft]) -> Plan {
+  var cost = cost_of(drafts[0])
+  for each in drafts[1..] { cost = cost.plus(cost_of(each)) }
+  Plan { drafts, cost }
+}
+
+type Planner { dish: read Dish, limits: Limits, sold: [Sale] }
 
 // Returns a dish's listings in the menu's order. The dish must have an order.
-pub fn drafts(dish: Dish, whole: Partial, limits: Limits, edit counter: Counter) -> List<Draft> {
-  planner = Planner { dish, limits }
-  unsplit = draft.best(dish, whole, [], limits.max_options, edit counter)
-    else panic("the dish has an order")
+pub fn drafts(
+  dish: Dish,
+  whole: Partial,
+  sold: [Sale],
+  limits: Limits,
+  edit counter: Counter,
+) -> List<Draft> {
+  planner = Planner { dish, limits, sold: [] }
+  unsplit = planner.fit(whole, [], edit counter) else panic("the dish has an order")
   by_gain = planner.grow(unsplit, :best_gain, edit counter)
   by_influence = planner.grow(unsplit, :most_influence, edit counter)
-  best = if by_influence.cost.is_below(by_gain.cost) { by_influence } else { by_gain }
+  usual = if by_influence.cost.is_below(by_gain.cost) { by_influence } else { by_gain }
+
+  // Sorting leaves no trace of the sequence that the sales came in.
+  sorted = sold.sorted_by(sale => sale.order[..])
+  best = Planner { dish, limits, sold: sorted }.improve(usual, whole, edit counter)
 
   keyed = best.drafts.map(each => (counter.simplest(each.scope, 1), each))
   keyed.sorted_by(pair => pair.0).map(pair => pair.1)
+}
+
+// `usual` was made without sales. It stays if it loses none, and is otherwise the plan to beat.
+fn Planner.improve(self, take usual: Plan, whole: Partial, edit counter: Counter) -> Plan {
+  if @sold.is_empty() { return usual }
+
+  for listing in usual.drafts {
+    sold = @sales_in(listing.answers)
+    usual.cost.lost_sales += total(sold) - total(listing.kept(sold, edit counter))
+  }
+
+  if usual.cost.lost_sales == 0 { return usual }
+
+  refitted = plan_of(usual.drafts.map(each => {
+    @fit(each.scope, each.answers, edit counter) else panic("a listing has an order")
+  }))
+
+  var plans: List<Plan> = [usual, refitted]
+  plans.sort_with((one, other) => one.cost.is_below(other.cost))
+  plans.remove(best_step(plans.map(each => each.cost), counter.count(whole).to_integer()))
 }
 
 // Splits one draft at a time, even if that doesn't pay at once, and then goes back to the best
@@ -87,7 +133,7 @@ fn Planner.grow(self, unsplit: Draft, strategy: Strategy, edit counter: Counter)
 
   best = best_step(costs, counter.count(unsplit.scope).to_integer())
   nodes.retain(node => node.added <= best and not (node.replaced is some(step) and step <= best))
-  Plan { drafts: nodes.map(node => node.draft), cost: costs[best] }
+  plan_of(nodes.map(node => node.draft))
 }
 
 fn next_to_split(nodes: [Node]) -> Size? {
@@ -101,19 +147,24 @@ fn next_to_split(nodes: [Node]) -> Size? {
   best?.0
 }
 
-// Returns the tidiest step of those that lose the fewest of the dish's `total` orders. If some have
-// to be lost anyway, a gain isn't worth more clutter unless it's over 1% of those lost or those
-// kept.
-fn best_step(costs: [Cost], total: Integer) -> Size {
-  var least = copy costs[0].lost
+// Returns the tidiest step of those that lose the fewest sales, and then the fewest of the dish's
+// `orders`. If some have to be lost anyway, a gain isn't worth more clutter unless it's over 1% of
+// those lost or those kept.
+fn best_step(costs: [Cost], orders: Integer) -> Size {
+  var lowest = copy costs[0]
   for cost in costs {
-    if cost.lost.compare(least) < 0 { least = cost.lost }
+    if cost.is_below(lowest) { lowest = cost }
   }
 
-  kept = total.sub(least)
+  least = lowest.lost
+  kept = orders.sub(least)
   yardstick = if kept.compare(least) < 0 { kept } else { least }
   costs.find_min_by(
-    cost => (cost.lost.sub(least).mul_int(100).compare(yardstick) > 0, cost.clutter)
+    cost => (
+      cost.lost_sales,
+      cost.lost.sub(least).mul_int(100).compare(yardstick) > 0,
+      cost.clutter,
+    )
   ) else panic("there's a first step")
 }
 
@@ -170,5 +221,13 @@ fn Planner.split(self, listing: Draft, question: Question, edit counter: Counter
 
 fn Planner.branch(self, listing: Draft, answer: Answer, edit counter: Counter) -> Draft? {
   scope = try answer.narrow(listing.scope)
-  draft.best(@dish, scope, listing.answers + [answer], @limits.max_options, edit counter)
+  @fit(scope, listing.answers + [answer], edit counter)
+}
+
+fn Planner.fit(self, scope: Partial, answers: [Answer], edit counter: Counter) -> Draft? {
+  draft.best(@dish, scope, answers, @sales_in(answers), @limits.max_options, edit counter)
+}
+
+fn Planner.sales_in(self, answers: [Answer]) -> List<Sale> {
+  @sold.filter(sale => answers.all(answer => answer.is_given_by(sale.order)))
 }

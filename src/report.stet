@@ -106,8 +106,7 @@ pub fn removals(
 
 fn plain_removals(plain: Plain) -> List<Removal> {
   rule = plain.rule
-  kept = plain.shares.sum(share => share.among.size)
-  var found = rule.among[kept..].map(id => Removal.choice(id))
+  var found = plain.dropped().map(id => Removal.choice(id))
   if plain.shares.size == 1 { return found }
 
   for share in plain.shares {

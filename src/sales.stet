@@ -1,6 +1,6 @@
 // Reads the record of what has sold, and matches it with the old menu's orders.
 import json { Json }
-import ./dish { Dish, Id }
+import ./dish { Dish, Id, is_among }
 import ./meaning
 
 pub type Count = Int where 1 <= it <= 1_000_000_000
@@ -16,6 +16,34 @@ pub data InvalidSales { message: Text }
 pub data Sale { order: Frozen<List<Id>>, count: Int }
 
 pub fn total(sales: [Sale]) -> Int { sales.sum(sale => sale.count) }
+
+pub fn Sale.choices(self) -> List<Id> { copy @order[..] }
+
+// Returns what the order has of `among`, which is sorted.
+pub fn Sale.part(self, among: [Id]) -> List<Id> { @order.filter(id => is_among(id, among)) }
+
+// Reduces each order to its part of `among`, and adds up those that are then the same.
+pub fn merged(sales: [Sale], among: [Id]) -> List<Sale> {
+  var counts = Map<List<Id>, Int>()
+  for sale in sales { counts.get_or_insert(sale.part(among), 0) += sale.count }
+  from_counts(counts)
+}
+
+// Returns how many of the sales have each choice that any of them has.
+pub fn per_choice(sales: [Sale]) -> Map<Id, Int> {
+  var counts = Map<Id, Int>()
+  for sale in sales {
+    for id in sale.order { counts.get_or_insert(id, 0) += sale.count }
+  }
+
+  counts
+}
+
+// Puts the best sellers first, and leaves ties as they are.
+pub fn ranked(ids: [Id], sales: [Sale]) -> List<Id> {
+  counts = per_choice(sales)
+  ids.sorted_by(id => -(counts.get(id) else 0))
+}
 
 pub type Reason = no_dish(Text) | no_choice(Text) | not_allowed
 

@@ -1,7 +1,7 @@
 // Menus that several modules' tests use.
 import json
 import ./combinations { Counter }
-import ./convert { Flattened, Settings }
+import ./convert { Conversion, Flattened, Settings }
 import ./dish { Dish, Id }
 import ./layout { Limit, Limits }
 import ./nested
@@ -18,7 +18,7 @@ pub fn dish_with(groups: Str) -> Dish { nested.read(nested.parse(menu_with(group
 pub fn flattened(groups: [Text], max_options: Limit, max_listings: Limit) -> Flattened {
   settings = Settings { limits: Limits { max_options, max_listings }, max_reported: 1000 }
   var names = Set<Text>(), counter = Counter()
-  convert.flatten(dish_with(groups.join(",")), settings, edit names, edit counter)
+  convert.flatten(dish_with(groups.join(",")), [], settings, edit names, edit counter)
 }
 
 // Each option is a name, which may be followed by a bar and more of its fields.
@@ -55,6 +55,29 @@ pub fn sides() -> Text {
 pub fn sold(count: Count, paths: Str = "") -> Entry {
   choices = paths.split_text("; ").filter(path => not path.is_empty()).map(path => Text(path))
   Entry { dish: "Pizza", choices, count }
+}
+
+// Returns a line for each listing's groups, and then how many sales were lost.
+pub fn for_sales(
+  groups: [Text],
+  entries: List<Entry>,
+  max_options: Limit,
+  max_listings: Limit = 1,
+) -> List<Text> {
+  settings = Settings { limits: Limits { max_options, max_listings }, max_reported: 1000 }
+  conversion = convert.convert(menu_with(groups.join(",")), settings, entries)
+  lines = conversion.menu.listings.map(listing => {
+    listing.groups
+      .map(each => "{each.min}-{each.max} of {each.options.map(option => option.name).join(" / ")}")
+      .join(", ")
+  })
+
+  lines + ["{lost_sales(conversion)} lost"]
+}
+
+pub fn lost_sales(conversion: Conversion) -> Int {
+  told = conversion.sales else panic("there were sales")
+  told.dishes.sum(takings => sales.total(takings.lost))
 }
 
 pub fn id(dish: Dish, name: Str) -> Id {
