@@ -1,6 +1,7 @@
 // Lets sales decide what's kept of the sections that are too long for the option limit.
 import ./combinations { Counter }
 import ./dish { Id, Rule }
+import ./division
 import ./layout { Combined, Limit, Plain, Section }
 import ./sales { Sale, total }
 
@@ -82,7 +83,7 @@ fn recut(section: Section, sold: [Sale], limit: Limit) -> Section {
     :plain(plain) => if plain.rule.max == 1 {
       :plain(best_options(plain.rule, sold, limit))
     } else {
-      section
+      :plain(division.improve(plain, sold, limit, plain.rule.max))
     }
     :combined(combined) => :combined(Combined {
       ..copy combined,

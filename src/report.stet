@@ -107,12 +107,14 @@ pub fn removals(
 fn plain_removals(plain: Plain) -> List<Removal> {
   rule = plain.rule
   var found = plain.dropped().map(id => Removal.choice(id))
-  if plain.shares.size == 1 { return found }
-
   for share in plain.shares {
     if share.max < min(rule.max, share.among.size) { found.push(:too_many(share.among, share.max)) }
     elsewhere = rule.among.size - share.among.size
-    if share.min > max(rule.min - elsewhere, 0) { found.push(:too_few(share.among, share.min)) }
+
+    // A lone share has the whole minimum, which only an order with a dropped choice can miss.
+    if plain.shares.size > 1 and share.min > max(rule.min - elsewhere, 0) {
+      found.push(:too_few(share.among, share.min))
+    }
   }
 
   found
