@@ -13,6 +13,7 @@ const sample_size = 4000
 
 // A step is about one look at one sale.
 const steps_to_explore = 5_000_000
+const steps_to_shake = 1_000_000
 const steps_to_finish = 40_000_000
 
 // The search ends early once this many shake-ups in a row have failed.
@@ -164,6 +165,7 @@ fn Search.explore(edit self, popular: [Size]) -> Division {
     }
   }
 
+  @steps_left = min(@steps_left, steps_to_shake)
   var rng = random.new(1), failures = 0
   while failures < patience and @steps_left > 0 {
     @go_to(best.division)
@@ -232,9 +234,7 @@ fn Search.try_moves(edit self, goal: Goal, edit rank: Rank) {
   for option in 0..@division.homes.size {
     for part in 0..@division.parts.size {
       if @steps_left <= 0 or not @can_move(option, part) { continue }
-      home = @division.homes[option]
-      @move(option, part)
-      if not @has_risen(goal, edit rank) { @move(option, home) }
+      _ = @try_move(option, part, goal, edit rank)
     }
   }
 }
@@ -256,12 +256,38 @@ fn Search.try_replacing(edit self, option: Size, home: Size, goal: Goal, edit ra
   @steps_left -= @division.homes.size
   for other in 0..@division.homes.size {
     if other == option or @division.homes[other] != part { continue }
-    @move(other, home)
-    if @has_risen(goal, edit rank) { return true }
-    @move(other, part)
+    if @try_move(other, home, goal, edit rank) { return true }
   }
 
   false
+}
+
+// Makes the move only if it helps, and returns whether it did.
+fn Search.try_move(edit self, option: Size, to: Size, goal: Goal, edit rank: Rank) -> Bool {
+  @steps_left -= 5 + @buyers[option].size
+  if @lost_after(option, to) > rank.0 { return false }
+
+  home = @division.homes[option]
+  @move(option, to)
+  if @has_risen(goal, edit rank) { return true }
+  @move(option, home)
+  false
+}
+
+fn Search.lost_after(self, option: Size, to: Size) -> Int {
+  home = @division.homes[option]
+  source = @division.parts[home]
+  target = @division.parts[to]
+  left = @picks[home]
+  joined = @picks[to]
+  var lost = @lost
+  for sale in @buyers[option] {
+    before = @misses[sale]
+    after = before + source.on_removing(left[sale]) - target.on_removing(joined[sale] + 1)
+    lost += (Int(after > 0) - Int(before > 0)) * @counts[sale]
+  }
+
+  lost
 }
 
 fn Search.try_shifts(edit self, goal: Goal, edit rank: Rank) {
@@ -333,6 +359,9 @@ fn Part.rough_orders(self) -> F64 {
 
 fn Part.misses(self, picks: Int) -> Int { max(picks - @max, 0) + max(@min - picks, 0) }
 
+// Returns how a sale's misses change if it loses one of its `picks` from this part.
+fn Part.on_removing(self, picks: Int) -> Int { Int(picks <= @min) - Int(picks > @max) }
+
 fn Search.go_to(edit self, division: Division) {
   for option, home in division.homes { @move(option, home) }
   for at, part in division.parts { @set_bounds(at, part) }
@@ -350,8 +379,7 @@ fn Search.move(edit self, option: Size, to: Size) {
     joined = @picks[to][sale]
     @picks[home][sale] = left - 1
     @picks[to][sale] = joined + 1
-    change = source.misses(left - 1) - source.misses(left)
-    @add_misses(sale, change + target.misses(joined + 1) - target.misses(joined))
+    @add_misses(sale, source.on_removing(left) - target.on_removing(joined + 1))
   }
 
   @division.homes[option] = to

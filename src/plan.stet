@@ -4,7 +4,7 @@ import big { Integer }
 import ./combinations { Counter }
 import ./dish { Dish }
 import ./draft { Draft }
-import ./layout { Limits }
+import ./layout { Limit, Limits, Section }
 import ./partial { Partial }
 import ./questions { Answer, Question }
 import ./sales { Sale, total }
@@ -15,6 +15,11 @@ const listing_clutter = 6
 
 // How many of a section's most influential questions are tried out.
 const shortlist_size = 5
+
+// And how many of the choices that have the most to do with a listing's lost sales. If it has only
+// a few choices, there's time to try them all.
+const sales_shortlist_size = 4
+const few_choices = 12
 
 // How bad some drafts are, or how much a split changes that.
 data Cost { lost_sales: Int, lost: Integer, clutter: Int }
@@ -54,8 +59,10 @@ fn cost_of(listing: Draft) -> Cost {
 }
 
 // Following the best gain can go astray when nothing improves until two questions are answered,
-// and following influence overlooks cheaper splits. So a dish is planned both ways.
-type Strategy = best_gain | most_influence
+// and following influence overlooks cheaper splits. So a dish is planned both ways. Either can
+// leave best sellers in a listing that has no room for them, so with sales there's a third way,
+// which fills one listing after another.
+type Strategy = best_gain | most_influence | best_sellers
 
 data Split { with_any: Draft, with_none: Draft, change: Cost }
 
@@ -70,7 +77,9 @@ fn plan_of(drafts: [Draft]) -> Plan {
   Plan { drafts, cost }
 }
 
-type Planner { dish: read Dish, limits: Limits, sold: [Sale] }
+// The strategies try many of the same splits, and fitting a listing to its sales takes a while. So
+// `fitted` remembers the draft for each scope that has sales.
+type Planner { dish: read Dish, limits: Limits, sold: [Sale], fitted: Map<Partial, Draft> = Map() }
 
 // Returns a dish's listings in the menu's order. The dish must have an order.
 pub fn drafts(
@@ -80,22 +89,21 @@ pub fn drafts(
   limits: Limits,
   edit counter: Counter,
 ) -> List<Draft> {
-  planner = Planner { dish, limits, sold: [] }
-  unsplit = planner.fit(whole, [], edit counter) else panic("the dish has an order")
+  var planner = Planner { dish, limits, sold: [] }
+  unsplit = planner.fit(whole, [], [], edit counter) else panic("the dish has an order")
   by_gain = planner.grow(unsplit, :best_gain, edit counter)
   by_influence = planner.grow(unsplit, :most_influence, edit counter)
   usual = if by_influence.cost.is_below(by_gain.cost) { by_influence } else { by_gain }
 
-  // Sorting leaves no trace of the sequence that the sales came in.
-  sorted = sold.sorted_by(sale => sale.order[..])
-  best = Planner { dish, limits, sold: sorted }.improve(usual, whole, edit counter)
+  var with_sales = Planner { dish, limits, sold: sales.in_menu_order(sold) }
+  best = with_sales.improve(usual, whole, edit counter)
 
   keyed = best.drafts.map(each => (counter.simplest(each.scope, 1), each))
   keyed.sorted_by(pair => pair.0).map(pair => pair.1)
 }
 
 // `usual` was made without sales. It stays if it loses none, and is otherwise the plan to beat.
-fn Planner.improve(self, take usual: Plan, whole: Partial, edit counter: Counter) -> Plan {
+fn Planner.improve(edit self, take usual: Plan, whole: Partial, edit counter: Counter) -> Plan {
   if @sold.is_empty() { return usual }
 
   for listing in usual.drafts {
@@ -106,17 +114,20 @@ fn Planner.improve(self, take usual: Plan, whole: Partial, edit counter: Counter
   if usual.cost.lost_sales == 0 { return usual }
 
   refitted = plan_of(usual.drafts.map(each => {
-    @fit(each.scope, each.answers, edit counter) else panic("a listing has an order")
+    @fit(each.scope, each.answers, @sales_in(each.answers), edit counter)
+      else panic("a listing has an order")
   }))
 
+  unsplit = @fit(whole, [], @sold, edit counter) else panic("the dish has an order")
   var plans: List<Plan> = [usual, refitted]
+  for strategy in Strategy.all { plans.push(@grow(unsplit, strategy, edit counter)) }
   plans.sort_with((one, other) => one.cost.is_below(other.cost))
   plans.remove(best_step(plans.map(each => each.cost), counter.count(whole).to_integer()))
 }
 
 // Splits one draft at a time, even if that doesn't pay at once, and then goes back to the best
 // step.
-fn Planner.grow(self, unsplit: Draft, strategy: Strategy, edit counter: Counter) -> Plan {
+fn Planner.grow(edit self, unsplit: Draft, strategy: Strategy, edit counter: Counter) -> Plan {
   var nodes: List<Node> = [@node(unsplit, 0, strategy, edit counter)]
   var costs: List<Cost> = [cost_of(unsplit)]
   for step in 1..@limits.max_listings {
@@ -169,15 +180,19 @@ fn best_step(costs: [Cost], orders: Integer) -> Size {
 }
 
 fn Planner.node(
-  self,
+  edit self,
   listing: Draft,
   step: Size,
   strategy: Strategy,
   edit counter: Counter,
 ) -> Node {
+  // The last step's listings won't be split.
+  if step + 1 == @limits.max_listings { return Node { draft: listing, split: none, added: step } }
+
   var best: Split? = none
-  for question in @shortlist(listing, strategy, edit counter) {
-    split = @split(listing, question, edit counter) else continue
+  sold = @sales_in(listing.answers)
+  for question in @shortlist(listing, sold, strategy, edit counter) {
+    split = @split(listing, sold, question, edit counter) else continue
     if best is some(other) and not split.change.is_below(other.change) { continue }
     best = split
   }
@@ -189,14 +204,39 @@ fn Planner.node(
 fn Planner.shortlist(
   self,
   listing: Draft,
+  sold: [Sale],
+  strategy: Strategy,
+  edit counter: Counter,
+) -> List<Question> {
+  sections = layout.arrange(@dish, listing.scope, @limits.max_options, edit counter)
+  var found = @usual_questions(listing.scope, sections, strategy, edit counter)
+  is_tangled = sections.any(section => section is :combined(_) and section.loses_orders())
+  if listing.lost_sales == 0 or (strategy is :most_influence and is_tangled) { return found }
+
+  room = Limit.of(@limits.max_listings - listing.answers.size) else panic("a split adds a listing")
+  fillers = sections.flat_map(
+    section => questions.by_best_sellers(section, sold, @limits.max_options, room)
+  )
+  if strategy is :best_sellers and not fillers.is_empty() { return fillers }
+
+  telling = questions.by_lost_sales(listing.scope, sold, listing.kept(sold, edit counter))
+  tried = if telling.size <= few_choices { telling.size } else { sales_shortlist_size }
+  for question in fillers + telling[..tried] { found.push_unique(question) }
+  found
+}
+
+fn Planner.usual_questions(
+  self,
+  scope: Partial,
+  sections: [Section],
   strategy: Strategy,
   edit counter: Counter,
 ) -> List<Question> {
   var found = List<Question>()
-  for section in layout.arrange(@dish, listing.scope, @limits.max_options, edit counter) {
+  for section in sections {
     if section is :combined(combined) {
-      ranked = questions.by_influence(@dish, listing.scope, combined)
-      found.extend(ranked.first_items(if strategy is :best_gain { shortlist_size } else { 1 }))
+      ranked = questions.by_influence(@dish, scope, combined)
+      found.extend(ranked.first_items(if strategy is :most_influence { 1 } else { shortlist_size }))
       if strategy is :most_influence { continue }
     }
 
@@ -209,9 +249,15 @@ fn Planner.shortlist(
 }
 
 // Returns none if every order gives the same answer.
-fn Planner.split(self, listing: Draft, question: Question, edit counter: Counter) -> Split? {
-  with_any = try @branch(listing, Answer { question, has_any: true }, edit counter)
-  with_none = try @branch(listing, Answer { question, has_any: false }, edit counter)
+fn Planner.split(
+  edit self,
+  listing: Draft,
+  sold: [Sale],
+  question: Question,
+  edit counter: Counter,
+) -> Split? {
+  with_any = try @branch(listing, sold, Answer { question, has_any: true }, edit counter)
+  with_none = try @branch(listing, sold, Answer { question, has_any: false }, edit counter)
   Split {
     change: cost_of(with_any).plus(cost_of(with_none)).minus(cost_of(listing)),
     with_any,
@@ -219,13 +265,30 @@ fn Planner.split(self, listing: Draft, question: Question, edit counter: Counter
   }
 }
 
-fn Planner.branch(self, listing: Draft, answer: Answer, edit counter: Counter) -> Draft? {
+fn Planner.branch(
+  edit self,
+  listing: Draft,
+  sold: [Sale],
+  answer: Answer,
+  edit counter: Counter,
+) -> Draft? {
   scope = try answer.narrow(listing.scope)
-  @fit(scope, listing.answers + [answer], edit counter)
+  side = sold.filter(sale => answer.is_given_by(sale.order))
+  @fit(scope, listing.answers + [answer], side, edit counter)
 }
 
-fn Planner.fit(self, scope: Partial, answers: [Answer], edit counter: Counter) -> Draft? {
-  draft.best(@dish, scope, answers, @sales_in(answers), @limits.max_options, edit counter)
+fn Planner.fit(
+  edit self,
+  scope: Partial,
+  answers: [Answer],
+  sold: [Sale],
+  edit counter: Counter,
+) -> Draft? {
+  if @fitted.get(scope) is some(known) { return Draft { ..copy known, answers } }
+
+  found = try draft.best(@dish, scope, answers, sold, @limits.max_options, edit counter)
+  if not sold.is_empty() { @fitted[scope] = found }
+  found
 }
 
 fn Planner.sales_in(self, answers: [Answer]) -> List<Sale> {

@@ -1,5 +1,6 @@
+import random
 import ./convert { Conversion, Settings }
-import ./samples { group, menu_with, numbered, sides, sizes }
+import ./samples { for_sales, group, menu_with, numbered, sides, sizes, sold }
 
 const dearer_by_size = `
   |"price": 1, "prices": [
@@ -130,6 +131,55 @@ test "toppings that all open choices are rationed, so that each can still be ord
 
   // Three groups of 18 options keep 19 × 19 × 19 of the 23,464 orders.
   expect planned([numbered("T", 0, 3, 18, placed)], 1) == "Pizza; 16605 lost"
+}
+
+test "a pick of one's listings hold its best sellers" {
+  counts: List<sales.Count> = [20, 7, 10, 23, 40]
+  entries = List.filled_by(5, at => sold(counts[at], "F > F{at + 1}"))
+  expect for_sales([numbered("F", 1, 1, 5)], entries, 2, 2)
+    == ["1-1 of F1 / F3", "1-1 of F4 / F5", "7 lost"]
+}
+
+test "a pick of one loses only the worst sellers that its listings have no room for" (
+  seed: u64,
+  count: Long,
+  is_required: Bool,
+  max_options: Small,
+  max_listings: Small,
+) {
+  var rng = random.new(seed)
+  counts = List.filled_by(count, _ => rng.below(12))
+  var entries = List<sales.Entry>()
+  for at, times in counts {
+    if times > 0 { entries.push(sold(times, "F > F{at + 1}")) }
+  }
+
+  flavors = numbered("F", Int(is_required), 1, count)
+  settings = Settings { limits: Limits { max_options, max_listings }, max_reported: 1 }
+  conversion = convert.convert(menu_with(flavors), settings, entries)
+  spare = max(count - max_options * max_listings, 0)
+  expect samples.lost_sales(conversion) == counts.sorted()[..spare].sum()
+  expect conversion.reports[0].lost().decimal() == "{spare}"
+}
+
+test "drinks that sell in few sizes share a listing" {
+  drinks = numbered("Drink", 1, 1, 6, "|\"groups\": [{numbered("Size", 1, 1, 3)}]")
+  orders = [(6, 1), (6, 2), (6, 3), (5, 3), (3, 2), (1, 2), (4, 1), (4, 3), (2, 3)]
+  entries = orders.map(((drink, size)) => sold(1, "Drink > Drink{drink} > Size > Size{size}"))
+  expect for_sales([drinks], entries, 3, 3).last() == "0 lost"
+}
+
+test "a dish is split on a short group, if its choices sell with different toppings" {
+  small = [(1, 2), (1, 3), (2, 3)].map(((a, b)) => sold(1, "Size > Small; T > T{a}; T > T{b}"))
+  large = [(4, 5), (4, 6), (5, 6)].map(((a, b)) => sold(1, "Size > Large; T > T{a}; T > T{b}"))
+  groups = [group("Size", 1, 1, ["Small", "Large"]), numbered("T", 0, 2, 9)]
+  expect for_sales(groups, small + large, 3, 2)
+    == ["0-2 of T1 / T2 / T3", "0-2 of T4 / T5 / T6", "0 lost"]
+}
+
+test "a single sale is worth another listing" {
+  entries = [sold(1_000_000_000, "F > F2999"), sold(1, "F > F3000")]
+  expect for_sales([numbered("F", 1, 1, 3000)], entries, 1, 2).last() == "0 lost"
 }
 
 test "the largest limits don't overflow" {

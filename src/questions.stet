@@ -4,6 +4,7 @@ import ./combinations { Counter, nat }
 import ./dish { Dish, Id, Rule }
 import ./layout { Combined, Limit, Limits, Section }
 import ./partial { Partial, survives }
+import ./sales { Sale, total }
 
 pub type Question = List<Id>
 
@@ -75,6 +76,66 @@ pub fn by_length(section: Section, limits: Limits, edit counter: Counter) -> Lis
       found
     }
   }
+}
+
+// Returns the open choices that say the most about whether a sale is among those `kept`.
+pub fn by_lost_sales(scope: Partial, sold: [Sale], kept: [Sale]) -> List<Question> {
+  sold_with = sales.per_choice(sold)
+  kept_with = sales.per_choice(kept)
+  all = total(sold)
+  share_kept = F64(total(kept)) / F64(all)
+  scored = scope.open.filter_map(id => {
+    count = try sold_with.get(id)
+    if count == all { return none }
+
+    // This goes by the square of the correlation.
+    surprise = F64(kept_with.get(id) else 0) - share_kept * F64(count)
+    (surprise * surprise / (F64(count) * F64(all - count)), id)
+  })
+
+  scored.sorted_by(pair => -pair.0).map(pair => [pair.1])
+}
+
+// Returns questions that fill one listing with a pick of one's best sellers. The section may be
+// spread over `room` listings in the end.
+pub fn by_best_sellers(
+  section: Section,
+  sold: [Sale],
+  limit: Limit,
+  room: Limit,
+) -> List<Question> {
+  if not section.loses_orders() { return [] }
+
+  rules: List<Rule> = match section {
+    :plain(plain) => [plain.rule]
+    :combined(combined) => combined.part.rules
+  }
+
+  var options = sales.merged(sold, section.choices()).filter(sale => not sale.order.is_empty())
+  options.sort_by_int(sale => -sale.count)
+  options.truncate(limit * room)
+  rules
+    .filter(rule => rule.trigger is none and rule.max == 1)
+    .map(rule => first_listing(rule.among, options, limit))
+    .filter(question => not question.is_empty())
+}
+
+// Takes the best sellers of `ids` whose `options` fit in a group together.
+fn first_listing(ids: [Id], options: [Sale], limit: Limit) -> Question {
+  var widths = Map<Id, Int>(), found = List<Id>(), used = 0
+  for option in options {
+    for id in option.order { widths.increment(id) }
+  }
+
+  for id in sales.ranked(ids, options) {
+    width = widths.get(id) else break
+    if found.is_empty() or used + width <= limit {
+      found.push(id)
+      used += width
+    }
+  }
+
+  found.sorted()
 }
 
 fn for_long_group(rule: Rule, limits: Limits) -> List<Question> {

@@ -22,6 +22,13 @@ pub fn Sale.choices(self) -> List<Id> { copy @order[..] }
 // Returns what the order has of `among`, which is sorted.
 pub fn Sale.part(self, among: [Id]) -> List<Id> { @order.filter(id => is_among(id, among)) }
 
+// Leaves no trace of the sequence that the sales came in. The orders are copied so that they're in
+// sequence in memory too, which makes a large search much faster.
+pub fn in_menu_order(sales: [Sale]) -> List<Sale> {
+  sorted = sales.sorted_by(sale => sale.order[..])
+  sorted.map(sale => Sale { order: Frozen.of(sale.choices()), count: sale.count })
+}
+
 // Reduces each order to its part of `among`, and adds up those that are then the same.
 pub fn merged(sales: [Sale], among: [Id]) -> List<Sale> {
   var counts = Map<List<Id>, Int>()
