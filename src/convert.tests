@@ -211,6 +211,40 @@ test "dishes too large for the model pass the audit" (
   expect 1 <= conversion.menu.listings.size <= max_listings
 }
 
+// Random choices are added to an order for as long as it can still be finished.
+fn random_order(dish: Dish, edit rng: random.Rng, edit counter: Counter) -> List<Id>? {
+  var order = try partial.of_dish(dish)
+  if counter.count(order).is_zero() { return none }
+
+  while rng.choice(order.open) is some(id) {
+    cases = [order.choose(id), order.rule_out([id])]
+    possible = cases.filter_map(case => case).filter(case => not counter.count(case).is_zero())
+    order = rng.choice(possible) else panic("the order could be finished")
+  }
+
+  order.chosen
+}
+
+test "dishes too large for the model pass the audit, whatever sells" (
+  seed: u64,
+  max_options: SmallLimit,
+  max_listings: SmallLimit,
+) {
+  menu = nested.Menu { dishes: [random_dish(seed, 24)] }
+  dish = nested.read(menu)[0]
+  var rng = random.new(seed), counter = Counter(), entries = List<Entry>()
+  for _ in 0..20 {
+    order = random_order(dish, edit rng, edit counter) else return
+    choices = order.map(id => dish.path(id))
+    entries.push(Entry { dish: "Dish", choices, count: rng.between(1, 9) })
+  }
+
+  conversion =
+    convert(json.encode_deep(menu), within(max_options, max_listings.ceil_div(2)), entries)
+  expect conversion.sales?.skipped == []
+  expect 1 <= conversion.menu.listings.size <= max_listings.ceil_div(2)
+}
+
 fn erase_names(edit group: flat.Group) {
   group.name = ""
   for edit option in group.options { option.name = "" }

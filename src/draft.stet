@@ -7,7 +7,8 @@
 import big { Nat }
 import ./best_sellers
 import ./combinations { Counter }
-import ./dish { Dish, Id }
+import ./dish { Dish, Id, Rule }
+import ./division
 import ./layout { Combined, Limit, Plain, Section }
 import ./partial { Partial }
 import ./questions { Answer }
@@ -59,7 +60,7 @@ pub fn best(
 
   var found = fitter.for_sales(start, edit counter)
   fitter.try_withdrawing(start, edit found, edit counter)
-  if fitter.ration(start, edit counter) is some(rationed) {
+  for rationed in fitter.rationings(start, edit counter) {
     fitter.consider(rationed, start, edit found, edit counter)
     fitter.try_withdrawing(rationed, edit found, edit counter)
   }
@@ -95,15 +96,18 @@ fn Fitter.for_sales(self, take draft: Draft, edit counter: Counter) -> Draft {
 
 // Puts `draft`, which narrows `wider`, in `found` if it loses less.
 fn Fitter.consider(self, draft: Draft, wider: Draft, edit found: Draft, edit counter: Counter) {
-  // Narrowing only helps if a section comes apart, and going through the sales takes a while.
-  if draft.lost == wider.lost
-      and draft.sections.size == wider.sections.size
-      and draft.trimmed().size == wider.trimmed().size {
-    return
-  }
+  // Going through the sales takes a while.
+  if not draft.has_come_apart_from(wider) { return }
 
   fitted = @for_sales(draft, edit counter)
   if found.loses_more_than(fitted.lost_sales, fitted.lost) { found = fitted }
+}
+
+// Narrowing a draft only helps if a section comes apart.
+fn Draft.has_come_apart_from(self, wider: Draft) -> Bool {
+  @lost != wider.lost
+    or @sections.size != wider.sections.size
+    or @trimmed().size != wider.trimmed().size
 }
 
 fn Draft.trimmed(self) -> List<Combined> {
@@ -112,15 +116,34 @@ fn Draft.trimmed(self) -> List<Combined> {
   })
 }
 
+type Victim = most_awkward | worst_seller
+
+fn Fitter.try_withdrawing(self, draft: Draft, edit found: Draft, edit counter: Counter) {
+  @withdraw_in_turn(draft, :most_awkward, edit found, edit counter)
+  if found.lost_sales > 0 {
+    @withdraw_in_turn(draft, :worst_seller, edit found, edit counter)
+  }
+}
+
 // Withdraws one extra after another, and puts each draft in `found` if it loses less.
-fn Fitter.try_withdrawing(self, take draft: Draft, edit found: Draft, edit counter: Counter) {
+fn Fitter.withdraw_in_turn(
+  self,
+  take draft: Draft,
+  victim: Victim,
+  edit found: Draft,
+  edit counter: Counter,
+) {
   var left = draft.within_order(@sold)
   loop {
     // Stop once too few sales or orders are left to do better, even if all of them were kept.
     gone = @total.checked_sub(counter.count(draft.order)) else panic("narrowing adds no order")
     if not found.loses_more_than(total(@sold) - total(left), gone) { return }
 
-    extra = @most_awkward_extra(draft) else return
+    extra = (match victim {
+      :most_awkward => @most_awkward_extra(draft)
+      :worst_seller => @worst_selling_extra(draft, left)
+    }) else return
+
     var next = @narrowed(draft, draft.order.rule_out([extra]), edit counter) else return
     next.withdrawn.push(extra)
     @consider(next, draft, edit found, edit counter)
@@ -130,26 +153,68 @@ fn Fitter.try_withdrawing(self, take draft: Draft, edit found: Draft, edit count
 }
 
 // An extra is a choice from a "pick several" group, so a size is never one.
+fn Fitter.is_extra(self, id: Id) -> Bool { @dish.groups[@dish.choices[id].group].max > 1 }
+
 fn Fitter.most_awkward_extra(self, draft: Draft) -> Id? {
   for combined in draft.trimmed() {
     for question in questions.by_influence(@dish, draft.order, combined) {
-      if question is [id] and @dish.groups[@dish.choices[id].group].max > 1 { return id }
+      if question is [id] and @is_extra(id) { return id }
     }
   }
 
   none
 }
 
+// Of the extras that are awkward at all, returns the one with the fewest sales for its influence.
+fn Fitter.worst_selling_extra(self, draft: Draft, sold: [Sale]) -> Id? {
+  if draft.trimmed().is_empty() { return none }
+
+  counts = sales.per_choice(sold)
+  var extras = List<(F64, Id)>()
+  for combined in draft.trimmed() {
+    for question, influence in questions.influence_in(@dish, draft.order, combined) {
+      if question is [id] and @is_extra(id) and influence > 1 {
+        extras.push((F64(counts.get(id) else 0) / F64(influence - 1), id))
+      }
+    }
+  }
+
+  extras.min_by(extra => extra.0)?.1
+}
+
+type Parts = in_menu_order | even_by_sales | uneven_by_sales
+
+fn Fitter.rationings(self, draft: Draft, edit counter: Counter) -> List<Draft> {
+  usual = @ration(draft, :in_menu_order, edit counter) else return []
+  var found: List<Draft> = [usual]
+  if @sold.is_empty() or not usual.has_come_apart_from(draft) { return found }
+
+  for parts in [Parts.even_by_sales, Parts.uneven_by_sales] {
+    found.push(@ration(draft, parts, edit counter) else continue)
+  }
+
+  found
+}
+
 // Turns each "pick up to n" in a trimmed section into picks of one from n parts of its choices.
 // Returns none if there's no such group.
-fn Fitter.ration(self, take draft: Draft, edit counter: Counter) -> Draft? {
+fn Fitter.ration(self, take draft: Draft, parts: Parts, edit counter: Counter) -> Draft? {
   var order = copy draft.order
   for combined in draft.trimmed() {
     rule = combined.part.rules.first_where(
       rule => rule.trigger is none and 1 < rule.max < rule.among.size
     ) else continue
-    plain = layout.share_out(rule, rule.among.size.ceil_div(rule.max))
-    order = try order.replace_rule(rule, plain.shares)
+    even_size = rule.among.size.ceil_div(rule.max)
+    usual = layout.share_out(rule, even_size)
+    most = usual.shares[0].max
+    plain = match parts {
+      :in_menu_order => usual
+      :even_by_sales => division.improve(usual, @sold, even_size, most)
+      :uneven_by_sales => division.improve(usual, @sold, max(even_size, @limit), most)
+    }
+
+    without_dropped = Rule { trigger: none, among: plain.dropped(), min: 0, max: 0 }
+    order = try order.replace_rule(rule, plain.shares + [without_dropped])
     draft.rationed.push(plain)
   }
 

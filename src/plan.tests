@@ -182,6 +182,27 @@ test "a single sale is worth another listing" {
   expect for_sales([numbered("F", 1, 1, 3000)], entries, 1, 2).last() == "0 lost"
 }
 
+test "of two extras that exclude each other, the one that doesn't sell is withdrawn" {
+  ham = `Ham|"not_with": {"T": ["Tofu"]}`
+  toppings = group("T", 0, 3, [ham, "Tofu", "A", "B", "C"])
+  others = ["A; T > B", "A; T > C", "B; T > C", "A", "B", "C"]
+  extra = each("Ham", "Tofu")
+  entries = others.map(rest => sold(1, "T > {extra}; T > {rest}"))
+  expect for_sales([toppings], entries, 4) == ["0-3 of {extra} / A / B / C", "0 lost"]
+}
+
+test "toppings that sell together are rationed apart" {
+  placed = "|\"groups\": [{samples.short(group("Side", 1, 1, ["L", "R"]))}]"
+  entries = [(1, 2), (3, 4), (1, 4)].flat_map(((a, b)) => {
+    ["L", "R"].map(side => sold(1, "T > T{a} > Side > {side}; T > T{b} > Side > {side}"))
+  })
+
+  expect for_sales([numbered("T", 0, 2, 4, placed)], entries, 4) == [
+    "0-1 of T1 (L) / T1 (R) / T3 (L) / T3 (R), 0-1 of T2 (L) / T2 (R) / T4 (L) / T4 (R)",
+    "0 lost",
+  ]
+}
+
 test "the largest limits don't overflow" {
   most = 1_000_000_000
   settings = Settings {

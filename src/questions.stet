@@ -30,6 +30,12 @@ pub fn Answer.narrow(self, scope: Partial) -> Partial? {
 
 // Returns what other choices depend on in a combined section, with the most depended on first.
 pub fn by_influence(dish: Dish, order: Partial, combined: Combined) -> List<Question> {
+  ranked = influence_in(dish, order, combined).entry_list().sorted_by(entry => -entry.value)
+  ranked.map(entry => entry.key)
+}
+
+// A choice's influence is just 1 if no condition involves it.
+pub fn influence_in(dish: Dish, order: Partial, combined: Combined) -> Map<Question, Int> {
   part = combined.part
   var conditions = List<List<Id>>()
   for rule in part.rules {
@@ -54,7 +60,7 @@ pub fn by_influence(dish: Dish, order: Partial, combined: Combined) -> List<Ques
     }
   }
 
-  influence.entry_list().sorted_by(entry => -entry.value).map(entry => entry.key)
+  influence
 }
 
 // Returns questions that shorten a section's groups, whatever depends on them.
