@@ -50,16 +50,29 @@ pub fn is_complete(
 
 // Returns true if it's plain that a customer can place this order in the listing.
 pub fn has_order(listing: Listing, order: [Id]) -> Bool {
-  listing.included.all(id => order.has(id))
-    and order.all(
-      id => listing.included.has(id) or listing.groups.any(group => has_choice(group, id))
-    )
-    and listing.groups.all(group => can_serve(group, order))
+  claim if result { can_make(listing, order) }
+
+  if not listing.included.all(id => order.has(id)) { return false }
+  if not listing.groups.all(group => can_serve(group, order)) { return false }
+  for id in order {
+    if not listing.included.has(id) and not listing.groups.any(group => has_choice(group, id)) {
+      return false
+    }
+  }
+
+  proof order_can_be_made(listing, order)
+  true
 }
 
-fn has_choice(group: Group, id: Id) -> Bool { group.options.any(option => option.choices.has(id)) }
+fn has_choice(group: Group, id: Id) -> Bool {
+  claim result == is_in_group(group, id)
+
+  group.options.any(option => option.choices.has(id))
+}
 
 fn can_serve(group: Group, order: [Id]) -> Bool {
+  claim if result { serves(group, order) }
+
   if group.options.all(option => option.choices.size == 1) {
     return group.min <= group.options.count(option => order.has(option.choices[0])) <= group.max
   }

@@ -162,6 +162,8 @@ fn next_to_split(nodes: [Node]) -> Size? {
 // `orders`. If some have to be lost anyway, a gain isn't worth more clutter unless it's over 1% of
 // those lost or those kept.
 fn best_step(costs: [Cost], orders: Integer) -> Size {
+  claim result < costs.size and every cost in costs { costs[result].lost_sales <= cost.lost_sales }
+
   var lowest = copy costs[0]
   for cost in costs {
     if cost.is_below(lowest) { lowest = cost }

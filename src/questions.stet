@@ -16,6 +16,8 @@ pub spec fn gives(order: [Id], answer: Answer) -> Bool {
 }
 
 pub fn Answer.is_given_by(self, order: [Id]) -> Bool {
+  claim result == gives(order, self)
+
   order.any(id => @question.has(id)) == @has_any
 }
 

@@ -137,6 +137,8 @@ pub fn DishReport.lost(self) -> Nat {
 
 // Returns true if it's plain that the report has this order among those that are lost.
 pub fn DishReport.has_order(self, order: [Id]) -> Bool {
+  claim if result { is_reported(self, order) }
+
   @listings.any(listing => {
     not listing.lost.is_zero()
       and listing.answers.all(answer => answer.is_given_by(order))
@@ -145,6 +147,8 @@ pub fn DishReport.has_order(self, order: [Id]) -> Bool {
 }
 
 fn Removal.has_order(self, order: [Id]) -> Bool {
+  claim if result { describes(self, order) }
+
   match self {
     :choice(id) => order.has(id)
     :too_many(among, most) => among.count(id => order.has(id)) > most
@@ -154,6 +158,8 @@ fn Removal.has_order(self, order: [Id]) -> Bool {
 }
 
 fn Unoffered.has_order(self, order: [Id]) -> Bool {
+  claim if result { is_removed(order, self) }
+
   picked = order.filter(id => @among.has(id))
   is_cut_short = nat(@listed.size).compare(@count) < 0
   if not is_cut_short { return @listed.has(picked) }

@@ -95,10 +95,18 @@ fn unknown_field(source: [u8], entry: Int?) -> Text? {
 }
 
 pub fn match_up(dishes: [Dish], entries: [Entry]) -> Matched {
+  claim result.by_dish.size == dishes.size and every at, sold in result.by_dish {
+    every sale in sold { meaning.was_allowed(dishes[at], sale.order) }
+  }
+
   positions = positions_of(dishes.map(dish => dish.name))
   ids = dishes.map(dish => positions_of(dish.choices.map(choice => choice.path)))
   var counts = List.filled(dishes.size, Map<List<Id>, Int>()), skipped = List<Skipped>()
   for index, entry in entries {
+    invariant counts.size == dishes.size and every at, sold in counts {
+      every order, _ in sold { meaning.was_allowed(dishes[at], order) }
+    }
+
     {
       at = positions.get(entry.dish) else fail Reason.no_dish(entry.dish)
       counts[at].get_or_insert(order_of(dishes[at], ids[at], entry.choices), 0) += entry.count
@@ -115,11 +123,15 @@ fn positions_of(names: [Text]) -> Map<Text, Size> {
 }
 
 fn from_counts(counts: Map<List<Id>, Int>) -> List<Sale> {
+  claim every sale in result { counts.has(sale.order) }
+
   counts.map((order, count) => Sale { order: Frozen.of(order), count })
 }
 
 // Fails with the reason why `paths` aren't an order of the dish.
 fn order_of(dish: Dish, ids: Map<Text, Size>, paths: [Text]) -> List<Id> {
+  claim if succeeds { meaning.was_allowed(dish, result) }
+
   var given = List<Id>()
   for path in paths { given.push(ids.get(path) else fail Reason.no_choice(path)) }
   if Set.of(given).size < given.size { fail Reason.not_allowed }
@@ -138,7 +150,7 @@ fn order_of(dish: Dish, ids: Map<Text, Size>, paths: [Text]) -> List<Id> {
   order
 }
 
-pub fn is_allowed(dish: Dish, order: [Id]) -> Bool {
+fn is_allowed(dish: Dish, order: [Id]) -> Bool {
   claim result == meaning.was_allowed(dish, order)
 
   order.all(id => id < dish.choices.size and count_among(order, [id]) <= 1)
