@@ -160,3 +160,85 @@ test "a tight limit on the family restaurant's menu is reported" with scenarios 
     ]
   })
 }
+
+const family_sales: [u8] = embed "../examples/sales.json"
+
+test "the family restaurant's sales are reported as the README shows" with scenarios {
+  with_tool(() => {
+    write_file("family.json", family)
+    write_file("sales.json", family_sales)
+    run = run_command("family.json --sales sales.json --max-options 3 --max-listings 1")
+    expect run.exit_code == 0
+    expect run.stderr.lines().last_items(13) == [
+      "  Sales: 77, none lost",
+      "Burger: 1 listing, 4 of 16 orders can no longer be placed",
+      "  No longer offered at all: Side > Salad > Dressing > Vinaigrette",
+      "  Burger loses 4 orders:",
+      `    - any with 1 removed combination for "Side":`,
+      "        Salad (Dressing: Vinaigrette)",
+      "  Sales: 2 of 59 lost, worth 25.00",
+      "    - 2 sold: Side > Salad > Dressing > Vinaigrette",
+      "Lemonade: 1 listing, 1 order, none lost",
+      "  Sales: 60, none lost",
+      "3 dishes became 3 listings. 2 dishes lost orders.",
+      `Skipped sales entry 8: no dish "Calzone"`,
+      "All sales: 2 of 196 lost, worth 25.00",
+    ]
+  })
+}
+
+const cafe = `
+  {"dishes": [
+    {"name": "Tea", "price": 2, "groups": [{"name": "Leaf", "min": 1, "max": 1, "options": [
+      {"name": "Black"}, {"name": "Green"}, {"name": "Mint", "price": 0.5},
+      {"name": "Chai", "price": 1}, {"name": "Rooibos"}]}]},
+    {"name": "Lemonade", "price": 3},
+    {"name": "Soup", "price": 4, "groups": [
+      {"name": "Bread", "min": 0, "max": 1, "options": [{"name": "Roll", "price": 0.5}]}]}]}
+  `
+
+const cafe_sales = `
+  {"sales": [
+    {"dish": "Tea", "choices": ["Leaf > Rooibos"], "count": 2},
+    {"dish": "Calzone", "choices": ["Size > Huge"], "count": 50},
+    {"dish": "Tea", "choices": ["Leaf > Black", "Leaf > Oolong"], "count": 4},
+    {"dish": "Tea", "choices": ["Leaf > Mint"], "count": 2},
+    {"dish": "Tea", "choices": ["Leaf > Black", "Leaf > Chai"], "count": 90},
+    {"dish": "Tea", "choices": ["Leaf > Black"], "count": 9},
+    {"dish": "Tea", "choices": ["Leaf > Green"], "count": 8},
+    {"dish": "Tea", "choices": ["Leaf > Chai"]},
+    {"dish": "Soup", "choices": [], "count": 5},
+    {"dish": "Tea"}]}
+  `
+
+test "a report has lost, kept and skipped sales, and nothing on a dish with none" with scenarios {
+  with_tool(() => {
+    write_file("cafe.json", cafe)
+    write_file("sales.json", cafe_sales)
+    limits = "--max-options 2 --max-listings 1 --max-reported 1"
+    run = run_command("cafe.json --sales sales.json {limits}")
+    expect run.exit_code == 0
+    expect run.stderr.lines() == [
+      "Tea: 1 listing, 3 of 5 orders can no longer be placed",
+      "  No longer offered at all: Leaf > Mint",
+      "  No longer offered at all: Leaf > Chai",
+      "  No longer offered at all: Leaf > Rooibos",
+      "  Tea loses 3 orders:",
+      "    - any with Leaf > Mint",
+      "    - any with Leaf > Chai",
+      "    - any with Leaf > Rooibos",
+      "  Sales: 5 of 22 lost, worth 12.00",
+      "    - 2 sold: Leaf > Rooibos",
+      "    - and 2 more",
+      "Lemonade: 1 listing, 1 order, none lost",
+      "Soup: 1 listing, 2 orders, none lost",
+      "  Sales: 5, none lost",
+      "3 dishes became 3 listings. 1 dish lost orders.",
+      `Skipped sales entry 2: no dish "Calzone"`,
+      `Skipped sales entry 3: no choice "Leaf > Oolong"`,
+      "Skipped sales entry 5: the old menu doesn't allow it",
+      "Skipped sales entry 10: the old menu doesn't allow it",
+      "All sales: 5 of 27 lost, worth 12.00",
+    ]
+  })
+}

@@ -5,9 +5,10 @@ import ./flat
 import ./layout { Limits }
 import ./model
 import ./nested
-import ./random_menu { last_names, options_in, random_dish }
+import ./random_menu { last_names, options_in, random_dish, random_sales }
 import ./report
 import ./samples { dish_with, flattened, group, numbered, short, sizes }
+import ./sales
 
 fn opening(name: Str, inner: Str) -> Text { "{name}|\"groups\": [{inner}]" }
 
@@ -164,11 +165,18 @@ test "a name says what the kitchen will make" (
   max_listings: SmallLimit,
 ) {
   dish = random_dish(seed, has_unique_names: true)
-  if model.old_orders(dish).is_empty() { return }
+  orders_before = model.old_orders(dish)
+  if orders_before.is_empty() { return }
+
+  entries: List<sales.Entry>? = if each(false, true) {
+    random_sales(seed, orders_before)
+  } else {
+    none
+  }
 
   settings = Settings { limits: Limits { max_options, max_listings }, max_reported: 1 }
   source = json.encode_deep(nested.Menu { dishes: [dish] })
-  for listing in convert.convert(source, settings).menu.listings {
+  for listing in convert.convert(source, settings, entries).menu.listings {
     for option in listing.groups.flat_map(group => group.options) {
       expect options_in(option.name) == last_names(option.choices)
     }
