@@ -34,10 +34,13 @@ None.
   may be dropped so that the rest of a "pick several" group can share one maximum.
 - A sale is lost if any of its groups loses it. So where several groups are too long, a group's best
   sellers are counted among the sales that the others keep.
+- A "pick one" group that's divided among listings by its sales may have its best sellers in one
+  listing and the next best in another, and not runs of neighbors.
 - A sales entry that repeats a path is skipped as one that "the old menu doesn't allow". A dish whose
   entries are all skipped has no "Sales" line.
 - A mistake in the sales names its entry by the number that the report would use, from 1. A control
-  character in a skipped entry's dish or path is printed as a JSON escape.
+  character in a skipped entry's dish or path is printed as in `\u000a`. Entry numbers have commas
+  like any other.
 - Keeping the most orders comes before keeping every choice, so long as the report names each choice
   that's gone.
 - The report spells out 1,000 removed combinations for a group by default, and counts the rest.

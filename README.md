@@ -27,15 +27,16 @@ Tighter limits can cost orders:
 
 | Option | Meaning | Default |
 |-|-|-|
+| `--sales FILE` | what has sold, so as to lose the fewest sales. See [Sales](#sales) | |
 | `-o`, `--out FILE` | where the new menu goes | standard output |
 | `-r`, `--report FILE` | where the report goes | standard error |
 | `--max-options N` | the most options in a group | 20 |
 | `--max-listings N` | the most listings for a dish. Raise it to lose fewer orders | 12 |
-| `--max-reported N` | how many of a group's removed combinations are spelled out. The rest are counted | 1000 |
+| `--max-reported N` | how many of a group's removed combinations, or of a dish's lost orders that sold, are spelled out. The rest are counted | 1000 |
 
-It exits with 0 once both are written, even if orders were lost, with 1 for a mistake in the menu,
-with 2 for a bad argument or an unreadable file, and with 3 if it couldn't write. If one of the
-checks below fails, which would be a bug, it exits with 101 and writes nothing.
+It exits with 0 once both are written, even if orders or sales were lost, with 1 for a mistake in
+the menu or the sales, with 2 for a bad argument or an unreadable file, and with 3 if it couldn't
+write. If one of the checks below fails, which would be a bug, it exits with 101 and writes nothing.
 
 ## The old menu
 
@@ -61,6 +62,40 @@ It's `{"listings": [...]}`. A listing has `name`, the old `dish`, [`description`
 `allergens`, `choices` and `groups`. A group has `name`, `min`, `max` and `options`, and an option
 has `name`, `price`, `allergens` and `choices`. `choices` are the paths of the old options that a
 listing or an option stands for, so the kitchen can tell what was ordered.
+
+## Sales
+
+With `--sales`, the new menu keeps what sells, and the report says which sales it would lose:
+
+    tmp/main examples/family.json --sales examples/sales.json --out new.json --max-options 3 --max-listings 1
+
+    ...
+    Burger: 1 listing, 4 of 16 orders can no longer be placed
+      ...
+      Sales: 2 of 59 lost, worth 25.00
+        - 2 sold: Side > Salad > Dressing > Vinaigrette
+    Lemonade: 1 listing, 1 order, none lost
+      Sales: 60, none lost
+    3 dishes became 3 listings. 2 dishes lost orders.
+    Skipped sales entry 8: no dish "Calzone"
+    All sales: 2 of 196 lost, worth 25.00
+
+The file is JSON, as in [examples/sales.json](examples/sales.json), and unknown fields are refused:
+
+    {"sales": [{"dish": "Pizza", "choices": ["Size > Large", "Crust > Thin"], "count": 12}]}
+
+- `choices` are the paths of one whole order, in any sequence, and default to none. A nested path
+  implies the choices above it, which may be given too.
+- `count` is from 1 to a billion, and defaults to 1. Entries for one order add up.
+- An entry that isn't an order of the old menu, or that repeats a path, is skipped and counts
+  nowhere. The report gives its number, from 1, and the reason.
+
+A dish that would lose no sale stays just as it is without `--sales`. For any other, losing the
+fewest sales comes first, even if that takes more listings or loses more orders that nobody placed.
+Sales then decide which options and combinations stay, how a long "pick several" group is divided,
+and how the dish is split into listings. Parts may be uneven, and an option may be dropped so that
+the others can be picked together. "Worth" is the lost sales at the old menu's prices, and a dish's
+lost orders are listed best seller first.
 
 ## Names
 
@@ -99,14 +134,19 @@ for the JSON that was read and the JSON that's handed over to be written:
 [src/promises.stet](src/promises.stet) says what both files mean, and is what to read to judge
 these. The last one also rests on what a line of the report means, at the top of src/report.stet.
 
+**Checked on every run with `--sales`:** each sale can be placed on the new menu, or else is among
+the orders reported lost. It's proved that, if this passes, a dish's sales that count as lost are
+exactly those that none of its listings allows, and their worth is what the old menu charged. It's
+also proved that a sale only counts if the old menu allows it.
+
 **Also checked on every run:** the orders kept and the orders reported lost add up to the old
 menu's, for each listing and each dish. That the count of the old menu's orders is right is only
 tested.
 
 **Proved outright.** Reading a dish neither loses nor adds an order, a price or an allergen note.
 The new menu is written only after its own report has been. Nothing is written to `--out` or
-`--report` until the system has said that it isn't the old menu, and the new menu isn't written over
-`--report`.
+`--report` until the system has said that it isn't the old menu or the sales, and the new menu isn't
+written over `--report`.
 
 **Where the proofs stop.** These are only tested:
 
@@ -117,6 +157,15 @@ The new menu is written only after its own report has been. Nothing is written t
   examples cover the other splits.
 - The report's text. The proof is about its contents, before they're put into words. A test reads
   the text back, and compares it with a plain model that lists every order of small random dishes.
+- Reading the sales: that an entry becomes the right order, that its count is added to it, and that
+  it's skipped only for the reason given. Also the report's text about sales, including the totals.
+  These are compared with the same model.
+- That no dish loses more sales than it would without `--sales`, that one which would lose none
+  stays as it is, and that the sequence of the entries doesn't change the new menu. The model checks
+  these on random dishes and sales.
+- That few sales are lost. Tests check that a dish with one long "pick one" group keeps its best
+  sellers, and compare 500 small "pick several" groups with every way of dividing them. Examples
+  cover the rest.
 - The report's lines on choices that are in no listing, and its count of a group's removed
   combinations. These are compared with the same model.
 - Names. The proofs go by an option's `choices`, and by the splits that led to a listing, which the
@@ -127,9 +176,9 @@ The new menu is written only after its own report has been. Nothing is written t
 - How the JSON fields are spelled, which mistakes in a menu are refused, and the limit on listings.
 - That the two texts reach their files, and that the new menu is saved whole or not at all. If
   another program swaps the files during a run, nothing guards that.
-- That a run is refused if the shell redirects an output onto the old menu or onto the other
-  option's file. But `> menu.json` empties the old menu before the command starts, and with
-  `> f 2> f` the new menu overwrites the report.
+- That a run is refused if the shell redirects an output onto the old menu, the sales or the other
+  option's file. But `> menu.json` or `> sales.json` empties that file before the command starts,
+  and with `> f 2> f` the new menu overwrites the report.
 - That a run creates nothing if it's refused because `--out` and `--report` are one file. There's an
   exception where only writing the file can show that, as with a link to a file that isn't there
   yet. That run exits with 2 too, but leaves the report in the file.
@@ -140,3 +189,7 @@ The search for splits is greedy, so some other arrangement may lose fewer orders
 sizes and 40 size-priced toppings takes about 0.1 s. Counting orders can take exponential time when
 many options forbid each other: 100 toppings with 200 random `not_with` pairs took 13 s and 2 GB.
 Nesting is slow too at a large scale: 300 toppings that each open a choice took about 45 s.
+
+The search for sales is greedy too, so some other arrangement may lose fewer. With 100,000 entries,
+a pizza with 24 toppings, up to 5, took about 3 s, or 8 s when nearly every entry was a different
+order. One with 60 toppings, up to 8, took 18 s, and one with three long groups took 33 s.
