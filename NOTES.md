@@ -19,8 +19,8 @@ None.
 11. `short_names` changes only names: never a listing's orders, prices or allergen notes, nor which
     orders are lost.
 12. The sales reported lost are exactly those that the old menu allows and the new one doesn't.
-13. No dish loses more sales than it would in the menu made without `--sales`, under the same limits.
-    One that would lose none there is arranged exactly as it is there.
+13. No dish loses more sales than it would in the menu made without `--sales`, under the same
+    limits. One that would lose none there is arranged exactly as it is there.
 14. The sequence of the sales entries never changes the new menu.
 15. Rules 1 to 11 hold whatever sells.
 
@@ -36,8 +36,8 @@ None.
   sellers are counted among the sales that the others keep.
 - A "pick one" group that's divided among listings by its sales may have its best sellers in one
   listing and the next best in another, and not runs of neighbors.
-- A sales entry that repeats a path is skipped as one that "the old menu doesn't allow". A dish whose
-  entries are all skipped has no "Sales" line.
+- A sales entry that repeats a path is skipped as one that "the old menu doesn't allow". A dish
+  whose entries are all skipped has no "Sales" line.
 - A mistake in the sales names its entry by the number that the report would use, from 1. A control
   character in a skipped entry's dish or path is printed as in `\u000a`. Entry numbers have commas
   like any other.

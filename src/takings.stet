@@ -28,8 +28,7 @@ pub fn of_dish(listings: [Listing], told: DishReport, sold: [Sale]) -> Takings {
   claim result.cents.value() == worth(told.dish, result.lost)
 
   var lost = List<Sale>(), cents = nat(0)
-  for at, sale in sold {
-    invariant lost == sold[..at].filter(done => not can_still_make(listings, done.order))
+  for sale in sold {
     invariant cents.value() == worth(told.dish, lost)
 
     if is_lost(listings, told, sale.order) {
@@ -60,11 +59,7 @@ fn old_price(dish: Dish, order: [Id]) -> Int {
   claim result == meaning.old_price(dish, order)
 
   var cents = dish.cents
-  for at, id in order {
-    invariant cents == dish.cents + order[..at].sum(done => meaning.choice_price(dish, order, done))
-
-    cents += price_in(order, dish.choices[id])
-  }
+  for id in order { cents += price_in(order, dish.choices[id]) }
 
   cents
 }
