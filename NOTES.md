@@ -1,7 +1,12 @@
 # Notes
 
 ## Open questions about the spec
-None.
+- Should a group whose number of picks can vary, such as "pick 1 to 3", move its cheapest surcharge
+  into the listing's price? The ticket on the latte asks that of any group that has to be picked
+  from, but here it would break rule 2. With scoops at 2.00 and 2.50, a 0.00 cone would list at 2.00
+  with scoops at 0.00 and 0.50, and both together would cost 2.50 and not 4.50. So such a group
+  keeps its surcharges, and that cone still lists at 0.00. Listing it at 2.00 would take different
+  groups, which rule 17 forbids.
 
 ## Rules that must always hold
 1. A customer can't order anything that the old menu didn't allow.
@@ -22,13 +27,19 @@ None.
 13. No dish loses more sales than it would in the menu made without `--sales`, under the same
     limits. One that would lose none there is arranged exactly as it is there.
 14. The sequence of the sales entries never changes the new menu.
-15. Rules 1 to 11 hold whatever sells.
+15. Rules 1 to 11, 16 and 17 hold whatever sells.
+16. No price or surcharge in the new menu is negative.
+17. Moving surcharges into a listing's price changes only prices. It has no say in the listings,
+    groups, options, names, allergen notes or their order, nor in the report.
 
 ## Other rules
 - Both menus are JSON of our own design. By default a group has at most 20 options, and a dish at
   most 12 listings.
 - There are no discounts, so a negative price is refused. No choice is taken twice, so "double
   cheese" has to be a choice of its own.
+- A group of the new menu whose `min` equals its `max` has its cheapest surcharge taken off each
+  option, and added to the listing's price once for each pick. Each part of a divided group, such as
+  "Sides (1 of 2)", goes by its own `min`, `max` and options.
 - With `--sales`, losing the fewest sales comes before everything below about what's kept and how
   it's arranged, which then settles ties. So one more sale is worth another listing, and an option
   may be dropped so that the rest of a "pick several" group can share one maximum.
