@@ -113,6 +113,20 @@ fn compare_report(dish_report: DishReport, before: Set<model.Order>, after: Set<
   expect dish_report.listings.map(each => each.lost.decimal()) == lost.map(count => "{count}")
 }
 
+fn compare_prices(source: [u8], settings: Settings, entries: [Entry], listings: [MenuListing]) {
+  dishes = nested.read(nested.parse(source))
+  sold = sales.match_up(dishes, entries).by_dish[0]
+  var names = Set<Text>(), counter = Counter()
+  arranged = flatten(dishes[0], sold, settings, edit names, edit counter).listings
+  written = listings.map(listing => {
+    options = listing.groups.flat_map(each => each.options)
+    [listing.price.units] + options.map(option => option.price.units)
+  })
+
+  expect written == arranged.map(listing => model.listed_cents(listing))
+  expect written.all(prices => prices.all(cents => cents >= 0))
+}
+
 fn compare_with_model(seed: u64, settings: Settings, has_sales: Bool = false) {
   dish = random_dish(seed)
   source = json.encode_deep(nested.Menu { dishes: [dish] })
@@ -139,6 +153,7 @@ fn compare_with_model(seed: u64, settings: Settings, has_sales: Bool = false) {
   expect after.filter(order => not before.has(order)) == []
   expect Set.of(after).size == after.size
   compare_report(conversion.reports[0], before, Set.of(after))
+  compare_prices(source, settings, entries else [], listings)
 
   // No dish of twelve choices has more combinations than this.
   if settings.limits.max_options >= 4096 { expect after.size == before.size }

@@ -26,6 +26,13 @@ pub fn Listing.choices(self) -> List<Id> {
   @included + @groups.flat_map(group => group.options.flat_map(option => option.choices))
 }
 
+// Returns how much of each option's surcharge is shown in the listing's price instead. That takes a
+// fixed number of picks, or else each pick beyond the minimum would be undercharged.
+fn Group.moved_cents(self) -> Int {
+  if @min != @max { return 0 }
+  @options.map(option => option.cents).min() else panic("a group that was audited has options")
+}
+
 // Only `add` can put a listing here, and it takes only those that keep the promises.
 pub type Menu { pub readonly listings: List<MenuListing> }
 
@@ -57,29 +64,36 @@ pub fn Menu.add(edit self, dish: Dish, listings: [Listing]) {
   @listings += listings.map(listing => written_listing(dish, listing))
 }
 
+// Surcharges are only moved here, so that has no say in how a dish is arranged or reported.
 fn written_listing(dish: Dish, listing: Listing) -> MenuListing {
   claim is_written_as(result, dish, listing)
 
+  moved = listing.groups.sum(group => group.min * group.moved_cents())
   MenuListing {
     name: listing.name,
     dish: dish.name,
     description: dish.description,
-    price: Money.units(listing.cents),
+    price: Money.units(listing.cents + moved),
     allergens: listing.allergens,
     choices: listing.included.map(id => dish.path(id)),
-    groups: listing.groups.map(group => MenuGroup {
-      name: group.name,
-      min: group.min,
-      max: group.max,
-      options: group.options.map(option => written_option(dish, option)),
-    }),
+    groups: listing.groups.map(group => written_group(dish, group)),
   }
 }
 
-fn written_option(dish: Dish, option: Option) -> MenuOption {
+fn written_group(dish: Dish, group: Group) -> MenuGroup {
+  moved = group.moved_cents()
+  MenuGroup {
+    name: group.name,
+    min: group.min,
+    max: group.max,
+    options: group.options.map(option => written_option(dish, option, moved)),
+  }
+}
+
+fn written_option(dish: Dish, option: Option, moved: Int) -> MenuOption {
   MenuOption {
     name: option.name,
-    price: Money.units(option.cents),
+    price: Money.units(option.cents - moved),
     allergens: option.allergens,
     choices: option.choices.map(id => dish.path(id)),
   }

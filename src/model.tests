@@ -88,3 +88,21 @@ pub fn new_orders(listing: flat.MenuListing) -> List<Order> {
     )
   )
 }
+
+// Takes a listing as it's arranged, and returns its price followed by each option's, as they should
+// be written. Where a customer has to pick just so many, what all the options cost extra goes into
+// the listing's price, here a cent at a time.
+pub fn listed_cents(listing: flat.Listing) -> List<Int> {
+  var all: List<Int> = [listing.cents]
+  for group in listing.groups {
+    var surcharges = group.options.map(option => option.cents)
+    while group.min > 0 and group.max <= group.min and not surcharges.has(0) {
+      for edit cents in surcharges { cents -= 1 }
+      all[0] += group.min
+    }
+
+    all += surcharges
+  }
+
+  all
+}

@@ -8,8 +8,8 @@ import ./nested
 import ./sales { Count, Entry }
 
 // Takes one dish's groups, as JSON.
-pub fn menu_with(groups: Str) -> Text {
-  `{"dishes": [{"name": "Pizza", "price": 10, "groups": [` + groups + "]}]}"
+pub fn menu_with(groups: Str, price: Str = "10") -> Text {
+  `{"dishes": [{"name": "Pizza", "price": ` + price + `, "groups": [` + groups + "]}]}"
 }
 
 pub fn dish_with(groups: Str) -> Dish { nested.read(nested.parse(menu_with(groups)))[0] }
