@@ -29,6 +29,8 @@ pub fn Listing.choices(self) -> List<Id> {
 // Returns how much of each option's surcharge is shown in the listing's price instead. That takes a
 // fixed number of picks, or else each pick beyond the minimum would be undercharged.
 fn Group.moved_cents(self) -> Int {
+  claim result == moved_from(self)
+
   if @min != @max { return 0 }
   @options.map(option => option.cents).min() else panic("a group that was audited has options")
 }
@@ -81,6 +83,8 @@ fn written_listing(dish: Dish, listing: Listing) -> MenuListing {
 }
 
 fn written_group(dish: Dish, group: Group) -> MenuGroup {
+  claim is_group_written_as(result, dish, group)
+
   moved = group.moved_cents()
   MenuGroup {
     name: group.name,

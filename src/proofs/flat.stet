@@ -1,9 +1,29 @@
 // The lemmas and terms that carry the audit's findings over to the menu that's written.
 part of flat
 
+spec fn cheapest(options: [Option]) -> Int {
+  claim every option in options { result <= option.cents }
+  claim options.is_empty() or any option in options { result == option.cents }
+
+  last = options.last() else return 0
+  if options.size == 1 {
+    last.cents
+  } else {
+    min(cheapest(options[..options.size - 1]), last.cents)
+  }
+}
+
+spec fn moved_from(group: Group) -> Int {
+  if group.min == group.max { cheapest(group.options) } else { 0 }
+}
+
+spec fn moved_from_all(groups: [Group]) -> Int {
+  groups.sum(group => group.min * moved_from(group))
+}
+
+// This leaves out the price, which depends on the option's group.
 spec fn is_option_written_as(written: MenuOption, dish: Dish, option: Option) -> Bool {
   written.name == option.name
-    and written.price.units == option.cents
     and written.allergens == option.allergens
     and written.choices == meaning.paths_of(dish, option.choices)
 }
@@ -13,20 +33,29 @@ spec fn are_options_written_as(written: [MenuOption], dish: Dish, options: [Opti
     and every at, option in options { is_option_written_as(written[at], dish, option) }
 }
 
+spec fn are_cheaper_by(written: [MenuOption], options: [Option], cents: Int) -> Bool {
+  written.size == options.size
+    and every at, option in options { written[at].price.units == option.cents - cents }
+}
+
+spec fn is_group_written_as(written: MenuGroup, dish: Dish, group: Group) -> Bool {
+  written.name == group.name
+    and written.min == group.min
+    and written.max == group.max
+    and are_options_written_as(written.options, dish, group.options)
+    and are_cheaper_by(written.options, group.options, moved_from(group))
+}
+
 spec fn are_groups_written_as(written: [MenuGroup], dish: Dish, groups: [Group]) -> Bool {
-  written.size == groups.size and every at, group in groups {
-    written[at].name == group.name
-      and written[at].min == group.min
-      and written[at].max == group.max
-      and are_options_written_as(written[at].options, dish, group.options)
-  }
+  written.size == groups.size
+    and every at, group in groups { is_group_written_as(written[at], dish, group) }
 }
 
 spec fn is_written_as(written: MenuListing, dish: Dish, listing: Listing) -> Bool {
   written.name == listing.name
     and written.dish == dish.name
     and written.description == dish.description
-    and written.price.units == listing.cents
+    and written.price.units == listing.cents + moved_from_all(listing.groups)
     and written.allergens == listing.allergens
     and written.choices == meaning.paths_of(dish, listing.included)
     and are_groups_written_as(written.groups, dish, listing.groups)
@@ -73,7 +102,6 @@ proof fn options_match(dish: Dish, options: [Option], written: [MenuOption]) {
   require are_options_written_as(written, dish, options)
   claim written.flat_map(option => option.choices)
     == meaning.paths_of(dish, meaning.choices_of(options))
-  claim written.sum(option => option.price.units) == options.sum(option => option.cents)
 
   if options.size > 0 {
     options_match(dish, options[..options.size - 1], written[..options.size - 1])
@@ -85,7 +113,6 @@ proof fn ticks_match(dish: Dish, listing: Listing, written: MenuListing, ticks: 
   claim promises.can_place(written, ticks) == meaning.can_place(listing, ticks)
   claim promises.order_of(written, ticks)
     == meaning.paths_of(dish, meaning.order_of(listing, ticks))
-  claim promises.new_price(written, ticks) == meaning.new_price(listing, ticks)
   claim every note: Text {
     promises.new_warns(written, ticks, note) == meaning.new_warns(listing, ticks, note)
   }
@@ -106,6 +133,38 @@ proof fn ticks_match(dish: Dish, listing: Listing, written: MenuListing, ticks: 
   }
 }
 
+// What's moved into a listing's price is just what comes off the options of any one order.
+
+proof fn ticked_are_cheaper(options: [Option], written: [MenuOption], cents: Int, ticks: [Bool]) {
+  require are_cheaper_by(written, options, cents)
+  claim are_cheaper_by(promises.ticked(written, ticks), meaning.ticked(options, ticks), cents)
+  claim promises.ticked(written, ticks).sum(option => option.price.units)
+    == meaning.ticked(options, ticks).sum(option => option.cents)
+      - meaning.ticked(options, ticks).size * cents
+
+  if options.size > 0 {
+    ticked_are_cheaper(options[..options.size - 1], written[..options.size - 1], cents, ticks)
+  }
+}
+
+proof fn all_ticked_are_cheaper(
+  dish: Dish,
+  groups: [Group],
+  written: [MenuGroup],
+  ticks: [List<Bool>],
+) {
+  require are_groups_written_as(written, dish, groups), groups.size <= ticks.size
+  require every at, group in groups { meaning.fills(group, ticks[at]) }
+  claim promises.all_ticked(written, ticks).sum(option => option.price.units)
+    == meaning.all_ticked(groups, ticks).sum(option => option.cents) - moved_from_all(groups)
+
+  if groups.last() is some(last) {
+    at = groups.size - 1
+    all_ticked_are_cheaper(dish, groups[..at], written[..at], ticks)
+    ticked_are_cheaper(last.options, written[at].options, moved_from(last), ticks[at])
+  }
+}
+
 // So each promise carries over.
 
 proof fn orders_are_kept(source: MenuDish, dish: Dish, listing: Listing, written: MenuListing) {
@@ -117,6 +176,7 @@ proof fn orders_are_kept(source: MenuDish, dish: Dish, listing: Listing, written
     if promises.can_place(written, ticks) { promises.keeps_order(source, written, ticks) }
   } by {
     ticks_match(dish, listing, written, ticks)
+    all_ticked_are_cheaper(dish, listing.groups, written.groups, ticks)
     nested.reading_keeps_meaning(dish, source, meaning.order_of(listing, ticks))
   }
 }
@@ -143,6 +203,12 @@ proof fn can_still_pick(
     }
   } by {
     ticked_match(dish, options, written.groups[at].options, ticks[at])
+    ticked_are_cheaper(
+      options,
+      written.groups[at].options,
+      moved_from(listing.groups[at]),
+      ticks[at],
+    )
   }
 }
 
