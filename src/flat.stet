@@ -2,7 +2,7 @@
 import json { Json }
 import ./dish { Dish, Id, Money }
 import ./meaning
-import ./nested { MenuDish }
+import ./nested { MenuDish, Price }
 import ./promises
 
 part proofs/flat
@@ -44,7 +44,7 @@ pub data MenuListing is Json {
   name: Text,
   dish: Text,
   description: Text?,
-  price: Money,
+  price: Price,
   allergens: List<Text>,
   choices: List<Text>,
   groups: List<MenuGroup>,
@@ -52,7 +52,7 @@ pub data MenuListing is Json {
 
 pub data MenuGroup is Json { name: Text, min: Size, max: Size, options: List<MenuOption> }
 
-pub data MenuOption is Json { name: Text, price: Money, allergens: List<Text>, choices: List<Text> }
+pub data MenuOption is Json { name: Text, price: Price, allergens: List<Text>, choices: List<Text> }
 
 pub fn Menu.new() -> Menu { Menu { listings: [] } }
 
@@ -128,10 +128,12 @@ pub proof fn writing_keeps_promises(
 
   prove every at, listing in written {
     promises.has_only_old_orders(source, listing)
+      and promises.is_priced_up_front(listing)
       and promises.can_be_ordered(listing)
       and promises.has_one_way(listing)
   } by {
     orders_are_kept(source, dish, listings[at], listing)
+    prices_are_up_front(dish, listings[at], listing)
     can_still_be_ordered(dish, listings[at], listing)
     still_has_one_way(dish, listings[at], listing)
   }

@@ -153,6 +153,16 @@ pub spec fn has_only_old_orders(dish: MenuDish, listing: MenuListing) -> Bool {
   }
 }
 
+// Nothing has a negative price, and where a customer has to pick just so many options, one is free.
+pub spec fn is_priced_up_front(listing: MenuListing) -> Bool {
+  listing.price.units >= 0 and every group in listing.groups {
+    (every option in group.options { option.price.units >= 0 })
+      and if 0 < group.min == group.max {
+        any option in group.options { option.price.units == 0 }
+      }
+  }
+}
+
 pub spec fn can_pick(listing: MenuListing, group: Int, option: flat.MenuOption) -> Bool {
   0 <= group < listing.groups.size and any ticks: List<List<Bool>> {
     can_place(listing, ticks) and ticked(listing.groups[group].options, ticks[group]).has(option)
@@ -203,6 +213,7 @@ pub spec fn keeps_dish(dish: MenuDish, listings: [MenuListing], max_options: Int
   listings.size > 0 and every at, listing in listings {
     listing.description == dish.description
       and has_only_old_orders(dish, listing)
+      and is_priced_up_front(listing)
       and (every group in listing.groups { group.options.size <= max_options })
       and can_be_ordered(listing)
       and has_one_way(listing)

@@ -181,6 +181,11 @@ proof fn orders_are_kept(source: MenuDish, dish: Dish, listing: Listing, written
   }
 }
 
+proof fn prices_are_up_front(dish: Dish, listing: Listing, written: MenuListing) {
+  require is_written_as(written, dish, listing), meaning.can_be_ordered(listing)
+  claim promises.is_priced_up_front(written)
+}
+
 proof fn can_still_pick(
   dish: Dish,
   listing: Listing,
