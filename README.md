@@ -63,6 +63,16 @@ It's `{"listings": [...]}`. A listing has `name`, the old `dish`, [`description`
 has `name`, `price`, `allergens` and `choices`. `choices` are the paths of the old options that a
 listing or an option stands for, so the kitchen can tell what was ordered.
 
+## Prices
+
+Where a customer has to pick a fixed number of a group's options, its cheapest surcharge moves into
+the listing's price, once for each pick, and comes off each option. So a 0.00 latte with sizes at
+3.50, 4.00 and 4.75 lists at 3.50, with Small at 0.00, Medium at 0.50 and Large at 1.25. This goes
+by each listing's own groups and the options left in them, and every order costs what it did.
+
+A group that may be skipped, or that has a free option, keeps its surcharges. So does one like "pick
+1 to 3", since the second and third picks would be undercharged.
+
 ## Sales
 
 With `--sales`, the new menu keeps what sells, and the report says which sales it would lose:
@@ -125,6 +135,7 @@ for the JSON that was read and the JSON that's handed over to be written:
 
 - Every order that a listing allows was allowed by the old dish, and costs the same to the cent.
 - Every such order shows exactly the allergen notes of the dish and its chosen ingredients.
+- No price or surcharge is negative, and a group with a fixed number of picks has a free option.
 - No group has more options than the limit.
 - Every dish has a listing, every listing can be ordered, and so can each of its options.
 - No order of a dish can be placed in two ways, in one listing or in two.
@@ -144,7 +155,8 @@ menu's, for each listing and each dish. That the count of the old menu's orders 
 tested.
 
 **Proved outright.** Reading a dish neither loses nor adds an order, a price or an allergen note.
-The new menu is written only after its own report has been. Nothing is written to `--out` or
+Moving surcharges into a listing's price changes nothing in that listing but prices, and no order's
+total. The new menu is written only after its own report has been. Nothing is written to `--out` or
 `--report` until the system has said that it isn't the old menu or the sales, and the new menu isn't
 written over `--report`.
 
