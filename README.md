@@ -139,14 +139,15 @@ for the JSON that was read and the JSON that's handed over to be written:
 - No group has more options than the limit.
 - Every dish has a listing, every listing can be ordered, and so can each of its options.
 - No order of a dish can be placed in two ways, in one listing or in two.
-- Every old order can still be placed or is described in the report, and never both. So a dish whose
-  listings count no losses has lost nothing.
+- Every old order can still be placed or is recorded as lost, and never both. So a dish with no
+  recorded losses has lost nothing. The report is printed from that record, but its wording isn't
+  proved, and can mislead about which orders are lost (see below).
 
 [src/promises.stet](src/promises.stet) says what both files mean, and is what to read to judge
-these. The last one also rests on what a line of the report means, at the top of src/report.stet.
+these. The top of src/report.stet says what the record of losses means.
 
 **Checked on every run with `--sales`:** each sale can be placed on the new menu, or else is among
-the orders reported lost. It's proved that, if this passes, a dish's sales that count as lost are
+the orders recorded as lost. It's proved that, if this passes, a dish's sales that count as lost are
 exactly those that none of its listings allows, and their worth is what the old menu charged. It's
 also proved that a sale only counts if the old menu allows it.
 
@@ -167,8 +168,10 @@ written over `--report`.
 - That few orders are lost. A menu that kept one order of each dish and reported the rest would
   break no proof. Tests check that a dish with one long group makes full use of its listings, and
   examples cover the other splits.
-- The report's text. The proof is about its contents, before they're put into words. A test reads
-  the text back, and compares it with a plain model that lists every order of small random dishes.
+- The report's text. A test reads its reasons back, and compares them with a plain model that lists
+  every order of small random dishes. **Nothing checks that a listing's name says which orders the
+  reasons under it are about,** and sometimes it doesn't. The report can then seem to include orders
+  that can still be placed, or to leave out lost ones. [REVIEWS.md](REVIEWS.md) has examples.
 - Reading the sales: that an entry becomes the right order, that its count is added to it, and that
   it's skipped only for the reason given. Also the report's text about sales, including the totals.
   These are compared with the same model.
@@ -180,9 +183,9 @@ written over `--report`.
   cover the rest.
 - The report's lines on choices that are in no listing, and its count of a group's removed
   combinations. These are compared with the same model.
-- Names. The proofs go by an option's `choices`, and by the splits that led to a listing, which the
-  report shows only through that listing's name. Tests on random dishes check that each name has one
-  meaning, matches those choices and gives their groups, and examples cover the rest of the wording.
+- Names. The proofs go by the `choices` of a listing or an option, and not by the name that a
+  customer sees. Tests on random dishes check that each name has one meaning, matches those choices
+  and gives their groups, and examples cover the rest of the wording.
 - That `short_names` changes nothing but names. The checks hold with or without it, and a test on
   random dishes finds the same listings and the same lost orders either way.
 - How the JSON fields are spelled, which mistakes in a menu are refused, and the limit on listings.
