@@ -1,12 +1,7 @@
 # Notes
 
 ## Open questions about the spec
-- Should a group whose number of picks can vary, such as "pick 1 to 3", move its cheapest surcharge
-  into the listing's price? The ticket on the latte asks that of any group that has to be picked
-  from, but here it would break rule 2. With scoops at 2.00 and 2.50, a 0.00 cone would list at 2.00
-  with scoops at 0.00 and 0.50, and both together would cost 2.50 and not 4.50. So such a group
-  keeps its surcharges, and that cone still lists at 0.00. Listing it at 2.00 would take different
-  groups, which rule 17 forbids.
+None.
 
 ## Rules that must always hold
 1. A customer can't order anything that the old menu didn't allow.
@@ -27,10 +22,12 @@
 13. No dish loses more sales than it would in the menu made without `--sales`, under the same
     limits. One that would lose none there is arranged exactly as it is there.
 14. The sequence of the sales entries never changes the new menu.
-15. Rules 1 to 11, 16 and 17 hold whatever sells.
+15. Rules 1 to 11, and those from 16 on, hold whatever sells.
 16. No price or surcharge in the new menu is negative.
 17. Moving surcharges into a listing's price changes only prices. It has no say in the listings,
     groups, options, names, allergen notes or their order, nor in the report.
+18. A group whose number of picks can vary, such as "pick 1 to 3", keeps its surcharges, since every
+    order has to cost the same. So a 0.00 cone with scoops from 2.00 lists at 0.00.
 
 ## Other rules
 - Both menus are JSON of our own design. By default a group has at most 20 options, and a dish at

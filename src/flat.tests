@@ -45,6 +45,12 @@ test "a group whose number of picks can vary keeps its surcharges" {
     == ["Pizza 10.00", "{least}-{most}: Fries 2.00; Rice 1.00; Slaw 2.50"]
 }
 
+test "a cone of one to three scoops lists at 0.00" {
+  flavors = [`Vanilla|"price": 2`, `Mango|"price": 2.5`, `Coffee|"price": 2.5`]
+  expect prices("0", [group("Scoops", 1, 3, flavors)])
+    == ["Pizza 0.00", "1-3: Vanilla 2.00; Mango 2.50; Coffee 2.50"]
+}
+
 test "several groups' amounts add up, and a group with a free option has none" {
   bases = group("Base", 1, 1, [`Rice|"price": 1.1`, `Noodles|"price": 1.1`])
   proteins = group("Protein", 1, 1, [`Beef|"price": 5.35`, `Tofu|"price": 3.2`])
