@@ -1,5 +1,7 @@
+import json
 import random
 import ./convert { Conversion, Settings }
+import ./report
 import ./samples { for_sales, group, menu_with, numbered, sides, sizes, sold }
 
 const dearer_by_size = `
@@ -131,6 +133,35 @@ test "toppings that all open choices are rationed, so that each can still be ord
 
   // Three groups of 18 options keep 19 × 19 × 19 of the 23,464 orders.
   expect planned([numbered("T", 0, 3, 18, placed)], 1) == "Pizza; 16605 lost"
+}
+
+// Each size has its own price for a topping, and "Plain" goes with none of them.
+fn plain_pizza(size_count: Size, most: Int, count: Size, plain_at: Size, carrier: Carrier) -> Text {
+  prices = List.filled_by(size_count, at => {
+    `{"when": {"Size": ["` + "Size{at + 1}" + `"]}, "price": ` + "{at + 1}}"
+  })
+
+  names = List.filled_by(count, at => "T{at + 1}")
+  not_plain = if carrier is :plain { "" } else { `, "not_with": {"T": ["Plain"]}` }
+  no_topping = if carrier is :toppings {
+    ""
+  } else {
+    `|"not_with": {"T": ` + json.encode(names) + "}"
+  }
+
+  var options = names.map(name => "{name}|\"prices\": [{prices.join(", ")}]{not_plain}")
+  options.insert(plain_at, "Plain{no_topping}")
+  "{numbered("Size", 1, 1, size_count)}, {group("T", 0, most, options.map(option => option[..]))}"
+}
+
+type Carrier = plain | toppings | both
+
+test "a plain pizza takes one more listing, whichever option carries the not_with" {
+  carrier = each(Carrier.all)
+  expect report.to_text(converted(plain_pizza(4, 13, 12, 12, carrier), 20, 12).reports).lines()[0]
+    == "Pizza: 5 listings, 16,388 orders, none lost"
+  expect report.to_text(converted(plain_pizza(3, 3, 20, 0, carrier), 20, 12).reports).lines()[0]
+    == "Pizza: 4 listings, 4,056 orders, none lost"
 }
 
 test "a pick of one's listings hold its best sellers" {
