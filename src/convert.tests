@@ -2,7 +2,7 @@ import json
 import random
 import ./dish { Id }
 import ./model
-import ./random_menu { random_dish, random_sales }
+import ./random_menu { random_dish, random_sales, with_other_carriers }
 import ./samples { group, menu_with, numbered, short, sides, sizes }
 
 fn within(max_options: layout.Limit, max_listings: layout.Limit) -> Settings {
@@ -208,6 +208,27 @@ test "sales never cost a sale, change a dish that loses none, or go by their seq
 
   entries.retain(entry => lost_by_model(usual, [entry]) == 0)
   expect convert(source, settings, entries).menu.to_json() == usual.menu.to_json()
+}
+
+fn printed(dish: MenuDish, settings: Settings, entries: List<Entry>?) -> Text {
+  conversion = convert(json.encode_deep(nested.Menu { dishes: [dish] }), settings, entries)
+  report.to_text(conversion.reports, conversion.sales) + conversion.menu.to_json()
+}
+
+test "which option carries a not_with changes neither the new menu nor the report" (
+  seed: u64,
+  max_options: SmallLimit,
+  max_listings: SmallLimit,
+) {
+  dish = random_dish(seed)
+  rewritten = with_other_carriers(seed, dish)
+  orders = model.old_orders(dish)
+  expect model.old_orders(rewritten) == orders
+  if orders.is_empty() { return }
+
+  entries: List<Entry>? = if each(false, true) { random_sales(seed, orders) } else { none }
+  settings = within(max_options.ceil_div(2), max_listings)
+  expect printed(rewritten, settings, entries) == printed(dish, settings, entries)
 }
 
 // The audit would panic if the planner ever relied on something that it can't confirm.

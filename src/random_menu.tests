@@ -106,6 +106,55 @@ fn Maker.condition(edit self, owner: Str) -> Condition {
   condition
 }
 
+// Returns the same dish, written another way. For each pair of options that exclude each other,
+// chance decides whether one carries the `not_with`, or the other, or both.
+pub fn with_other_carriers(seed: u64, take dish: MenuDish) -> MenuDish {
+  var rng = random.new(seed), pairs = List<(Text, Text)>()
+  for (one, other) in take_exclusions(edit dish.groups, "") {
+    pairs += match rng.below(3) {
+      0 => [(one, other)]
+      1 => [(other, one)]
+      else => [(one, other), (other, one)]
+    }
+  }
+
+  rng.shuffle(edit pairs)
+  add_exclusions(edit dish.groups, "", pairs)
+  dish
+}
+
+// Each pair has the path of the option that carried a `not_with`, and of one that it named.
+fn take_exclusions(edit groups: [MenuGroup], prefix: Str) -> List<(Text, Text)> {
+  var pairs = List<(Text, Text)>()
+  for edit group in groups {
+    for edit option in group.options {
+      path = "{prefix}{group.name} > {option.name}"
+      for other, names in replace(edit option.not_with, Condition()) {
+        for name in names { pairs.push((path, "{other} > {name}")) }
+      }
+
+      pairs += take_exclusions(edit option.groups, "{path} > ")
+    }
+  }
+
+  pairs
+}
+
+fn add_exclusions(edit groups: [MenuGroup], prefix: Str, pairs: [(Text, Text)]) {
+  for edit group in groups {
+    for edit option in group.options {
+      path = "{prefix}{group.name} > {option.name}"
+      for (carrier, named) in pairs {
+        if carrier != path { continue }
+        (other, some(name)) = named.cut_last('>') else panic("a path has a group")
+        option.not_with.get_or_insert(other.trim(), []).push_unique(name.trim())
+      }
+
+      add_exclusions(edit option.groups, "{path} > ", pairs)
+    }
+  }
+}
+
 // Makes up sales of some of a random dish's orders, which may repeat. Counts are often tied.
 pub fn random_sales(seed: u64, orders: [model.Order]) -> List<Entry> {
   var rng = random.new(seed), entries = List<Entry>()
