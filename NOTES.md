@@ -28,6 +28,8 @@ None.
     groups, options, names, allergen notes or their order, nor in the report.
 18. A group whose number of picks can vary, such as "pick 1 to 3", keeps its surcharges, since every
     order has to cost the same. So a 0.00 cone with scoops from 2.00 lists at 0.00.
+19. Which of two options carries a `not_with`, or whether both do, changes neither the new menu nor
+    the report.
 
 ## Other rules
 - Both menus are JSON of our own design. By default a group has at most 20 options, and a dish at

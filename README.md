@@ -52,6 +52,7 @@ brackets may be left out, and unknown fields are refused.
   - `prices`, such as `[{"when": {"Size": ["Large"]}, "price": 1.25}]`. The first whose `when` is
     met replaces `price`.
   - `only_with`, a condition that has to be met, and `not_with`, whose options are all forbidden.
+    It makes no difference which of two options carries a `not_with`, or if both do.
 
 A condition maps groups to some of their options, and is met if the order has one of those options
 from each group. A nested group goes by its path, such as `"Side > Salad > Dressing"`.
@@ -188,6 +189,8 @@ written over `--report`.
   and gives their groups, and examples cover the rest of the wording.
 - That `short_names` changes nothing but names. The checks hold with or without it, and a test on
   random dishes finds the same listings and the same lost orders either way.
+- That it doesn't matter which option carries a `not_with`. A test moves them about in random
+  dishes, with and without sales, and finds the same new menu and report.
 - How the JSON fields are spelled, which mistakes in a menu are refused, and the limit on listings.
 - That the two texts reach their files, and that the new menu is saved whole or not at all. If
   another program swaps the files during a run, nothing guards that.

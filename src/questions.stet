@@ -41,8 +41,10 @@ pub fn influence_in(dish: Dish, order: Partial, combined: Combined) -> Map<Quest
   part = combined.part
   var conditions = List<List<Id>>()
   for rule in part.rules {
-    if rule.trigger is some(id) { conditions += [rule.among, [id]] }
+    if rule.trigger is some(id) and not is_exclusion(rule) { conditions += [rule.among, [id]] }
   }
+
+  conditions += exclusions(dish, part)
 
   for dependent in layout.dependents(dish, order) {
     if not part.is_open(dependent.deciders[0][0]) { continue }
@@ -63,6 +65,24 @@ pub fn influence_in(dish: Dish, order: Partial, combined: Combined) -> Map<Quest
   }
 
   influence
+}
+
+fn is_exclusion(rule: Rule) -> Bool { rule.trigger is not none and rule.max == 0 }
+
+// Returns what each choice excludes, as one list for each group. A `not_with` binds both of its
+// options alike, so this keeps no trace of which one carried it.
+fn exclusions(dish: Dish, part: Partial) -> List<List<Id>> {
+  var pairs = List<(Id, Id)>()
+  for rule in part.rules {
+    if rule.trigger is some(id) and is_exclusion(rule) {
+      for other in rule.among { pairs += [(id, other), (other, id)] }
+    }
+  }
+
+  pairs.sort()
+  pairs.dedup()
+  excluded = pairs.group_by(((id, other)) => (id, dish.choices[other].group))
+  excluded.map((_, members) => members.map(pair => pair.1))
 }
 
 // Returns questions that shorten a section's groups, whatever depends on them.
