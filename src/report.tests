@@ -9,8 +9,8 @@ fn report_lines(groups: Str, settings: Settings) -> List<Text> {
   to_text(convert.convert(menu_with(groups), settings).reports).lines().map(line => Text(line))
 }
 
-fn limit(max_options: layout.Limit) -> Settings {
-  Settings { limits: layout.Limits { max_options, max_listings: 1 }, max_reported: 3 }
+fn limit(max_options: layout.Limit, max_listings: layout.Limit = 1) -> Settings {
+  Settings { limits: layout.Limits { max_options, max_listings }, max_reported: 3 }
 }
 
 test "a dish that fits has nothing to report" {
@@ -67,6 +67,56 @@ test "a trimmed group is called what the new menu calls it" {
   options = ["A", `B|"not_with": {"T": ["A"]}`, "C", dearer]
   expect report_lines(group("T", 0, 4, options), limit(2))[2..4]
     == [`    - any with 1 removed combination for "T #2":`, "        C, D"]
+}
+
+test "the report on a wrap covers its three lost orders" {
+  tofu = `Tofu|"not_with": {"Fillings": ["Egg", "Ham"]}`
+  fillings = group("Fillings", 3, 4, ["Egg", "Rice", "Beans", tofu, "Ham"])
+  expect report_lines(fillings, limit(2))[2..5] == [
+    "  Pizza loses 3 orders:",
+    "    - any with Fillings > Tofu",
+    "    - any with fewer than 2 of these from Fillings: Egg, Rice",
+  ]
+}
+
+test "lost orders don't hide under a name that rules them out" {
+  ham = `Ham|"groups": [` + group("Cut", 0, 1, ["Thick"]) + "]"
+  fillings = group("Fillings", 3, 3, ["Egg", "Rice", "Beans", "Tofu", ham])
+  conversion = convert.convert(menu_with(fillings), limit(2))
+  expect conversion.menu.listings[0].name == "Pizza (Fillings: Ham)"
+
+  lines = report_lines(fillings, limit(2))
+  expect lines[1] == "  Pizza loses 8 orders:"
+  expect lines[6] == "    - any with fewer than 1 of these from Fillings: Ham"
+}
+
+test "orders that another listing sells aren't called lost" {
+  salad = `Salad|"groups": [` + group("Dressing", 0, 1, ["Ranch", "Caesar", "Honey"]) + "]"
+  dressed = `{"Sides > Salad > Dressing": ["Ranch", "Caesar", "Honey"]}`
+  brioche = `Brioche|"price": 1, "prices": [{"when": ` + dressed + `, "price": 0.5}]`
+  groups = [group("Sides", 0, 2, [salad, "Fries", "Slaw"]), group("Bun", 1, 1, ["White", brioche])]
+  expect report_lines(groups.join(","), limit(2, 2))[3..5] == [
+    "  Pizza (Sides > Salad > Dressing: not Ranch) loses 18 orders:",
+    "    - any with Sides > Salad",
+  ]
+}
+
+test "a heading is never shortened" {
+  expect report_lines(numbered("F", 1, 1, 9), limit(4, 2))[2..4]
+    == ["  Pizza (F: not F1, F2, F3 or F4) loses 1 order:", "    - any with F > F9"]
+}
+
+test "a combination says which choices count, if its title doesn't" {
+  salad = `Salad|"groups": [` + group("Leave out", 0, 1, ["Feta"]) + "]"
+  soup = `Soup|"only_with": {"Sides": ["Salad"]}`
+
+  // The order with fries as well is lost too, but not the one with soup and no feta.
+  expect report_lines(group("Sides", 0, 3, ["Fries", salad, soup]), limit(3))[1..4] == [
+    "  Pizza loses 2 orders:",
+    `    - any with 1 removed combination for "Sides #2" `
+      + "(counting only Sides: Salad, Soup; Sides > Salad > Leave out: Feta):",
+    "        Salad (Leave out: Feta), Soup",
+  ]
 }
 
 // What the report prints about one listing. Each item is a "- any with" line and those below it.
