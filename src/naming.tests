@@ -1,11 +1,11 @@
 import json
 import ./convert { Settings }
-import ./dish { Group }
 import ./flat
 import ./layout { Limits }
 import ./model
 import ./nested
 import ./random_menu { last_names, options_in, random_dish, random_sales }
+import ./reader { choice_paths, only_meaning, paths_in, read_title }
 import ./report
 import ./samples { dish_with, flattened, group, numbered, short, sizes }
 import ./sales
@@ -257,33 +257,7 @@ test "no name in the new menu or the report gives a choice without its group" (
   }
 }
 
-// What follows reads names as someone who knows the old menu would. A phrase such as "G0: o1" is
-// the end of a path, or the whole of one, and it has to fit just one of `paths`.
-fn only_meaning(phrase: Str, paths: [Text]) -> Text {
-  ending = phrase.replace(":", "").replace(" ", " > ")
-  if paths.has(ending) { return ending }
-
-  meanings = paths.filter(path => path.ends_with(" > {ending}"))
-  expect meanings.size == 1
-  meanings[0]
-}
-
-fn choice_paths(dish: Dish) -> List<Text> { dish.choices.map(choice => choice.path) }
-
-fn paths_in(dish: Dish, groups: [Group]) -> List<Text> {
-  groups.flat_map(each => each.choices.map(id => dish.path(id)))
-}
-
-// Returns the choices that a group's name says it's about.
-fn read_title(dish: Dish, name: Str) -> List<Text> {
-  title = name.cut_text(" #").0.cut_text(" (").0.replace(" and ", ", ").replace("; ", ", ")
-  title.split_text(", ").list().flat_map(phrase => {
-    path = only_meaning(phrase, choice_paths(dish) + dish.groups.map(each => each.path))
-    named = dish.groups.filter(each => each.path == path)
-    if named.is_empty() { [path] } else { paths_in(dish, named) }
-  })
-}
-
+// What follows reads names as someone who knows the old menu would.
 data Mention { path: Text, is_denied: Bool }
 
 // Returns the choices in a name such as "G0: o1 (G0: o2, o3; o4), o5; G1: not o6". Those in

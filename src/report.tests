@@ -2,7 +2,9 @@ import json
 import ./convert { Settings }
 import ./model
 import ./nested
-import ./random_menu { last_names, options_in, random_dish }
+import ./random_menu { last_names, random_dish, random_sales }
+import ./reader
+import ./sales
 import ./samples { group, menu_with, numbered, sides, sizes }
 
 fn report_lines(groups: Str, settings: Settings) -> List<Text> {
@@ -119,85 +121,46 @@ test "a combination says which choices count, if its title doesn't" {
   ]
 }
 
-// What the report prints about one listing. Each item is a "- any with" line and those below it.
-data Printed { name: Text, lost: Int, items: List<List<Text>> }
-
-fn number_in(line: Str) -> Int {
-  line.words().filter_map(word => word.replace(",", "").to_int()).first() else panic("no number")
-}
-
-fn read_back(text: Str) -> List<Printed> {
-  var found = List<Printed>()
-  for line in text.lines() {
-    if line.cut_text(" loses ") is (name, some(rest)) {
-      found.push(Printed { name: name.trim(), lost: number_in(rest), items: [] })
-    } else if line.starts_with("    ") {
-      edit items = found[found.size - 1].items
-      if line.starts_with("    - ") { items.push([]) }
-      items[items.size - 1].push(line)
-    }
-  }
-
-  found
-}
-
-// Reads an item as the restaurant's owner would, with the new menu at hand. `order` has names.
-fn is_named_by(item: [Text], listing: flat.MenuListing, order: [Text]) -> Bool {
-  line = item[0]
-  if line.cut_text(` for "`) is (_, some(rest)) {
-    trimmed =
-      listing.groups.first_where(each => rest == "{each.name}\":") else panic("no such group")
-    listed = item[1..].map(below => options_in(below))
-    expect number_in(line) == listed.size
-    among = listed.flat_map(names => names)
-      + trimmed.options.flat_map(option => last_names(option.choices))
-    return listed.has(order.filter(name => among.has(name)))
-  }
-
-  (_, some(members)) = line.cut_last(':') else return order.has(last_names([line])[0])
-  picked = options_in(members).count(name => order.has(name))
-  if line.contains("more than") { picked > number_in(line) } else { picked < number_in(line) }
-}
-
-fn is_on_side(order: model.Order, dish: Dish, told: ListingReport) -> Bool {
+fn is_on_side(order: [Text], dish: Dish, told: ListingReport) -> Bool {
   told.answers.all(
-    answer => answer.question.any(id => order.choices.has(dish.path(id))) == answer.has_any
+    answer => answer.question.any(id => order.has(dish.choices[id].name)) == answer.has_any
   )
 }
 
-type TightLimit = Int where 1 <= it <= 4
-
 // The proofs stop at the report's contents, so this starts from its text.
-test "the printed report names and counts just the orders that a model finds to be lost" (
-  seed: u64,
-  max_options: TightLimit,
-  max_listings: TightLimit,
-) {
-  dish = random_dish(seed, has_unique_names: true)
-  settings = Settings { limits: layout.Limits { max_options, max_listings }, max_reported: 4096 }
-  before = model.old_orders(dish)
-  if before.is_empty() { return }
+fn compare_text_with_model(seed: u64, limits: layout.Limits, has_sales: Bool) {
+  written = random_dish(seed, has_unique_names: true)
+  orders = model.old_orders(written)
+  if orders.is_empty() { return }
 
-  conversion = convert.convert(json.encode_deep(nested.Menu { dishes: [dish] }), settings)
+  source = json.encode_deep(nested.Menu { dishes: [written] })
+  entries: List<sales.Entry>? = if has_sales { random_sales(seed, orders) } else { none }
+  conversion = convert.convert(source, Settings { limits, max_reported: 4096 }, entries)
   listings = conversion.menu.listings
   after = Set.of(listings.flat_map(listing => model.new_orders(listing)))
+  before = orders.map(order => last_names(order.choices))
+  lost =
+    Set.of(orders.filter(order => not after.has(order)).map(order => last_names(order.choices)))
+
   text = to_text(conversion.reports)
+  dish = conversion.reports[0].dish
+  var unread = reader.read_report(text), all_described = Set<List<Text>>()
+  for at, told in conversion.reports[0].listings {
+    lost_here = lost.keys().filter(order => is_on_side(order, dish, told))
+    if lost_here.is_empty() { continue }
 
-  var named = List<model.Order>()
-  for printed in read_back(text) {
-    at = listings.find_where(listing => listing.name == printed.name) else panic("no such listing")
-    told = conversion.reports[0]
-    orders = before.filter(order => {
-      is_on_side(order, told.dish, told.listings[at])
-        and printed.items.any(item => is_named_by(item, listings[at], last_names(order.choices)))
-    })
+    printed = unread.remove(0)
+    described = Set.of(printed.described(dish, before) else panic("the heading is shortened"))
+    expect described.has_all(Set.of(lost_here)) and printed.lost == lost_here.size
+    all_described.add_all(described)
 
-    expect orders.size == printed.lost
-    named += orders
+    // The listing's name is the heading wherever that reads true.
+    named = reader.Printed { ..copy printed, heading: listings[at].name }
+    by_name = Set.of(named.described(dish, before) else continue)
+    if by_name.has_all(Set.of(lost_here)) and lost.has_all(by_name) { expect printed == named }
   }
 
-  lost = before.filter(order => not after.has(order))
-  expect Set.of(named) == Set.of(lost) and named.size == lost.size
+  expect unread.is_empty() and all_described == lost
 
   total = before.size.with_noun("order")
   expect text.lines()[0].ends_with(
@@ -207,4 +170,22 @@ test "the printed report names and counts just the orders that a model finds to 
       ", {lost.size.with_commas()} of {total} can no longer be placed"
     }
   )
+}
+
+type TightLimit = Int where 1 <= it <= 4
+
+test "read as written, the report describes and counts every lost order and no other" (
+  seed: u64,
+  max_options: TightLimit,
+  max_listings: TightLimit,
+) {
+  compare_text_with_model(seed, layout.Limits { max_options, max_listings }, each(false, true))
+}
+
+// Only about one dish in a hundred has some kinds of misleading name.
+test "the report reads true for each of 500 dishes" {
+  for seed in 0..500 {
+    limits = layout.Limits { max_options: 1 + seed % 3, max_listings: 1 + seed % 4 }
+    compare_text_with_model(u64(seed), limits, has_sales: false)
+  }
 }
