@@ -109,7 +109,7 @@ pub fn flatten(
   for draft in plan.drafts(dish, whole, sold, settings.limits, edit counter) {
     var built = listing.build(dish, draft, edit counter)
     built.name = naming.claim_name(edit names, built.name)
-    removals = report.removals(draft, built.groups, settings.max_reported, edit counter)
+    removals = report.removals(dish, draft, built.groups, settings.max_reported, edit counter)
     reports.push(ListingReport {
       name: built.name,
       answers: draft.answers,

@@ -118,6 +118,21 @@ pub fn title(dish: Dish, ids: [Id]) -> Text {
   }
 }
 
+// Returns the choices that a reader would take the title of `ids` to be about: those that it names,
+// those of the groups that it names, and all that they open.
+pub fn under_title(dish: Dish, ids: [Id]) -> List<Id> {
+  var found = Set<Id>()
+  for group, members in outermost(dish, ids).group_by(id => dish.choices[id].group) {
+    found.extend(if members.size == 1 { members } else { dish.groups[group].choices })
+  }
+
+  for id in 0..dish.choices.size {
+    if dish.parent(id) is some(outer) and found.has(outer) { found.add(id) }
+  }
+
+  found.keys()
+}
+
 // Names a listing after what sets it apart, as in "Pizza (Size: Large; Side: not Salad)". `asked`
 // has the choices that its dish was split on, and `offered` has those in its groups.
 pub fn listing_name(dish: Dish, scope: Partial, asked: [Id], offered: [Id]) -> Text {

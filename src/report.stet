@@ -19,8 +19,14 @@ pub type Removal =
   | combinations(Unoffered)               // a combination that's no longer offered
 
 // `listed` has the simplest of the `count` removed combinations of `among`, and `group` offers the
-// others.
-pub data Unoffered { group: Group, among: List<Id>, count: Nat, listed: List<List<Id>> }
+// others. If the group's title is too wide, the report has to spell out `among`.
+pub data Unoffered {
+  group: Group,
+  among: List<Id>,
+  count: Nat,
+  listed: List<List<Id>>,
+  has_wide_title: Bool,
+}
 
 // What a line of the report says about an order.
 pub spec fn describes(removal: Removal, order: [Id]) -> Bool {
@@ -79,6 +85,7 @@ pub spec fn is_reported(report: DishReport, order: [Id]) -> Bool {
 
 // `groups` are those of the listing that was built from the draft.
 pub fn removals(
+  dish: Dish,
   draft: Draft,
   groups: [Group],
   max_reported: Size,
@@ -96,12 +103,26 @@ pub fn removals(
         group = groups.first_where(group => among.has(group.options[0].choices[0]))
           else panic("a trimmed section keeps an option")
         listed = list_removed(combined, max_reported, edit counter)
-        found.push(:combinations(Unoffered { group, among, count: combined.removed, listed }))
+        found.push(:combinations(Unoffered {
+          group,
+          among,
+          count: combined.removed,
+          listed,
+          has_wide_title: has_wide_title(dish, draft, among),
+        }))
       }
     }
   }
 
   found
+}
+
+// Returns whether the title of `among` takes in a choice that an order may have beside any of its
+// combinations. The heading accounts for those that the whole scope has.
+fn has_wide_title(dish: Dish, draft: Draft, among: [Id]) -> Bool {
+  naming.under_title(dish, among).any(id => {
+    not among.has(id) and not draft.order.is_ruled_out(id) and not draft.scope.chosen.has(id)
+  })
 }
 
 fn plain_removals(plain: Plain) -> List<Removal> {
@@ -220,20 +241,27 @@ fn dish_text(report: DishReport) -> Text {
 fn removal_text(dish: Dish, removal: Removal) -> Text {
   match removal {
     :choice(id) => "any with {dish.path(id)}"
-    :too_many(among, most) => "any with more than {most} of these {group_members(dish, among)}"
-    :too_few(among, least) => "any with fewer than {least} of these {group_members(dish, among)}"
+    :too_many(among, most) => "any with more than {most} of these from {group_members(dish, among)}"
+    :too_few(among, least) =>
+      "any with fewer than {least} of these from {group_members(dish, among)}"
     :combinations(unoffered) => unoffered_text(dish, unoffered)
   }
 }
 
 fn group_members(dish: Dish, ids: [Id]) -> Text {
   group = dish.groups[dish.choices[ids[0]].group]
-  "from {group.path}: {ids.map(id => dish.choices[id].name).join(", ")}"
+  "{group.path}: {ids.map(id => dish.choices[id].name).join(", ")}"
 }
 
 fn unoffered_text(dish: Dish, unoffered: Unoffered) -> Text {
   title = unoffered.group.name
-  var text = "any with {counted(unoffered.count, "removed combination")} for \"{title}\":"
+  var text = "any with {counted(unoffered.count, "removed combination")} for \"{title}\""
+  if unoffered.has_wide_title {
+    by_group = unoffered.among.group_by(id => dish.choices[id].group)
+    text += " (counting only {by_group.map((_, ids) => group_members(dish, ids)).join("; ")})"
+  }
+
+  text += ":"
   peers = naming.peers_under_title(dish, unoffered.among)
   for ids in unoffered.listed { text += "\n        {naming.combination(dish, ids, peers)}" }
 

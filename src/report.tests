@@ -68,7 +68,7 @@ test "a trimmed group is called what the new menu calls it" {
   dearer = `D|"prices": [{"when": {"T": ["C"]}, "price": 1}]`
   options = ["A", `B|"not_with": {"T": ["A"]}`, "C", dearer]
   expect report_lines(group("T", 0, 4, options), limit(2))[2..4]
-    == [`    - any with 1 removed combination for "T #2":`, "        C, D"]
+    == [`    - any with 1 removed combination for "T #2" (counting only T: C, D):`, "        C, D"]
 }
 
 test "the report on a wrap covers its three lost orders" {
