@@ -8,7 +8,9 @@ None.
 2. Every order costs what it did before, to the cent.
 3. An allergen note shows wherever its ingredient does, and nowhere else.
 4. No group has more options than the limit.
-5. Every order that can no longer be placed is in the report, and the report names no other.
+5. Every order that can no longer be placed is in the report, and the report names no other. That
+   holds as it's written: each reason with the headings above it, and without the new menu. Only
+   what `--max-reported` leaves to a count is excepted.
 6. There is only one way to place each order.
 7. A run never overwrites the old menu or the sales, and never writes a new menu without its report.
 8. Every dish has a listing, and every listing and every option can be ordered.
@@ -80,8 +82,12 @@ None.
 - A choice with short names gets its group back if it has a namesake, as in "Left: Chicken" or
   "Left: not Chicken". The group then goes in front of all its choices that are named with it.
 - A name that would still be repeated in the new menu gets "#2", "#3" and so on, and the report
-  uses that name. A listing never takes another dish's name.
-- The report's reasons for one listing may overlap. Its totals count each order once.
+  has that number wherever it uses the name. A listing never takes another dish's name.
+- A listing's name heads its losses if it isn't shortened, all of those losses fit it, and every
+  order that fits it and a reason is lost, from whichever listing. Any other heading gives each
+  group's whole path, even with `short_names`. The listing keeps its name either way.
+- A title gets a "counting only" note if it takes in a choice that an order may have beside its
+  combinations, even where other reasons happen to cover those orders.
 - A choice that the old menu never allowed is left out, and the report says so. A dish with no
   possible order is an error, as are a repeated name and a condition on the option itself.
 - The shell's `>` and `2>` count like `--out` and `--report`, so they can't name the old menu, the

@@ -38,6 +38,36 @@ It exits with 0 once both are written, even if orders or sales were lost, with 1
 the menu or the sales, with 2 for a bad argument or an unreadable file, and with 3 if it couldn't
 write. If one of the checks below fails, which would be a bug, it exits with 101 and writes nothing.
 
+## Reading the report
+
+You don't need the new menu for this. An old order is lost just if it fits some reason, which is a
+line that begins with "- any with", together with the heading above that reason.
+
+    Burger (Sides > Salad > Dressing: not Ranch) loses 18 orders:
+      - any with Sides > Salad
+
+So these are the burgers with a salad and no Ranch. A heading says nothing about choices that it
+doesn't name, and all of its parts have to hold:
+
+| Part of a heading | The order has |
+|-|-|
+| "Extras: Ham, Egg", or "Side: Salad (Dressing: Ranch)" | all of these |
+| "Size: Small, Medium or Large" | one of these |
+| "Extras: not Ham or Egg", or with short names "no Ham or Egg" | none of these |
+
+The heading is the listing's name if that reads true, and then a "#2" means nothing. Otherwise it
+spells out the old orders that the listing stands for, and may be no listing's name. Its count is
+of that listing's losses. An order may fit several reasons, but is counted once.
+
+    - any with 1 removed combination for "Side":
+        Salad (Leave out: Feta)
+
+Each line below such a reason is all that the order has from the groups or choices in the title, and
+from the groups that those open. So this one doesn't cover a salad that also leaves out walnuts.
+What the heading already gives every order needn't be repeated. If the title is followed by a note
+like "(counting only Extras: Ham, Egg)", go by just those choices, whatever else the order has.
+Combinations past `--max-reported` are only counted.
+
 ## The old menu
 
 It's JSON, as in [examples/family.json](examples/family.json): `{"dishes": [...]}`. Fields in
@@ -141,8 +171,8 @@ for the JSON that was read and the JSON that's handed over to be written:
 - Every dish has a listing, every listing can be ordered, and so can each of its options.
 - No order of a dish can be placed in two ways, in one listing or in two.
 - Every old order can still be placed or is recorded as lost, and never both. So a dish with no
-  recorded losses has lost nothing. The report is printed from that record, but its wording isn't
-  proved, and can mislead about which orders are lost (see below).
+  recorded losses has lost nothing. The report is printed from that record, but its wording is
+  only tested (see below).
 
 [src/promises.stet](src/promises.stet) says what both files mean, and is what to read to judge
 these. The top of src/report.stet says what the record of losses means.
@@ -169,10 +199,8 @@ written over `--report`.
 - That few orders are lost. A menu that kept one order of each dish and reported the rest would
   break no proof. Tests check that a dish with one long group makes full use of its listings, and
   examples cover the other splits.
-- The report's text. A test reads its reasons back, and compares them with a plain model that lists
-  every order of small random dishes. **Nothing checks that a listing's name says which orders the
-  reasons under it are about,** and sometimes it doesn't. The report can then seem to include orders
-  that can still be placed, or to leave out lost ones. [REVIEWS.md](REVIEWS.md) has examples.
+- The report's text. A test reads its headings and reasons as described above, without the new menu,
+  and compares them with a plain model that lists every order of small random dishes.
 - Reading the sales: that an entry becomes the right order, that its count is added to it, and that
   it's skipped only for the reason given. Also the report's text about sales, including the totals.
   These are compared with the same model.

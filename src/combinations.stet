@@ -1,7 +1,7 @@
 // Counts and lists the ways to finish a partial order. Thirty toppings already make a billion, so
 // counting never visits them one by one.
 import big { Nat }
-import ./dish { Id }
+import ./dish { Id, Rule }
 import ./partial { Partial, follows_all }
 
 part proofs/combinations
@@ -60,6 +60,11 @@ pub fn Counter.count(edit self, order: Partial) -> Nat {
   claim if result.value() == 0 { is_impossible(order) }
 
   @tally(order).count
+}
+
+// Counts only the ways that follow these rules too. None of them may have a trigger.
+pub fn Counter.count_following(edit self, order: Partial, rules: [Rule]) -> Nat {
+  @count(order.with_rules(rules) else return nat(0))
 }
 
 fn Counter.tally(edit self, order: Partial) -> Tally {

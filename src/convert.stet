@@ -3,6 +3,7 @@ import ./audit
 import ./combinations { Counter }
 import ./dish { Dish, Id }
 import ./flat { Listing, MenuListing }
+import ./heading
 import ./layout { Limit, Limits }
 import ./listing
 import ./losses
@@ -105,22 +106,27 @@ pub fn flatten(
   // A dish's name is free only for its own listings.
   _ = names.swap_remove(dish.name)
 
-  var listings = List<Listing>(), reports = List<ListingReport>()
-  for draft in plan.drafts(dish, whole, sold, settings.limits, edit counter) {
+  drafts = plan.drafts(dish, whole, sold, settings.limits, edit counter)
+  var listings = List<Listing>()
+  for draft in drafts {
     var built = listing.build(dish, draft, edit counter)
     built.name = naming.claim_name(edit names, built.name)
-    removals = report.removals(dish, draft, built.groups, settings.max_reported, edit counter)
-    reports.push(ListingReport {
-      name: built.name,
-      answers: draft.answers,
-      lost: draft.lost,
-      removals,
-    })
-
     listings.push(built)
   }
 
   _ = names.add(dish.name)
+
+  var reports = List<ListingReport>()
+  for at, draft in drafts {
+    built = listings[at]
+    removals = report.removals(dish, draft, built.groups, settings.max_reported, edit counter)
+    reports.push(ListingReport {
+      heading: heading.for_losses(dish, draft, built, listings, removals, edit counter),
+      answers: draft.answers,
+      lost: draft.lost,
+      removals,
+    })
+  }
 
   offered = Set.of(listings.flat_map(each => each.choices()))
   var discontinued = List<Id>(), unreachable = List<Id>()

@@ -303,7 +303,7 @@ fn nameless(seed: u64, short_share: F64, settings: Settings) -> Flattened? {
   }
 
   for edit told in made.report.listings {
-    told.name = ""
+    told.heading = ""
     for edit removal in told.removals {
       if edit removal is :combinations(unoffered) { erase_names(edit unoffered.group) }
     }

@@ -4,7 +4,7 @@
 // The orders are too many to list. So this narrows them to those that no removal describes, and
 // then has the counter show that none of the rest goes against the listing.
 import ./combinations { Counter, nat }
-import ./dish { Id, Rule }
+import ./dish { Id, Rule, between }
 import ./flat { Group, Listing, Option }
 import ./meaning { can_make, fills, order_has, order_of, ticked }
 import ./partial { Partial, finishes, follows, follows_all, picks }
@@ -81,10 +81,6 @@ fn can_serve(group: Group, order: [Id]) -> Bool {
   is_pick_of_one(group)
     and (group.options.any(option => option.choices == picked)
       or (group.min == 0 and picked.is_empty()))
-}
-
-fn between(among: [Id], least: Size, most: Size) -> Rule {
-  Rule { trigger: none, among, min: least, max: most }
 }
 
 fn offers_all(

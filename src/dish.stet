@@ -41,6 +41,11 @@ pub data SpecialPrice { needs: List<List<Id>>, cents: Int }
 // the orders that have that choice.
 pub data Rule { trigger: Id?, among: List<Id>, min: Size, max: Size }
 
+// Returns a rule that binds every order.
+pub fn between(among: [Id], least: Size, most: Size) -> Rule {
+  Rule { trigger: none, among, min: least, max: most }
+}
+
 // `among` has to be sorted.
 pub fn is_among(id: Id, among: [Id]) -> Bool {
   among.get(among.partition_point(other => other < id)) == id

@@ -25,6 +25,9 @@ pub data Draft {
   lost_sales: Int = 0,
 }
 
+// Returns the choices that its dish was split on, on the way to this listing.
+pub fn Draft.asked(self) -> List<Id> { @answers.flat_map(answer => answer.question) }
+
 // Returns those of its scope's sales that the listing keeps.
 pub fn Draft.kept(self, sold: [Sale], edit counter: Counter) -> List<Sale> {
   best_sellers.kept_by(@sections, @within_order(sold), edit counter)

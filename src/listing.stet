@@ -26,8 +26,7 @@ pub fn build(dish: Dish, draft: Draft, edit counter: Counter) -> Listing {
   make_names_distinct(edit groups)
 
   offered = groups.flat_map(group => group.options.flat_map(each => each.choices))
-  asked = draft.answers.flat_map(answer => answer.question)
-  name = naming.listing_name(dish, order, asked, offered)
+  name = naming.listing_name(dish, order, draft.asked(), offered)
   base = option(dish, order, included, name)
   Listing {
     name,

@@ -1,5 +1,5 @@
 // The words that a customer sees for choices and groups once their nesting is gone.
-import ./dish { Dish, Id }
+import ./dish { Dish, Id, Rule, between }
 import ./partial { Partial }
 
 // A listing's name spells out no more alternatives than this.
@@ -137,6 +137,29 @@ pub fn under_title(dish: Dish, ids: [Id]) -> List<Id> {
 // has the choices that its dish was split on, and `offered` has those in its groups.
 pub fn listing_name(dish: Dish, scope: Partial, asked: [Id], offered: [Id]) -> Text {
   var details = phrases(dish, outermost(dish, scope.chosen), scope.chosen, all_choices(dish))
+  for part in narrowed_groups(dish, scope, asked, offered) {
+    details.push(alternatives(dish, part.group, part.ids, part.are_denied))
+  }
+
+  if details.is_empty() { dish.name } else { "{dish.name} ({side_by_side(details)})" }
+}
+
+// Returns what that name says about an order, or none if it's too short to tell.
+pub fn terms_of_name(dish: Dish, scope: Partial, asked: [Id], offered: [Id]) -> List<Rule>? {
+  var terms: List<Rule> = [between(scope.chosen, scope.chosen.size, scope.chosen.size)]
+  for part in narrowed_groups(dish, scope, asked, offered) {
+    if part.ids.size > max_alternatives { return none }
+    terms.push(if part.are_denied { between(part.ids, 0, 0) } else { between(part.ids, 1, 1) })
+  }
+
+  terms
+}
+
+// Each order of a listing has one of these choices from a group, or else none of them.
+data Narrowed { group: Size, ids: List<Id>, are_denied: Bool }
+
+fn narrowed_groups(dish: Dish, scope: Partial, asked: [Id], offered: [Id]) -> List<Narrowed> {
+  var found = List<Narrowed>()
   for at, group in dish.groups {
     asked_here = group.choices.filter(id => asked.has(id))
     if asked_here.is_empty() or (group.parent is some(id) and scope.is_ruled_out(id)) { continue }
@@ -148,13 +171,13 @@ pub fn listing_name(dish: Dish, scope: Partial, asked: [Id], offered: [Id]) -> T
       (if is_one_of_open { group.choices } else { asked_here }).filter(id => scope.is_ruled_out(id))
     is_full = group.choices.count(id => scope.chosen.has(id)) == group.max
     if is_one_of_open and on_offer.size <= max(gone.size, max_alternatives) {
-      details.push(alternatives(dish, at, on_offer, are_denied: false))
+      found.push(Narrowed { group: at, ids: on_offer, are_denied: false })
     } else if not gone.is_empty() and not is_full {
-      details.push(alternatives(dish, at, gone, are_denied: true))
+      found.push(Narrowed { group: at, ids: gone, are_denied: true })
     }
   }
 
-  if details.is_empty() { dish.name } else { "{dish.name} ({side_by_side(details)})" }
+  found
 }
 
 fn alternatives(dish: Dish, group: Size, ids: [Id], are_denied: Bool) -> Phrase {

@@ -2,7 +2,7 @@
 // so it says what they have in common.
 import big { Nat }
 import ./combinations { Counter, nat }
-import ./dish { Dish, Id }
+import ./dish { Dish, Id, between }
 import ./draft { Draft }
 import ./flat { Group }
 import ./layout { Combined, Plain }
@@ -59,7 +59,7 @@ pub spec fn has_just(order: [Id], among: [Id], ids: [Id]) -> Bool {
 }
 
 // A listing stands for the old orders that give its `answers`, less those that a removal describes.
-pub data ListingReport { name: Text, answers: List<Answer>, lost: Nat, removals: List<Removal> }
+pub data ListingReport { heading: Text, answers: List<Answer>, lost: Nat, removals: List<Removal> }
 
 pub data DishReport {
   dish: Dish,
@@ -108,7 +108,7 @@ pub fn removals(
           among,
           count: combined.removed,
           listed,
-          has_wide_title: has_wide_title(dish, draft, among),
+          has_wide_title: has_wide_title(dish, draft, among, edit counter),
         }))
       }
     }
@@ -119,9 +119,11 @@ pub fn removals(
 
 // Returns whether the title of `among` takes in a choice that an order may have beside any of its
 // combinations. The heading accounts for those that the whole scope has.
-fn has_wide_title(dish: Dish, draft: Draft, among: [Id]) -> Bool {
+fn has_wide_title(dish: Dish, draft: Draft, among: [Id], edit counter: Counter) -> Bool {
   naming.under_title(dish, among).any(id => {
-    not among.has(id) and not draft.order.is_ruled_out(id) and not draft.scope.chosen.has(id)
+    not among.has(id)
+      and not draft.scope.chosen.has(id)
+      and not counter.count_following(draft.order, [between([id], 1, 1)]).is_zero()
   })
 }
 
@@ -231,7 +233,7 @@ fn dish_text(report: DishReport) -> Text {
 
   for listing in report.listings {
     if listing.lost.is_zero() { continue }
-    text += "  {listing.name} loses {counted(listing.lost, "order")}:\n"
+    text += "  {listing.heading} loses {counted(listing.lost, "order")}:\n"
     for removal in listing.removals { text += "    - {removal_text(report.dish, removal)}\n" }
   }
 

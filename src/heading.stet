@@ -1,0 +1,126 @@
+// The heading above a listing's losses, which has to say which old orders its reasons are about.
+//
+// The listing's name is the best heading, if it reads true. But a name describes what the listing
+// still sells, and briefly. So it may rule out orders that were lost, or take in some that another
+// listing sells, and then the heading spells out the listing's scope instead.
+import ./combinations { Counter }
+import ./dish { Dish, Id, Rule, between }
+import ./draft { Draft }
+import ./flat { Listing }
+import ./naming
+import ./partial { Partial }
+import ./report { Removal }
+
+// `listings` has all of the dish's, and `own` is the one that was built from `draft`.
+pub fn for_losses(
+  dish: Dish,
+  draft: Draft,
+  own: Listing,
+  listings: [Listing],
+  removals: [Removal],
+  edit counter: Counter,
+) -> Text {
+  if removals.is_empty() or name_reads_true(dish, draft, own, listings, removals, edit counter) {
+    own.name
+  } else {
+    scope_text(dish, draft)
+  }
+}
+
+fn name_reads_true(
+  dish: Dish,
+  draft: Draft,
+  own: Listing,
+  listings: [Listing],
+  removals: [Removal],
+  edit counter: Counter,
+) -> Bool {
+  terms = naming.terms_of_name(dish, draft.order, draft.asked(), own.choices()) else return false
+
+  // All that the listing sells fits its name, so an order of its scope that doesn't is a lost one.
+  in_scope = counter.count(draft.scope)
+  if counter.count_following(draft.scope, terms) != in_scope { return false }
+
+  // A name that's wider than the scope does no harm, so long as what it adds is lost too.
+  whole = partial.of_dish(dish) else panic("the dish has an order")
+  if counter.count_following(whole, terms) == in_scope { return true }
+
+  reasons = removals.flat_map(removal => as_written(dish, draft.scope, removal))
+  listings.all(listing => {
+    named = orders_of(dish, listing).with_rules(terms) else return true
+    reasons.all(reason => counter.count_following(named, reason).is_zero())
+  })
+}
+
+// Returns a list of rules for each line that a removal prints, which the orders that fit it follow.
+fn as_written(dish: Dish, scope: Partial, removal: Removal) -> List<List<Rule>> {
+  match removal {
+    :choice(id) => [[between([id], 1, 1)]]
+    :too_many(among, most) => [[between(among, most + 1, among.size)]]
+    :too_few(among, least) => [[between(among, 0, least - 1)]]
+    :combinations(unoffered) => {
+      among = unoffered.among
+      counted = if unoffered.has_wide_title { among } else { naming.under_title(dish, among) }
+      unoffered.listed.map(ids => [
+        between(ids, ids.size, ids.size),
+        between(counted.filter(id => not ids.has(id) and not scope.chosen.has(id)), 0, 0),
+      ])
+    }
+  }
+}
+
+// Restates a listing as rules. Its options are numbered after the dish's choices.
+fn orders_of(dish: Dish, listing: Listing) -> Partial {
+  var rules = List<Rule>(), options = List<Id>(), holders = Map<Id, List<Id>>()
+  for group in listing.groups {
+    first = options.size
+    for option in group.options {
+      id = dish.choices.size + options.size
+      options.push(id)
+      size = option.choices.size
+      rules.push(Rule { trigger: id, among: option.choices, min: size, max: size })
+      for choice in option.choices { holders.get_or_insert(choice, []).push(id) }
+    }
+
+    rules.push(between(options[first..], group.min, group.max))
+  }
+
+  for choice, among in holders {
+    rules.push(Rule { trigger: choice, among, min: 1, max: among.size })
+  }
+
+  Partial { chosen: listing.included, open: holders.keys().sorted() + options, rules }
+}
+
+// Describes just the orders of a draft's scope, in the form of a listing's name. It gives each
+// group's whole path and shortens nothing.
+fn scope_text(dish: Dish, draft: Draft) -> Text {
+  scope = draft.scope
+  denied = draft.answers.filter(answer => not answer.has_any).flat_map(answer => answer.question)
+  alternatives = Set.of(draft.answers.filter_map(answer => {
+    if not answer.has_any or answer.question.any(id => scope.chosen.has(id)) { return none }
+    answer.question.filter(id => scope.is_open(id))
+  }))
+
+  var parts = List<Text>()
+  for group in dish.groups {
+    chosen = group.choices.filter(id => scope.chosen.has(id))
+    var said = List<Text>()
+    if not chosen.is_empty() { said.push(names(dish, chosen).join(", ")) }
+    for ids in alternatives {
+      if group.choices.has(ids[0]) { said.push(naming.series(names(dish, ids), "or")) }
+    }
+
+    // Saying what was picked from a pick of one rules out its others.
+    lacked = group.choices.filter(id => denied.has(id))
+    if not lacked.is_empty() and (group.max > 1 or said.is_empty()) {
+      said.push("not {naming.series(names(dish, lacked), "or")}")
+    }
+
+    parts += said.map(text => "{group.path}: {text}")
+  }
+
+  if parts.is_empty() { dish.name } else { "{dish.name} ({parts.join("; ")})" }
+}
+
+fn names(dish: Dish, ids: [Id]) -> List<Text> { ids.map(id => dish.choices[id].name) }
