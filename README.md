@@ -232,10 +232,24 @@ written over `--report`.
 ## Limits
 
 The search for splits is greedy, so some other arrangement may lose fewer orders. A pizza with 4
-sizes and 40 size-priced toppings takes about 0.1 s. Counting orders can take exponential time when
-many options forbid each other: 100 toppings with 200 random `not_with` pairs took 13 s and 2 GB.
-Nesting is slow too at a large scale: 300 toppings that each open a choice took about 45 s.
+sizes and 40 size-priced toppings takes about 0.1 s. One with up to 7 of 30 toppings, of which 3 may
+be doubled, takes about 0.3 s and 5 MB, and so does one with whole and half toppings. Those two lose
+nearly all their orders, since independent groups can't tie each topping to its namesake.
+
+These shapes of dish are still slow, and the first two can take exponential time and memory:
+
+| Shape | Example | Took |
+|-|-|-|
+| Many conditions with no pattern | 100 toppings with 200 random `not_with` pairs | 27 s, 1.1 GB |
+| A high `min` that conditions keep from being met | at least 8 doubles, of up to 7 of 30 toppings | 7 s and 1.5 GB to refuse |
+| Three long groups, all tied together | up to 10 each of 24 whole, left and right toppings | 6 s, 0.2 GB |
+| Two tied groups that are very long | up to 10 of 100 toppings, with 3 doubled | 4 s |
+| Hundreds of options that open choices | up to 5 of 300 toppings, each with an amount | 50 s |
+
+A very high `--max-listings` can be slow too. A pizza with 20 toppings priced by size and crust
+needs 4 listings, but took 17 s with a limit of 10,000, and didn't finish in 400 s with 100,000.
 
 The search for sales is greedy too, so some other arrangement may lose fewer. With 100,000 entries,
 a pizza with 24 toppings, up to 5, took about 3 s, or 8 s when nearly every entry was a different
-order. One with 60 toppings, up to 8, took 18 s, and one with three long groups took 33 s.
+order. One with 60 toppings, up to 8, took 18 s, and one with three long groups took 33 s. Up to
+10 each of 24 whole and half toppings took 9 s with just 2,000 entries.

@@ -3,23 +3,24 @@
 import big { Nat }
 import ./dish { Id, Rule }
 import ./partial { Partial, follows_all }
+import ./shape { Shape }
 
 part proofs/combinations
 
 // `fewest` is the number of choices in the smallest combination, if there is one.
 data Tally { count: Nat, fewest: Size }
 
-// Remembers the parts that it has counted, since a search meets the same ones many times.
-pub type Counter { known: Map<Partial, Tally> }
-  claim every part, tally in @known {
-    if tally.count.value() == 0 { is_impossible(part) }
-  }
+// Remembers the parts that it has counted, since a search meets the same shapes many times. The
+// checks rest on a count of zero, so that's never taken from another part of the same shape.
+pub type Counter { known: Map<Shape, Tally>, impossible: Set<Partial> }
+  claim every _, tally in @known { tally.count.value() > 0 }
+  claim every part in @impossible { is_impossible(part) }
 
 pub spec fn is_impossible(start: Partial) -> Bool {
   every order: List<Id> { not follows_all(order, start.rules) }
 }
 
-pub fn Counter.new() -> Counter { Counter { known: Map() } }
+pub fn Counter.new() -> Counter { Counter { known: Map(), impossible: Set() } }
 
 pub fn nat(n: Size) -> Nat { Nat.from_u64(u64(n)) }
 
@@ -84,7 +85,10 @@ fn Counter.tally_part(edit self, part: Partial) -> Tally {
   claim if result.count.value() == 0 { is_impossible(part) }
 
   if part.rules.is_empty() { return Tally { count: nat(2), fewest: 0 } }
-  if @known.get(part) is some(tally) { return tally }
+
+  key = shape.of(part)
+  if @known.get(key) is some(tally) { return tally }
+  if @impossible.has(part) { return Tally { count: nat(0), fewest: 0 } }
 
   tally = if part.only_rule() is some(rule) {
     Tally { count: ways_to_pick(rule.among.size, rule.min, rule.max), fewest: rule.min }
@@ -92,7 +96,7 @@ fn Counter.tally_part(edit self, part: Partial) -> Tally {
     @tally_by_cases(part, busiest(part))
   }
 
-  @known[part] = tally
+  if tally.count.is_zero() { @impossible.add(part) } else { @known[key] = tally }
   tally
 }
 

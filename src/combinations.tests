@@ -76,7 +76,7 @@ test "two groups that are tied topping by topping are counted without trying eac
   var counter = Counter()
   expect counter.count(started(dish_with(groups.join(",")))).decimal()
     == "{count_by_picks(ties, first_max, second_max)}"
-  expect counter.known.size <= few_parts
+  expect counter.known.size + counter.impossible.size <= few_parts
 }
 
 test "combinations are listed with the simplest first" {
