@@ -105,6 +105,19 @@ test "no output overwrites the sales" with scenarios {
   })
 }
 
+test "a second --sales is refused, and no file is created or changed" with scenarios {
+  with_tool(() => {
+    write_file("jan.json", tea_sales)
+    write_file("feb.json", tea_sales.replace("3", "7"))
+    second = each("feb.json", "jan.json", "missing.json")
+    outputs = each("", "--out jan.json", "--report jan.json", "-o new.json -r report.txt")
+    expect run_command("tea.json --sales jan.json --sales {second} {outputs}")
+      == refused(2, "--sales can only be given once, so put all the entries in one file")
+    expect read_file("jan.json") == tea_sales
+    expect read_file("new.json") is none and read_file("report.txt") is none
+  })
+}
+
 test "a run that's refused for naming one new file twice doesn't create it" with scenarios {
   with_tool(() => {
     expect run_command("tea.json --out x --report {each("x", "./x")}")
