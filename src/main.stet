@@ -17,7 +17,7 @@ claim never uses write_menu except [run]
 // Converts a menu with nested choices into a flat one, and reports the orders that it loses.
 data Options {
   menu: cli.File,              // the old menu, as JSON
-  sales: cli.File?,            // what has sold, as JSON, so as to lose the fewest sales
+  sales: List<cli.File>,       // what has sold, as JSON, so as to lose the fewest sales
   out: cli.File?,              // where to write the new menu, in place of standard output
   report: cli.File?,           // where to write the report, in place of standard error
   max_options: Limit = 20,     // the most options that a group may have
@@ -58,29 +58,47 @@ fn run(options: Options) {
 
   claim if succeeds { write_menu returned _ }
 
+  // Every file that's given as --sales goes into the conversion that's reported.
+  claim before write_report(_, text) {
+    every given in options.sales {
+      any read_sales(file) returned entries {
+        file == given and any convert.convert(_, _, counted) returned conversion {
+          counted == entries and text == report.to_text(conversion.reports, conversion.sales)
+        }
+      }
+    }
+  }
+
   // Neither output replaces the old menu or the sales, and the new menu doesn't replace its report.
   claim before write_report(file, _) { refuse_same_file(options.menu, file, _) returned _ }
   claim before write_menu(file, _) { refuse_same_file(options.menu, file, _) returned _ }
-  claim before write_report(file, _) { refuse_same_file(options.sales, file, _) returned _ }
-  claim before write_menu(file, _) { refuse_same_file(options.sales, file, _) returned _ }
+  claim before write_report(file, _) {
+    every given in options.sales { refuse_same_file(given, file, _) returned _ }
+  }
+
+  claim before write_menu(file, _) {
+    every given in options.sales { refuse_same_file(given, file, _) returned _ }
+  }
+
   claim before write_menu(file, _) {
     after write_report(report_file, _) returned _ {
       refuse_same_file(report_file, file, _) returned _
     }
   }
 
+  sales_file = options.sales.last()
   source = io.read(options.menu.path()) catch e {
     fail Failure { problem: :bad_argument, message: "{e}" }
   }
 
   refuse_same_file(options.menu, options.out, "--out would overwrite the old menu")
   refuse_same_file(options.menu, options.report, "--report would overwrite the old menu")
-  refuse_same_file(options.sales, options.out, "--out would overwrite the sales")
-  refuse_same_file(options.sales, options.report, "--report would overwrite the sales")
+  refuse_same_file(sales_file, options.out, "--out would overwrite the sales")
+  refuse_same_file(sales_file, options.report, "--report would overwrite the sales")
   refuse_shared_output(options)
   refuse_redirections(options)
 
-  entries = read_sales(options.sales)
+  entries = read_sales(sales_file)
   limits = Limits { max_options: options.max_options, max_listings: options.max_listings }
   settings = Settings { limits, max_reported: options.max_reported }
   conversion = convert.convert(source, settings, entries) catch e {
@@ -95,6 +113,12 @@ fn run(options: Options) {
 }
 
 fn read_sales(file: cli.File?) -> List<Entry>? {
+  claim if succeeds and file is some(named) {
+    result is some(entries) and any io.read(path, _) returned source {
+      path == named.path() and sales.parse(source) returned entries
+    }
+  }
+
   source = io.read((try file).path()) catch e {
     fail Failure { problem: :bad_argument, message: "{e}" }
   }
@@ -134,7 +158,7 @@ fn refuse_redirections(options: Options) {
     fail Failure { problem: :bad_argument, message: "standard output is the old menu" }
   }
 
-  if options.out is none and is_redirected("/dev/stdout", options.sales) {
+  if options.out is none and is_redirected("/dev/stdout", options.sales.last()) {
     fail Failure { problem: :bad_argument, message: "standard output is the sales file" }
   }
 
@@ -189,7 +213,8 @@ fn main() -> u8 {
   options = cli.read<Options>("flatmenu") catch e { return cli.report(e) }
 
   // This is refused without a message, which would itself damage the input.
-  if is_redirected("/dev/stderr", options.menu) or is_redirected("/dev/stderr", options.sales) {
+  if is_redirected("/dev/stderr", options.menu)
+      or is_redirected("/dev/stderr", options.sales.last()) {
     return Problem.bad_argument.exit_code
   }
 
