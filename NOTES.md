@@ -32,6 +32,8 @@ None.
     order has to cost the same. So a 0.00 cone with scoops from 2.00 lists at 0.00.
 19. Which of two options carries a `not_with`, or whether both do, changes neither the new menu nor
     the report.
+20. A file given as `--sales` is counted, or else the run is refused. So a second `--sales` exits
+    with 2, even for the same file, and creates or changes no file.
 
 ## Other rules
 - Both menus are JSON of our own design. By default a group has at most 20 options, and a dish at

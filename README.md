@@ -125,6 +125,7 @@ The file is JSON, as in [examples/sales.json](examples/sales.json), and unknown 
 
     {"sales": [{"dish": "Pizza", "choices": ["Size > Large", "Crust > Thin"], "count": 12}]}
 
+- Put all the entries in one file. A second `--sales` is refused, even if it names the same file.
 - `choices` are the paths of one whole order, in any sequence, and default to none. A nested path
   implies the choices above it, which may be given too.
 - `count` is from 1 to a billion, and defaults to 1. Entries for one order add up.
@@ -190,7 +191,8 @@ tested.
 Moving surcharges into a listing's price changes nothing in that listing but prices, and no order's
 total. The new menu is written only after its own report has been. Nothing is written to `--out` or
 `--report` until the system has said that it isn't the old menu or the sales, and the new menu isn't
-written over `--report`.
+written over `--report`. Every file that's given as `--sales` has been read, and its entries handed
+to the conversion, before the report is written.
 
 **Where the proofs stop.** These are only tested:
 

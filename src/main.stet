@@ -86,7 +86,7 @@ fn run(options: Options) {
     }
   }
 
-  sales_file = options.sales.last()
+  sales_file = only_sales_file(options.sales)
   source = io.read(options.menu.path()) catch e {
     fail Failure { problem: :bad_argument, message: "{e}" }
   }
@@ -110,6 +110,18 @@ fn run(options: Options) {
   // A link to a new file can only be recognized once that file exists.
   refuse_shared_output(options)
   write_menu(options.out, conversion.menu.to_json())
+}
+
+// A repeated option usually keeps its last value, which would leave the earlier sales uncounted.
+fn only_sales_file(given: [cli.File]) -> cli.File? {
+  if given.size > 1 {
+    fail Failure {
+      problem: :bad_argument,
+      message: "--sales can only be given once, so put all the entries in one file",
+    }
+  }
+
+  given.first()
 }
 
 fn read_sales(file: cli.File?) -> List<Entry>? {
@@ -158,7 +170,7 @@ fn refuse_redirections(options: Options) {
     fail Failure { problem: :bad_argument, message: "standard output is the old menu" }
   }
 
-  if options.out is none and is_redirected("/dev/stdout", options.sales.last()) {
+  if options.out is none and options.sales.any(file => is_redirected("/dev/stdout", file)) {
     fail Failure { problem: :bad_argument, message: "standard output is the sales file" }
   }
 
@@ -210,11 +222,17 @@ fn write_menu(file: cli.File?, text: Str) {
 }
 
 fn main() -> u8 {
-  options = cli.read<Options>("flatmenu") catch e { return cli.report(e) }
+  options = cli.read<Options>("flatmenu", prints_help: false) catch e {
+    if e.reason is not :help { return cli.report(e) }
+
+    // --sales is only a list so that a second one can be refused.
+    for line in e.help { Console.print("{line}".replace(" (can be repeated)", "")) }
+    return 0
+  }
 
   // This is refused without a message, which would itself damage the input.
   if is_redirected("/dev/stderr", options.menu)
-      or is_redirected("/dev/stderr", options.sales.last()) {
+      or options.sales.any(file => is_redirected("/dev/stderr", file)) {
     return Problem.bad_argument.exit_code
   }
 

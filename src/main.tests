@@ -118,6 +118,15 @@ test "a second --sales is refused, and no file is created or changed" with scena
   })
 }
 
+test "the help doesn't offer a second --sales" with scenarios {
+  with_tool(() => {
+    run = run_command("--help")
+    expect run.exit_code == 0
+    expect run.stdout.lines()[3]
+      == "  --sales FILE       what has sold, as JSON, so as to lose the fewest sales"
+  })
+}
+
 test "a run that's refused for naming one new file twice doesn't create it" with scenarios {
   with_tool(() => {
     expect run_command("tea.json --out x --report {each("x", "./x")}")

@@ -56,6 +56,18 @@ for file in sales sales_link; do
   done
 done
 
+# Refusing a second --sales damages neither file, even with its message.
+cp original_sales more_sales
+for file in sales more_sales; do
+  for send in '--out' '>>' '--report' '2>>'; do
+    command="\"\$PROGRAM\" menu --sales sales --sales more_sales $send $file"
+    code=0
+    sh -c "$command" > /dev/null 2>&1 || code=$?
+    cmp -s "$file" original_sales || fail "the sales changed"
+    [ "$code" = 2 ] || fail "exited with $code, and wasn't refused"
+  done
+done
+
 # A pipe or a device can be shared, since nothing in it is replaced.
 command="--report /dev/stdout | cat"
 "$PROGRAM" menu --report /dev/stdout | cat > piped
