@@ -347,6 +347,26 @@ test "a dish keeps its name, even if an earlier dish's listing would like it" {
     == ["Tea (Cup)", "Tea (Pot) #2", "Tea (Pot)"]
 }
 
+test "each listing of a split dish has its description and its allergen notes" {
+  source = `
+    {"dishes": [
+      {"name": "Chai", "description": "Spiced black tea", "price": 2, "allergens": ["milk"],
+       "groups": [{"name": "Size", "min": 1, "max": 1, "short_names": true, "options": [
+         {"name": "Cup"}, {"name": "Pot", "price": 1.5, "allergens": ["nuts"]}]}]},
+      {"name": "Chai (Pot)", "price": 5}]}
+    `
+
+  lines = convert(source, within(1, 2)).menu.listings.map(listing => {
+    "{listing.name} {listing.price}{notes(listing.allergens)}: {listing.description else "none"}"
+  })
+
+  expect lines == [
+    "Chai (Cup) 2.00 !milk: Spiced black tea",
+    "Chai (Pot) #2 3.50 !milk !nuts: Spiced black tea",
+    "Chai (Pot) 5.00: none",
+  ]
+}
+
 test "whatever their order, a dish's name is on no other dish's listing" (seed: u64) {
   var rng = random.new(seed)
   var names: List<Text> = ["Tea", "Tea (Pot)", "Tea (Pot) #2", "Tea (Pot) (Cup)", "Tea (Cup)"]

@@ -49,6 +49,23 @@ test "a bad menu exits with 1, and writes nothing" with scenarios {
   })
 }
 
+test "a dish that nobody could order is named, and nothing is written" with scenarios {
+  with_tool(() => {
+    write_file(
+      "menu.json",
+      `
+        {"dishes": [{"name": "Tea", "price": 2}, {"name": "Toastie", "price": 4, "groups": [
+          {"name": "Bread", "min": 1, "max": 1, "options": [
+            {"name": "White", "not_with": {"Filling": ["Ham", "Egg"]}},
+            {"name": "Rye", "not_with": {"Filling": ["Ham", "Egg"]}}]},
+          {"name": "Filling", "min": 1, "max": 1, "options": [{"name": "Ham"}, {"name": "Egg"}]}]}]}
+        `,
+    )
+
+    expect run_command("menu.json") == refused(1, "Toastie: its rules allow no order at all")
+  })
+}
+
 test "a missing menu or a bad limit exits with 2" with scenarios {
   with_tool(() => {
     expect run_command("x") == refused(2, `"x": no such file or folder`)
@@ -139,6 +156,9 @@ test "no menu is written if its report can't be" with scenarios {
   with_tool(() => {
     expect run_command("tea.json -o new.json -r missing/report.txt").exit_code == 3
     expect read_file("new.json") is none
+
+    run = run_command("tea.json --report missing/report.txt")
+    expect run.exit_code == 3 and run.stdout == "" and run.stderr.contains("can't write the report")
   })
 }
 

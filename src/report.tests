@@ -121,6 +121,38 @@ test "a combination says which choices count, if its title doesn't" {
   ]
 }
 
+test "a divided group, a lost minimum and a choice that was never allowed are reported together" {
+  crust = `Crust|"not_with": {"Bread": ["White", "Corn"]}`
+  groups = [
+    group("Fillings", 1, 2, ["Egg", "Rice", "Beans", "Ham"]),
+    group("Bread", 1, 1, ["White", "Corn"]),
+    group("Extras", 0, 1, [crust]),
+  ]
+
+  expect report_lines(groups.join(","), limit(2)) == [
+    "Pizza: 1 listing, 8 of 20 orders can no longer be placed",
+    "  Left out, as the old menu never allowed it: Extras > Crust",
+    "  Pizza loses 8 orders:",
+    "    - any with more than 1 of these from Fillings: Egg, Rice",
+    "    - any with fewer than 1 of these from Fillings: Egg, Rice",
+    "    - any with more than 1 of these from Fillings: Beans, Ham",
+    "1 dish became 1 listing. 1 dish lost orders.",
+  ]
+}
+
+test "a list that's cut short still begins with the simplest removed combination" {
+  salad = `Salad|"groups": [` + group("Leave out", 0, 3, ["Walnuts", "Feta", "Onion"]) + "]"
+  settings = Settings { ..limit(5), max_reported: 1 }
+  expect report_lines(group("Side", 1, 1, ["Fries", salad]), settings) == [
+    "Pizza: 1 listing, 4 of 9 orders can no longer be placed",
+    "  Pizza loses 4 orders:",
+    `    - any with 4 removed combinations for "Side":`,
+    "        Salad (Leave out: Walnuts, Feta)",
+    "        and 3 more: all the others that this group doesn't offer",
+    "1 dish became 1 listing. 1 dish lost orders.",
+  ]
+}
+
 fn is_on_side(order: [Text], dish: Dish, told: ListingReport) -> Bool {
   told.answers.all(
     answer => answer.question.any(id => order.has(dish.choices[id].name)) == answer.has_any
