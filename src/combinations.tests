@@ -1,8 +1,5 @@
 import random
-import ./dish { Dish }
-import ./samples { dish_with, group, names, numbered, sides, sizes }
-
-fn started(dish: Dish) -> Partial { partial.of_dish(dish) else panic("the dish can be ordered") }
+import ./samples { dish_with, group, names, numbered, sides, sizes, started }
 
 fn order_count(groups: Str) -> Text {
   var counter = Counter()

@@ -3,16 +3,14 @@ import random
 import ./dish { Id }
 import ./model
 import ./random_menu { random_dish, random_sales, with_other_carriers }
-import ./samples { group, menu_with, numbered, short, sides, sizes }
-
-fn within(max_options: layout.Limit, max_listings: layout.Limit) -> Settings {
-  Settings { limits: Limits { max_options, max_listings }, max_reported: 4096 }
+import ./samples {
+  SmallLimit, converted, flattened_dish, group, numbered, short, sides, sizes, within,
 }
 
 // Returns a line for each listing, followed by one for each of its groups.
 fn outline(groups: [Text]) -> List<Text> {
   var lines = List<Text>()
-  for listing in convert(menu_with(groups.join(",")), within(20, 1)).menu.listings {
+  for listing in converted(groups, within(20, 1)).menu.listings {
     lines.push("{listing.name} {listing.price}{notes(listing.allergens)}")
     for each in listing.groups {
       options = each.options.map(option => "{option.name} {option.price}{notes(option.allergens)}")
@@ -52,11 +50,14 @@ test "choices with the same name are told apart by their groups" {
 
 test "a dish that nobody could order is refused" {
   apart = `|"not_with": {"B": ["B1", "B2"]}`
-  expect convert(
-    menu_with("{numbered("A", 1, 1, 2, apart)}, {numbered("B", 1, 1, 2)}"),
-    within(20, 1),
-  ) fails InvalidMenu { message: "Pizza: its rules allow no order at all" }
+  groups = [numbered("A", 1, 1, 2, apart), numbered("B", 1, 1, 2)]
+  expect converted(groups, within(20, 1)) fails InvalidMenu {
+    message: "Pizza: its rules allow no order at all",
+  }
 }
+
+// No dish of twelve choices has more combinations than this.
+const all_combinations = 4096
 
 fn count_among(order: [Id], among: [Id]) -> Int { order.count(id => among.has(id)) }
 
@@ -116,8 +117,7 @@ fn compare_report(dish_report: DishReport, before: Set<model.Order>, after: Set<
 fn compare_prices(source: [u8], settings: Settings, entries: [Entry], listings: [MenuListing]) {
   dishes = nested.read(nested.parse(source))
   sold = sales.match_up(dishes, entries).by_dish[0]
-  var names = Set<Text>(), counter = Counter()
-  arranged = flatten(dishes[0], sold, settings, edit names, edit counter).listings
+  arranged = flattened_dish(dishes[0], sold, settings).listings
   written = listings.map(listing => {
     options = listing.groups.flat_map(each => each.options)
     [listing.price.units] + options.map(option => option.price.units)
@@ -155,14 +155,11 @@ fn compare_with_model(seed: u64, settings: Settings, has_sales: Bool = false) {
   compare_report(conversion.reports[0], before, Set.of(after))
   compare_prices(source, settings, entries else [], listings)
 
-  // No dish of twelve choices has more combinations than this.
-  if settings.limits.max_options >= 4096 { expect after.size == before.size }
+  if settings.limits.max_options >= all_combinations { expect after.size == before.size }
 }
 
-type SmallLimit = Int where 1 <= it <= 8
-
 test "with room to spare, the new menu has all the old orders, prices and notes" (seed: u64) {
-  compare_with_model(seed, within(4096, 4))
+  compare_with_model(seed, within(all_combinations, 4, all_combinations))
 }
 
 test "under any limit, the new menu and the report account for each old order once" (
@@ -170,7 +167,7 @@ test "under any limit, the new menu and the report account for each old order on
   max_options: SmallLimit,
   max_listings: SmallLimit,
 ) {
-  compare_with_model(seed, within(max_options, max_listings))
+  compare_with_model(seed, within(max_options, max_listings, all_combinations))
 }
 
 test "whatever sells, the new menu and the report account for each old order once" (
@@ -178,7 +175,8 @@ test "whatever sells, the new menu and the report account for each old order onc
   max_options: SmallLimit,
   max_listings: SmallLimit,
 ) {
-  compare_with_model(seed, within(max_options.ceil_div(2), max_listings), has_sales: true)
+  settings = within(max_options.ceil_div(2), max_listings, all_combinations)
+  compare_with_model(seed, settings, has_sales: true)
 }
 
 fn lost_by_model(conversion: Conversion, entries: [Entry]) -> Int {
@@ -197,7 +195,7 @@ test "sales never cost a sale, change a dish that loses none, or go by their seq
   if entries.is_empty() { return }
 
   source = json.encode_deep(nested.Menu { dishes: [dish] })
-  settings = within(max_options.ceil_div(2), max_listings)
+  settings = within(max_options.ceil_div(2), max_listings, all_combinations)
   usual = convert(source, settings)
   conversion = convert(source, settings, entries)
   expect lost_by_model(conversion, entries) <= lost_by_model(usual, entries)
@@ -227,7 +225,7 @@ test "which option carries a not_with changes neither the new menu nor the repor
   if orders.is_empty() { return }
 
   entries: List<Entry>? = if each(false, true) { random_sales(seed, orders) } else { none }
-  settings = within(max_options.ceil_div(2), max_listings)
+  settings = within(max_options.ceil_div(2), max_listings, all_combinations)
   expect printed(rewritten, settings, entries) == printed(dish, settings, entries)
 }
 
@@ -238,7 +236,8 @@ test "dishes too large for the model pass the audit" (
   max_listings: SmallLimit,
 ) {
   source = json.encode_deep(nested.Menu { dishes: [random_dish(seed, 30)] })
-  conversion = convert(source, within(max_options * 3, max_listings)) catch InvalidMenu {
+  settings = within(max_options * 3, max_listings, all_combinations)
+  conversion = convert(source, settings) catch InvalidMenu {
     message: "Dish: its rules allow no order at all",
   } {
     return
@@ -275,8 +274,8 @@ test "dishes too large for the model pass the audit, whatever sells" (
     entries.push(Entry { dish: "Dish", choices, count: rng.between(1, 9) })
   }
 
-  conversion =
-    convert(json.encode_deep(menu), within(max_options, max_listings.ceil_div(2)), entries)
+  settings = within(max_options, max_listings.ceil_div(2), all_combinations)
+  conversion = convert(json.encode_deep(menu), settings, entries)
   expect conversion.sales?.skipped == []
   expect 1 <= conversion.menu.listings.size <= max_listings.ceil_div(2)
 }
@@ -289,8 +288,7 @@ fn erase_names(edit group: flat.Group) {
 // Returns all that a random dish becomes, apart from names, or none if it has no order.
 fn nameless(seed: u64, short_share: F64, settings: Settings) -> Flattened? {
   dish = nested.read(nested.Menu { dishes: [random_dish(seed, 20, short_share: short_share)] })[0]
-  var names = Set<Text>(), counter = Counter()
-  var made = flatten(dish, [], settings, edit names, edit counter) catch InvalidMenu {
+  var made = flattened_dish(dish, [], settings) catch InvalidMenu {
     message: "Dish: its rules allow no order at all",
   } {
     return none
@@ -317,7 +315,7 @@ test "short names change no order, price, allergen note or loss" (
   max_options: SmallLimit,
   max_listings: SmallLimit,
 ) {
-  settings = Settings { limits: Limits { max_options, max_listings }, max_reported: 8 }
+  settings = within(max_options, max_listings, max_reported: 8)
   expect nameless(seed, each(0.5, 1.0), settings) == nameless(seed, 0.0, settings)
 }
 

@@ -1,6 +1,6 @@
 import ./convert { Flattened }
 import ./layout { Limit }
-import ./samples { flattened, group, id, numbered, sides, sizes }
+import ./samples { flattened, group, id, numbered, sides, sizes, started }
 
 // Converts a dish to one listing, which passes, and returns whether it still does after a change.
 fn passes_after(groups: [Text], max_options: Limit, change: fn(edit Flattened)) -> Bool {
@@ -11,7 +11,7 @@ fn passes_after(groups: [Text], max_options: Limit, change: fn(edit Flattened)) 
 }
 
 fn passes(pizza: Flattened) -> Bool {
-  whole = partial.of_dish(pizza.report.dish) else panic("the dish can be ordered")
+  whole = started(pizza.report.dish)
   var counter = Counter()
   is_complete(whole, pizza.listings[0], pizza.report.listings[0].removals, edit counter)
 }

@@ -1,12 +1,6 @@
 import ./convert { Settings }
-import ./layout { Limit, Limits }
-import ./report
 import ./sales { Entry }
-import ./samples { group, menu_with, numbered, sold }
-
-fn within(max_options: Limit, max_listings: Limit) -> Settings {
-  Settings { limits: Limits { max_options, max_listings }, max_reported: 1000 }
-}
+import ./samples { group, menu_with, numbered, report_lines, sold, within }
 
 // Converts a dish with this price. Returns a line for each listing, and then one for each group.
 fn prices(
@@ -104,7 +98,7 @@ test "only the options that stay count, and lost sales are still worth what they
     == ["Pizza 5.25", "1-1: Rye 0.00; Sourdough 0.75"]
 
   conversion = convert.convert(menu_with(breads, "4"), within(2, 1), entries)
-  expect report.to_text(conversion.reports, conversion.sales).lines() == [
+  expect report_lines(conversion) == [
     "Pizza: 1 listing, 1 of 3 orders can no longer be placed",
     "  No longer offered at all: Bread > White",
     "  Pizza loses 1 order:",

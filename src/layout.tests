@@ -1,6 +1,4 @@
-import ./samples { dish_with, group, id, names, numbered, sides, sizes }
-
-fn started(dish: Dish) -> Partial { partial.of_dish(dish) else panic("the dish can be ordered") }
+import ./samples { dish_with, group, id, names, numbered, sides, sizes, started }
 
 fn outline(dish: Dish, order: Partial?, limit: Limit = 20) -> List<Text> {
   var counter = Counter()

@@ -1,13 +1,13 @@
 import json
-import ./convert { Settings }
+import ./convert
 import ./flat
-import ./layout { Limits }
 import ./model
 import ./nested
 import ./random_menu { last_names, options_in, random_dish, random_sales }
 import ./reader { choice_paths, only_meaning, paths_in, read_title }
-import ./report
-import ./samples { dish_with, flattened, group, numbered, short, sizes }
+import ./samples {
+  SmallLimit, converted, dish_with, flattened, group, numbered, report_lines, short, sizes, within,
+}
 import ./sales
 
 fn opening(name: Str, inner: Str) -> Text { "{name}|\"groups\": [{inner}]" }
@@ -41,7 +41,7 @@ test "a salad without walnuts isn't named as if it had them" {
     "Salad (Leave out: Feta)",
   ]
 
-  expect report.to_text([flattened([fries_or_salad()], 4, 1).report]).lines()[2..4] == [
+  expect report_lines(converted([fries_or_salad()], within(4, 1)))[2..4] == [
     `    - any with 1 removed combination for "Side":`,
     "        Salad (Leave out: Walnuts, Feta)",
   ]
@@ -156,8 +156,6 @@ test "a namesake brings back the group of the short names beside it" {
   expect alternatives(dish, 0, [0, 1], are_denied: true).text == "Left: not Egg or Ham"
 }
 
-type SmallLimit = Int where 1 <= it <= 8
-
 // The proofs are about an option's `choices`, but a customer goes by its name.
 test "a name says what the kitchen will make" (
   seed: u64,
@@ -174,7 +172,7 @@ test "a name says what the kitchen will make" (
     none
   }
 
-  settings = Settings { limits: Limits { max_options, max_listings }, max_reported: 1 }
+  settings = within(max_options, max_listings, max_reported: 1)
   source = json.encode_deep(nested.Menu { dishes: [dish] })
   for listing in convert.convert(source, settings, entries).menu.listings {
     for option in listing.groups.flat_map(group => group.options) {
@@ -231,7 +229,7 @@ test "no name in the new menu or the report gives a choice without its group" (
 ) {
   written = random_dish(seed, 20, has_unique_names: true, short_share: each(0.0, 0.5))
   source = json.encode_deep(nested.Menu { dishes: [written] })
-  settings = Settings { limits: Limits { max_options, max_listings }, max_reported: 8 }
+  settings = within(max_options, max_listings, max_reported: 8)
   conversion = convert.convert(source, settings) catch nested.InvalidMenu {
     message: "Dish: its rules allow no order at all",
   } {
@@ -250,8 +248,7 @@ test "no name in the new menu or the report gives a choice without its group" (
   }
 
   var heading: Text? = none
-  text = report.to_text(conversion.reports)
-  for line in text.lines() {
+  for line in report_lines(conversion) {
     check_groups_are_given(dish, line, if line.starts_with("        ") { heading } else { none })
     if line.split('"').get(1) is some(title) { heading = listed_under(title) }
   }
@@ -309,7 +306,7 @@ test "a name in the new menu or the report can mean only one thing" (
   max_listings: SmallLimit,
 ) {
   source = json.encode_deep(nested.Menu { dishes: [random_dish(seed, 20)] })
-  settings = Settings { limits: Limits { max_options, max_listings }, max_reported: 8 }
+  settings = within(max_options, max_listings, max_reported: 8)
   conversion = convert.convert(source, settings) catch nested.InvalidMenu {
     message: "Dish: its rules allow no order at all",
   } {
@@ -327,7 +324,7 @@ test "a name in the new menu or the report can mean only one thing" (
     }
   }
 
-  lines = report.to_text(conversion.reports).lines().map(line => Text(line))
+  lines = report_lines(conversion)
   printed = lines.filter(line => line.starts_with("        ") and not line.contains(" more: "))
   var at = 0
   for removal in conversion.reports[0].listings.flat_map(told => told.removals) {

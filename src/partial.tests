@@ -1,11 +1,9 @@
-import ./samples { dish_with, group, id, names, sides, sizes }
+import ./samples { dish_with, group, id, names, sides, sizes, started }
 
 fn pizza() -> Dish {
   extras = group("Extras", 0, 2, ["Ham", `Egg|"only_with": {"Size": ["Medium", "Large"]}`])
   dish_with([sizes(), extras, sides()].join(","))
 }
-
-fn started(dish: Dish) -> Partial { of_dish(dish) else panic("the dish can be ordered") }
 
 fn part_names(dish: Dish, order: Partial?) -> List<Text> {
   (order else panic("a contradiction")).parts().map(part => names(dish, part.open))

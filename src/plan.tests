@@ -1,8 +1,6 @@
 import json
 import random
-import ./convert { Conversion, Settings }
-import ./report
-import ./samples { for_sales, group, menu_with, numbered, sides, sizes, sold }
+import ./samples { converted, for_sales, group, numbered, report_lines, sides, sizes, sold, within }
 
 const dearer_by_size = `
   |"price": 1, "prices": [
@@ -11,8 +9,7 @@ const dearer_by_size = `
 
 // Returns the names of the listings, and then how many orders were lost.
 fn planned(groups: [Text], max_listings: layout.Limit = 12) -> Text {
-  settings = Settings { limits: Limits { max_options: 20, max_listings }, max_reported: 1 }
-  conversion = convert.convert(menu_with(groups.join(",")), settings)
+  conversion = converted(groups, within(20, max_listings, max_reported: 1))
   names = conversion.menu.listings.map(listing => listing.name)
   "{names.join("; ")}; {conversion.reports[0].lost().decimal()} lost"
 }
@@ -75,11 +72,6 @@ test "a long pick of several loses nothing if a few listings can hold it" {
   expect planned([numbered("T", 1, 25, 25)]).ends_with("; 0 lost")
 }
 
-fn converted(groups: Str, max_options: layout.Limit, max_listings: layout.Limit) -> Conversion {
-  settings = Settings { limits: Limits { max_options, max_listings }, max_reported: 1 }
-  convert.convert(menu_with(groups), settings)
-}
-
 type Small = Int where 1 <= it <= 9
 type Long = Int where 1 <= it <= 60
 
@@ -90,8 +82,8 @@ test "a pick of one loses only what its listings have no room for" (
   max_listings: Small,
 ) {
   flavors = numbered("F", if is_required { 1 } else { 0 }, 1, count)
-  lost = converted(flavors, max_options, max_listings).reports[0].lost()
-  expect lost.decimal() == "{max(count - max_options * max_listings, 0)}"
+  conversion = converted([flavors], within(max_options, max_listings, max_reported: 1))
+  expect conversion.reports[0].lost().decimal() == "{max(count - max_options * max_listings, 0)}"
 }
 
 test "a pick of one whose options open choices loses nothing if they fit in the listings" (
@@ -103,7 +95,8 @@ test "a pick of one whose options open choices loses nothing if they fit in the 
   opens = "|\"groups\": [{numbered("Style", 1, 1, styles)}]"
   drinks = numbered("Drink", 1, 1, per_listing * listings, opens)
   max_options = per_listing * styles + spare_options % styles
-  expect converted(drinks, max_options, listings).reports[0].lost().is_zero()
+  conversion = converted([drinks], within(max_options, listings, max_reported: 1))
+  expect conversion.reports[0].lost().is_zero()
 }
 
 test "a pick of several loses nothing if it has the listings that it would use with no limit" (
@@ -114,8 +107,9 @@ test "a pick of several loses nothing if it has the listings that it would use w
 ) {
   least = min(min(one_end, other_end) - 1, count)
   toppings = numbered("T", least, max(one_end, other_end), count)
-  used = converted(toppings, max_options, 1000).menu.listings.size
-  expect converted(toppings, max_options, used).reports[0].lost().is_zero()
+  used = converted([toppings], within(max_options, 1000, max_reported: 1)).menu.listings.size
+  conversion = converted([toppings], within(max_options, used, max_reported: 1))
+  expect conversion.reports[0].lost().is_zero()
 }
 
 test "one awkward topping is withdrawn, unless a split can keep it" {
@@ -158,9 +152,9 @@ type Carrier = plain | toppings | both
 
 test "a plain pizza takes one more listing, whichever option carries the not_with" {
   carrier = each(Carrier.all)
-  expect report.to_text(converted(plain_pizza(4, 13, 12, 12, carrier), 20, 12).reports).lines()[0]
+  expect report_lines(converted([plain_pizza(4, 13, 12, 12, carrier)], within(20, 12)))[0]
     == "Pizza: 5 listings, 16,388 orders, none lost"
-  expect report.to_text(converted(plain_pizza(3, 3, 20, 0, carrier), 20, 12).reports).lines()[0]
+  expect report_lines(converted([plain_pizza(3, 3, 20, 0, carrier)], within(20, 12)))[0]
     == "Pizza: 4 listings, 4,056 orders, none lost"
 }
 
@@ -186,8 +180,7 @@ test "a pick of one loses only the worst sellers that its listings have no room 
   }
 
   flavors = numbered("F", Int(is_required), 1, count)
-  settings = Settings { limits: Limits { max_options, max_listings }, max_reported: 1 }
-  conversion = convert.convert(menu_with(flavors), settings, entries)
+  conversion = converted([flavors], within(max_options, max_listings, max_reported: 1), entries)
   spare = max(count - max_options * max_listings, 0)
   expect samples.lost_sales(conversion) == counts.sorted()[..spare].sum()
   expect conversion.reports[0].lost().decimal() == "{spare}"
@@ -236,11 +229,6 @@ test "toppings that sell together are rationed apart" {
 
 test "the largest limits don't overflow" {
   most = 1_000_000_000
-  settings = Settings {
-    limits: Limits { max_options: most, max_listings: most },
-    max_reported: most,
-  }
-
-  source = menu_with("{sizes()}, {numbered("T", 0, 70, 70, dearer_by_size)}")
-  expect convert.convert(source, settings).menu.listings.size == 3
+  groups = [sizes(), numbered("T", 0, 70, 70, dearer_by_size)]
+  expect converted(groups, within(most, most, most)).menu.listings.size == 3
 }

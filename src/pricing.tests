@@ -1,4 +1,4 @@
-import ./samples { dish_with, group, sizes }
+import ./samples { dish_with, group, sizes, started }
 
 test "the first price that applies is charged" {
   ham = `
@@ -9,7 +9,7 @@ test "the first price that applies is charged" {
 
   crusts = group("Crust", 1, 1, ["Thin", "Deep"])
   dish = dish_with([sizes(), crusts, group("Extras", 0, 1, [ham])].join(","))
-  order = partial.of_dish(dish) else panic("the dish can be ordered")
+  order = started(dish)
   choice = dish.choices[5]
   expect deciders(choice, order) == [[2], [4], [1, 2]]
   expect price(choice, order, [2, 4]) == 300

@@ -1,29 +1,22 @@
 import json
-import ./convert { Settings }
+import ./convert
+import ./layout { Limit }
 import ./model
 import ./nested
 import ./random_menu { last_names, random_dish, random_sales }
 import ./reader
 import ./sales
-import ./samples { group, menu_with, numbered, sides, sizes }
-
-fn report_lines(groups: Str, settings: Settings) -> List<Text> {
-  to_text(convert.convert(menu_with(groups), settings).reports).lines().map(line => Text(line))
-}
-
-fn limit(max_options: layout.Limit, max_listings: layout.Limit = 1) -> Settings {
-  Settings { limits: layout.Limits { max_options, max_listings }, max_reported: 3 }
-}
+import ./samples { TightLimit, converted, group, numbered, report_lines, sides, sizes, within }
 
 test "a dish that fits has nothing to report" {
-  expect report_lines("{sizes()}, {numbered("T", 0, 10, 10)}", limit(4)) == [
+  expect report_lines(converted([sizes(), numbered("T", 0, 10, 10)], within(4, 1))) == [
     "Pizza: 1 listing, 3,072 orders, none lost",
     "1 dish became 1 listing. No orders were lost.",
   ]
 }
 
 test "removed choices and combinations are named" {
-  expect report_lines("{sizes()}, {sides()}", limit(2)) == [
+  expect report_lines(converted([sizes(), sides()], within(2, 1))) == [
     "Pizza: 1 listing, 5 of 9 orders can no longer be placed",
     "  No longer offered at all: Size > Large",
     "  No longer offered at all: Side > Salad > Dressing > Oil",
@@ -36,7 +29,7 @@ test "removed choices and combinations are named" {
 }
 
 test "the new limits on a shared-out group are named" {
-  expect report_lines(numbered("T", 1, 2, 4), limit(2))[1..5] == [
+  expect report_lines(converted([numbered("T", 1, 2, 4)], within(2, 1)))[1..5] == [
     "  Pizza loses 4 orders:",
     "    - any with more than 1 of these from T: T1, T2",
     "    - any with fewer than 1 of these from T: T1, T2",
@@ -46,19 +39,19 @@ test "the new limits on a shared-out group are named" {
 
 test "combinations that are too many to list are counted" {
   dearer = `|"prices": [{"when": {"Size": ["Large"]}, "price": 2}]`
-  expect report_lines("{sizes()}, {numbered("T", 0, 30, 30, dearer)}", limit(4)).last_items(6)[..5]
-    == [
-      `    - any with 3,221,225,468 removed combinations for "Size and T":`,
-      "        Size: Small; T: T2",
-      "        Size: Small; T: T3",
-      "        Size: Small; T: T4",
-      "        and 3,221,225,465 more: all the others that this group doesn't offer",
-    ]
+  conversion = converted([sizes(), numbered("T", 0, 30, 30, dearer)], within(4, 1, max_reported: 3))
+  expect report_lines(conversion).last_items(6)[..5] == [
+    `    - any with 3,221,225,468 removed combinations for "Size and T":`,
+    "        Size: Small; T: T2",
+    "        Size: Small; T: T3",
+    "        Size: Small; T: T4",
+    "        and 3,221,225,465 more: all the others that this group doesn't offer",
+  ]
 }
 
 test "a choice that nobody could ever order is pointed out, and isn't a loss" {
   ham = `Ham|"not_with": {"Size": ["Small", "Medium", "Large"]}`
-  expect report_lines("{sizes()}, {group("Extras", 0, 1, [ham])}", limit(4))[..2] == [
+  expect report_lines(converted([sizes(), group("Extras", 0, 1, [ham])], within(4, 1)))[..2] == [
     "Pizza: 1 listing, 3 orders, none lost",
     "  Left out, as the old menu never allowed it: Extras > Ham",
   ]
@@ -67,14 +60,14 @@ test "a choice that nobody could ever order is pointed out, and isn't a loss" {
 test "a trimmed group is called what the new menu calls it" {
   dearer = `D|"prices": [{"when": {"T": ["C"]}, "price": 1}]`
   options = ["A", `B|"not_with": {"T": ["A"]}`, "C", dearer]
-  expect report_lines(group("T", 0, 4, options), limit(2))[2..4]
+  expect report_lines(converted([group("T", 0, 4, options)], within(2, 1)))[2..4]
     == [`    - any with 1 removed combination for "T #2" (counting only T: C, D):`, "        C, D"]
 }
 
 test "the report on a wrap covers its three lost orders" {
   tofu = `Tofu|"not_with": {"Fillings": ["Egg", "Ham"]}`
   fillings = group("Fillings", 3, 4, ["Egg", "Rice", "Beans", tofu, "Ham"])
-  expect report_lines(fillings, limit(2))[2..5] == [
+  expect report_lines(converted([fillings], within(2, 1)))[2..5] == [
     "  Pizza loses 3 orders:",
     "    - any with Fillings > Tofu",
     "    - any with fewer than 2 of these from Fillings: Egg, Rice",
@@ -84,10 +77,10 @@ test "the report on a wrap covers its three lost orders" {
 test "lost orders don't hide under a name that rules them out" {
   ham = `Ham|"groups": [` + group("Cut", 0, 1, ["Thick"]) + "]"
   fillings = group("Fillings", 3, 3, ["Egg", "Rice", "Beans", "Tofu", ham])
-  conversion = convert.convert(menu_with(fillings), limit(2))
+  conversion = converted([fillings], within(2, 1))
   expect conversion.menu.listings[0].name == "Pizza (Fillings: Ham)"
 
-  lines = report_lines(fillings, limit(2))
+  lines = report_lines(conversion)
   expect lines[1] == "  Pizza loses 8 orders:"
   expect lines[6] == "    - any with fewer than 1 of these from Fillings: Ham"
 }
@@ -97,14 +90,14 @@ test "orders that another listing sells aren't called lost" {
   dressed = `{"Sides > Salad > Dressing": ["Ranch", "Caesar", "Honey"]}`
   brioche = `Brioche|"price": 1, "prices": [{"when": ` + dressed + `, "price": 0.5}]`
   groups = [group("Sides", 0, 2, [salad, "Fries", "Slaw"]), group("Bun", 1, 1, ["White", brioche])]
-  expect report_lines(groups.join(","), limit(2, 2))[3..5] == [
+  expect report_lines(converted(groups, within(2, 2)))[3..5] == [
     "  Pizza (Sides > Salad > Dressing: not Ranch) loses 18 orders:",
     "    - any with Sides > Salad",
   ]
 }
 
 test "a heading is never shortened" {
-  expect report_lines(numbered("F", 1, 1, 9), limit(4, 2))[2..4]
+  expect report_lines(converted([numbered("F", 1, 1, 9)], within(4, 2)))[2..4]
     == ["  Pizza (F: not F1, F2, F3 or F4) loses 1 order:", "    - any with F > F9"]
 }
 
@@ -113,12 +106,13 @@ test "a combination says which choices count, if its title doesn't" {
   soup = `Soup|"only_with": {"Sides": ["Salad"]}`
 
   // The order with fries as well is lost too, but not the one with soup and no feta.
-  expect report_lines(group("Sides", 0, 3, ["Fries", salad, soup]), limit(3))[1..4] == [
-    "  Pizza loses 2 orders:",
-    `    - any with 1 removed combination for "Sides #2" `
-      + "(counting only Sides: Salad, Soup; Sides > Salad > Leave out: Feta):",
-    "        Salad (Leave out: Feta), Soup",
-  ]
+  expect report_lines(converted([group("Sides", 0, 3, ["Fries", salad, soup])], within(3, 1)))[1..4]
+    == [
+      "  Pizza loses 2 orders:",
+      `    - any with 1 removed combination for "Sides #2" `
+        + "(counting only Sides: Salad, Soup; Sides > Salad > Leave out: Feta):",
+      "        Salad (Leave out: Feta), Soup",
+    ]
 }
 
 test "a divided group, a lost minimum and a choice that was never allowed are reported together" {
@@ -129,7 +123,7 @@ test "a divided group, a lost minimum and a choice that was never allowed are re
     group("Extras", 0, 1, [crust]),
   ]
 
-  expect report_lines(groups.join(","), limit(2)) == [
+  expect report_lines(converted(groups, within(2, 1))) == [
     "Pizza: 1 listing, 8 of 20 orders can no longer be placed",
     "  Left out, as the old menu never allowed it: Extras > Crust",
     "  Pizza loses 8 orders:",
@@ -142,8 +136,8 @@ test "a divided group, a lost minimum and a choice that was never allowed are re
 
 test "a list that's cut short still begins with the simplest removed combination" {
   salad = `Salad|"groups": [` + group("Leave out", 0, 3, ["Walnuts", "Feta", "Onion"]) + "]"
-  settings = Settings { ..limit(5), max_reported: 1 }
-  expect report_lines(group("Side", 1, 1, ["Fries", salad]), settings) == [
+  conversion = converted([group("Side", 1, 1, ["Fries", salad])], within(5, 1, max_reported: 1))
+  expect report_lines(conversion) == [
     "Pizza: 1 listing, 4 of 9 orders can no longer be placed",
     "  Pizza loses 4 orders:",
     `    - any with 4 removed combinations for "Side":`,
@@ -160,14 +154,14 @@ fn is_on_side(order: [Text], dish: Dish, told: ListingReport) -> Bool {
 }
 
 // The proofs stop at the report's contents, so this starts from its text.
-fn compare_text_with_model(seed: u64, limits: layout.Limits, has_sales: Bool) {
+fn compare_text_with_model(seed: u64, max_options: Limit, max_listings: Limit, has_sales: Bool) {
   written = random_dish(seed, has_unique_names: true)
   orders = model.old_orders(written)
   if orders.is_empty() { return }
 
   source = json.encode_deep(nested.Menu { dishes: [written] })
   entries: List<sales.Entry>? = if has_sales { random_sales(seed, orders) } else { none }
-  conversion = convert.convert(source, Settings { limits, max_reported: 4096 }, entries)
+  conversion = convert.convert(source, within(max_options, max_listings, 4096), entries)
   listings = conversion.menu.listings
   after = Set.of(listings.flat_map(listing => model.new_orders(listing)))
   before = orders.map(order => last_names(order.choices))
@@ -204,20 +198,17 @@ fn compare_text_with_model(seed: u64, limits: layout.Limits, has_sales: Bool) {
   )
 }
 
-type TightLimit = Int where 1 <= it <= 4
-
 test "read as written, the report describes and counts every lost order and no other" (
   seed: u64,
   max_options: TightLimit,
   max_listings: TightLimit,
 ) {
-  compare_text_with_model(seed, layout.Limits { max_options, max_listings }, each(false, true))
+  compare_text_with_model(seed, max_options, max_listings, each(false, true))
 }
 
 // Only about one dish in a hundred has some kinds of misleading name.
 test "the report reads true for each of 500 dishes" {
   for seed in 0..500 {
-    limits = layout.Limits { max_options: 1 + seed % 3, max_listings: 1 + seed % 4 }
-    compare_text_with_model(u64(seed), limits, has_sales: false)
+    compare_text_with_model(u64(seed), 1 + seed % 3, 1 + seed % 4, has_sales: false)
   }
 }

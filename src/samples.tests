@@ -1,11 +1,21 @@
-// Menus that several modules' tests use.
+// The menus, settings and helpers that several modules' tests use.
 import json
 import ./combinations { Counter }
 import ./convert { Conversion, Flattened, Settings }
 import ./dish { Dish, Id }
 import ./layout { Limit, Limits }
 import ./nested
-import ./sales { Count, Entry }
+import ./partial { Partial }
+import ./report
+import ./sales { Count, Entry, Sale }
+
+// Limits for a test to draw.
+pub type SmallLimit = Int where 1 <= it <= 8
+pub type TightLimit = Int where 1 <= it <= 4
+
+pub fn within(max_options: Limit, max_listings: Limit, max_reported: Limit = 1000) -> Settings {
+  Settings { limits: Limits { max_options, max_listings }, max_reported }
+}
 
 // Takes one dish's groups, as JSON.
 pub fn menu_with(groups: Str, price: Str = "10") -> Text {
@@ -14,11 +24,28 @@ pub fn menu_with(groups: Str, price: Str = "10") -> Text {
 
 pub fn dish_with(groups: Str) -> Dish { nested.read(nested.parse(menu_with(groups)))[0] }
 
-// Converts a dish with these groups, and doesn't check the result.
+pub fn started(dish: Dish) -> Partial {
+  partial.of_dish(dish) else panic("the dish can be ordered")
+}
+
+// Converts a menu whose one dish has these groups.
+pub fn converted(groups: [Text], settings: Settings, entries: List<Entry>? = none) -> Conversion {
+  convert.convert(menu_with(groups.join(",")), settings, entries)
+}
+
+pub fn report_lines(conversion: Conversion) -> List<Text> {
+  report.to_text(conversion.reports, conversion.sales).lines().map(line => Text(line))
+}
+
+// These two convert a dish, and don't check the result.
+
 pub fn flattened(groups: [Text], max_options: Limit, max_listings: Limit) -> Flattened {
-  settings = Settings { limits: Limits { max_options, max_listings }, max_reported: 1000 }
-  var names = Set<Text>(), counter = Counter()
-  convert.flatten(dish_with(groups.join(",")), [], settings, edit names, edit counter)
+  flattened_dish(dish_with(groups.join(",")), [], within(max_options, max_listings))
+}
+
+pub fn flattened_dish(dish: Dish, sales_of_dish: [Sale], settings: Settings) -> Flattened {
+  var taken = Set<Text>(), counter = Counter()
+  convert.flatten(dish, sales_of_dish, settings, edit taken, edit counter)
 }
 
 // Each option is a name, which may be followed by a bar and more of its fields.
@@ -64,8 +91,7 @@ pub fn for_sales(
   max_options: Limit,
   max_listings: Limit = 1,
 ) -> List<Text> {
-  settings = Settings { limits: Limits { max_options, max_listings }, max_reported: 1000 }
-  conversion = convert.convert(menu_with(groups.join(",")), settings, entries)
+  conversion = converted(groups, within(max_options, max_listings), entries)
   lines = conversion.menu.listings.map(listing => {
     listing.groups
       .map(each => "{each.min}-{each.max} of {each.options.map(option => option.name).join(" / ")}")

@@ -1,23 +1,16 @@
 import json
-import ./convert { Settings }
-import ./layout { Limit, Limits }
+import ./convert
+import ./layout { Limit }
 import ./model
 import ./nested
 import ./random_menu { random_dish, random_sales }
 import ./sales { Entry }
-import ./samples { group, menu_with, sides, sizes, sold }
-
-fn report_lines(source: Str, entries: List<Entry>, settings: Settings) -> List<Text> {
-  conversion = convert.convert(source, settings, entries)
-  report.to_text(conversion.reports, conversion.sales).lines().map(line => Text(line))
-}
+import ./samples { TightLimit, converted, group, report_lines, sides, sizes, sold, within }
 
 // Only one option of each group is kept.
-fn tight(max_reported: Limit = 1000) -> Settings {
-  Settings { limits: Limits { max_options: 1, max_listings: 1 }, max_reported }
+fn tight_report(entries: List<Entry>, max_reported: Limit = 1000) -> List<Text> {
+  report_lines(converted([sizes(), sides()], within(1, 1, max_reported), entries))
 }
-
-fn pizza() -> Text { menu_with("{sizes()}, {sides()}") }
 
 fn orders() -> List<Entry> {
   [
@@ -29,7 +22,7 @@ fn orders() -> List<Entry> {
 }
 
 test "lost sales are listed best seller first, and then by their first entries" {
-  expect report_lines(pizza(), orders(), tight()).last_items(6) == [
+  expect tight_report(orders()).last_items(6) == [
     "  Sales: 1,006 of 3,006 lost, worth 13,328.00",
     "    - 1,000 sold: Size > Medium; Side > Salad > Dressing > Oil",
     "    - 3 sold: Size > Large; Side > Fries",
@@ -40,9 +33,9 @@ test "lost sales are listed best seller first, and then by their first entries" 
 }
 
 test "the lost orders that aren't listed are counted" {
-  expect report_lines(pizza(), orders(), tight(1)).last_items(4)[..2]
+  expect tight_report(orders(), max_reported: 1).last_items(4)[..2]
     == ["    - 1,000 sold: Size > Medium; Side > Salad > Dressing > Oil", "    - and 2 more"]
-  expect not report_lines(pizza(), orders(), tight(3)).any(line => line.ends_with(" more"))
+  expect not tight_report(orders(), max_reported: 3).any(line => line.ends_with(" more"))
 }
 
 test "an order with no choices is called that" {
@@ -51,7 +44,7 @@ test "an order with no choices is called that" {
 
 test "skipped entries count nowhere, and can't forge a line" {
   entries = [Entry { dish: "12\" Sub\nAll sales: 9" }, sold(4, "Size > Huge"), sold(5)]
-  lines = report_lines(pizza(), entries, tight())
+  lines = tight_report(entries)
   expect not lines.any(line => line.starts_with("  Sales"))
   expect lines.last_items(4) == [
     `Skipped sales entry 1: no dish "12" Sub\u000aAll sales: 9"`,
@@ -60,18 +53,16 @@ test "skipped entries count nowhere, and can't forge a line" {
     "All sales: 0, none lost",
   ]
 
-  expect report_lines(pizza(), [], tight()).last() == "All sales: 0, none lost"
+  expect tight_report([]).last() == "All sales: 0, none lost"
 }
 
 test "the dearest order's worth is exact, however many were sold" {
-  source = menu_with(group("T", 1, 1, ["A", `B|"price": 90000000000000000.01`]))
+  toppings = group("T", 1, 1, ["A", `B|"price": 90000000000000000.01`])
   most = 1_000_000_000
   entries = [sold(most, "T > A"), sold(most, "T > A"), sold(most, "T > B"), sold(7, "T > B")]
-  expect report_lines(source, entries, tight()).last()
+  expect report_lines(converted([toppings], within(1, 1), entries)).last()
     == "All sales: 1,000,000,007 of 3,000,000,007 lost, worth 90,000,000,630,000,010,010,000,070.07"
 }
-
-type TightLimit = Int where 1 <= it <= 4
 
 // The proofs stop at the report's contents, so this starts from its text.
 test "the printed report has just the sales that a model finds to be lost" (
@@ -85,11 +76,7 @@ test "the printed report has just the sales that a model finds to be lost" (
   if before.is_empty() { return }
 
   entries = random_sales(seed, before)
-  settings = Settings {
-    limits: Limits { max_options, max_listings },
-    max_reported: max_reported.pow(5),
-  }
-
+  settings = within(max_options, max_listings, max_reported.pow(5))
   conversion = convert.convert(json.encode_deep(nested.Menu { dishes: [dish] }), settings, entries)
   after = Set.of(conversion.menu.listings.flat_map(listing => model.new_orders(listing)))
   var lost = Map<List<Text>, Int>(), cents = 0
@@ -124,7 +111,7 @@ test "the printed report has just the sales that a model finds to be lost" (
     expected.push("    - and {lost.size - settings.max_reported} more")
   }
 
-  lines = report.to_text(conversion.reports, conversion.sales).lines().map(line => Text(line))
+  lines = report_lines(conversion)
   expect lines.last_items(expected.size + 2)[..expected.size] == expected
   expect lines.last() == "All sales: {totals}"
 }
