@@ -2,10 +2,11 @@ import json
 import random
 import ./dish { Id }
 import ./model
-import ./random_menu { random_dish, random_sales, with_other_carriers }
+import ./random_menu { random_dish, with_other_carriers }
 import ./samples {
   SmallLimit, converted, flattened_dish, group, numbered, short, sides, sizes, within,
 }
+import ./trial { Trial, convert_dish, if_orderable, new_orders, read_dish }
 
 // Returns a line for each listing, followed by one for each of its groups.
 fn outline(groups: [Text]) -> List<Text> {
@@ -114,10 +115,10 @@ fn compare_report(dish_report: DishReport, before: Set<model.Order>, after: Set<
   expect dish_report.listings.map(each => each.lost.decimal()) == lost.map(count => "{count}")
 }
 
-fn compare_prices(source: [u8], settings: Settings, entries: [Entry], listings: [MenuListing]) {
-  dishes = nested.read(nested.parse(source))
-  sold = sales.match_up(dishes, entries).by_dish[0]
-  arranged = flattened_dish(dishes[0], sold, settings).listings
+fn compare_prices(drawn: Trial, settings: Settings, listings: [MenuListing]) {
+  dish = read_dish(drawn.written)
+  sold = sales.match_up([dish], drawn.entries else []).by_dish[0]
+  arranged = flattened_dish(dish, sold, settings).listings
   written = listings.map(listing => {
     options = listing.groups.flat_map(each => each.options)
     [listing.price.units] + options.map(option => option.price.units)
@@ -128,19 +129,13 @@ fn compare_prices(source: [u8], settings: Settings, entries: [Entry], listings: 
 }
 
 fn compare_with_model(seed: u64, settings: Settings, has_sales: Bool = false) {
-  dish = random_dish(seed)
-  source = json.encode_deep(nested.Menu { dishes: [dish] })
-  before = Set.of(model.old_orders(dish))
-  if before.is_empty() {
-    expect convert(source, settings) fails InvalidMenu {
-      message: "Dish: its rules allow no order at all",
-    }
-
+  drawn = trial.draw(seed, has_sales) else {
+    expect if_orderable(() => convert_dish(random_dish(seed), settings)) is none
     return
   }
 
-  entries: List<Entry>? = if has_sales { random_sales(seed, before.keys()) } else { none }
-  conversion = convert(source, settings, entries)
+  before = Set.of(drawn.orders)
+  conversion = drawn.converted(settings)
   listings = json.decode<flat.Menu>(conversion.menu.to_json()).listings
   expect Set.of(listings.map(listing => listing.name)).size == listings.size
   expect listings.size <= settings.limits.max_listings
@@ -153,7 +148,7 @@ fn compare_with_model(seed: u64, settings: Settings, has_sales: Bool = false) {
   expect after.filter(order => not before.has(order)) == []
   expect Set.of(after).size == after.size
   compare_report(conversion.reports[0], before, Set.of(after))
-  compare_prices(source, settings, entries else [], listings)
+  compare_prices(drawn, settings, listings)
 
   if settings.limits.max_options >= all_combinations { expect after.size == before.size }
 }
@@ -180,8 +175,7 @@ test "whatever sells, the new menu and the report account for each old order onc
 }
 
 fn lost_by_model(conversion: Conversion, entries: [Entry]) -> Int {
-  orders = conversion.menu.listings.flat_map(listing => model.new_orders(listing))
-  kept = Set.of(orders.map(order => order.choices))
+  kept = Set.of(new_orders(conversion).map(order => order.choices))
   entries.filter(entry => not kept.has(entry.choices.sorted())).sum(entry => entry.count)
 }
 
@@ -190,26 +184,24 @@ test "sales never cost a sale, change a dish that loses none, or go by their seq
   max_options: SmallLimit,
   max_listings: SmallLimit,
 ) {
-  dish = random_dish(seed)
-  var entries = random_sales(seed, model.old_orders(dish))
-  if entries.is_empty() { return }
-
-  source = json.encode_deep(nested.Menu { dishes: [dish] })
+  drawn = trial.draw(seed, has_sales: true) else return
+  dish = drawn.written
+  var entries = drawn.entries else panic("it has sales")
   settings = within(max_options.ceil_div(2), max_listings, all_combinations)
-  usual = convert(source, settings)
-  conversion = convert(source, settings, entries)
+  usual = convert_dish(dish, settings)
+  conversion = convert_dish(dish, settings, entries)
   expect lost_by_model(conversion, entries) <= lost_by_model(usual, entries)
 
   var rng = random.new(seed)
   rng.shuffle(edit entries)
-  expect convert(source, settings, entries).menu.to_json() == conversion.menu.to_json()
+  expect convert_dish(dish, settings, entries).menu.to_json() == conversion.menu.to_json()
 
   entries.retain(entry => lost_by_model(usual, [entry]) == 0)
-  expect convert(source, settings, entries).menu.to_json() == usual.menu.to_json()
+  expect convert_dish(dish, settings, entries).menu.to_json() == usual.menu.to_json()
 }
 
 fn printed(dish: MenuDish, settings: Settings, entries: List<Entry>?) -> Text {
-  conversion = convert(json.encode_deep(nested.Menu { dishes: [dish] }), settings, entries)
+  conversion = convert_dish(dish, settings, entries)
   report.to_text(conversion.reports, conversion.sales) + conversion.menu.to_json()
 }
 
@@ -220,11 +212,9 @@ test "which option carries a not_with changes neither the new menu nor the repor
 ) {
   dish = random_dish(seed)
   rewritten = with_other_carriers(seed, dish)
-  orders = model.old_orders(dish)
-  expect model.old_orders(rewritten) == orders
-  if orders.is_empty() { return }
+  expect model.old_orders(rewritten) == model.old_orders(dish)
 
-  entries: List<Entry>? = if each(false, true) { random_sales(seed, orders) } else { none }
+  entries = (trial.draw(seed, has_sales: each(false, true)) else return).entries
   settings = within(max_options.ceil_div(2), max_listings, all_combinations)
   expect printed(rewritten, settings, entries) == printed(dish, settings, entries)
 }
@@ -235,14 +225,8 @@ test "dishes too large for the model pass the audit" (
   max_options: SmallLimit,
   max_listings: SmallLimit,
 ) {
-  source = json.encode_deep(nested.Menu { dishes: [random_dish(seed, 30)] })
   settings = within(max_options * 3, max_listings, all_combinations)
-  conversion = convert(source, settings) catch InvalidMenu {
-    message: "Dish: its rules allow no order at all",
-  } {
-    return
-  }
-
+  conversion = if_orderable(() => convert_dish(random_dish(seed, 30), settings)) else return
   expect 1 <= conversion.menu.listings.size <= max_listings
 }
 
@@ -265,8 +249,8 @@ test "dishes too large for the model pass the audit, whatever sells" (
   max_options: SmallLimit,
   max_listings: SmallLimit,
 ) {
-  menu = nested.Menu { dishes: [random_dish(seed, 24)] }
-  dish = nested.read(menu)[0]
+  written = random_dish(seed, 24)
+  dish = read_dish(written)
   var rng = random.new(seed), counter = Counter(), entries = List<Entry>()
   for _ in 0..20 {
     order = random_order(dish, edit rng, edit counter) else return
@@ -275,7 +259,7 @@ test "dishes too large for the model pass the audit, whatever sells" (
   }
 
   settings = within(max_options, max_listings.ceil_div(2), all_combinations)
-  conversion = convert(json.encode_deep(menu), settings, entries)
+  conversion = convert_dish(written, settings, entries)
   expect conversion.sales?.skipped == []
   expect 1 <= conversion.menu.listings.size <= max_listings.ceil_div(2)
 }
@@ -287,13 +271,8 @@ fn erase_names(edit group: flat.Group) {
 
 // Returns all that a random dish becomes, apart from names, or none if it has no order.
 fn nameless(seed: u64, short_share: F64, settings: Settings) -> Flattened? {
-  dish = nested.read(nested.Menu { dishes: [random_dish(seed, 20, short_share: short_share)] })[0]
-  var made = flattened_dish(dish, [], settings) catch InvalidMenu {
-    message: "Dish: its rules allow no order at all",
-  } {
-    return none
-  }
-
+  dish = read_dish(random_dish(seed, 20, short_share: short_share))
+  var made = try if_orderable(() => flattened_dish(dish, [], settings))
   for edit each in made.report.dish.groups { each.has_short_names = false }
   for edit each in made.listings {
     each.name = ""

@@ -1,14 +1,11 @@
-import json
-import ./convert
 import ./flat
 import ./model
-import ./nested
-import ./random_menu { last_names, options_in, random_dish, random_sales }
+import ./random_menu { last_names, options_in, random_dish }
 import ./reader { choice_paths, only_meaning, paths_in, read_title }
 import ./samples {
   SmallLimit, converted, dish_with, flattened, group, numbered, report_lines, short, sizes, within,
 }
-import ./sales
+import ./trial { convert_dish, if_orderable }
 
 fn opening(name: Str, inner: Str) -> Text { "{name}|\"groups\": [{inner}]" }
 
@@ -162,19 +159,8 @@ test "a name says what the kitchen will make" (
   max_options: SmallLimit,
   max_listings: SmallLimit,
 ) {
-  dish = random_dish(seed, has_unique_names: true)
-  orders_before = model.old_orders(dish)
-  if orders_before.is_empty() { return }
-
-  entries: List<sales.Entry>? = if each(false, true) {
-    random_sales(seed, orders_before)
-  } else {
-    none
-  }
-
-  settings = within(max_options, max_listings, max_reported: 1)
-  source = json.encode_deep(nested.Menu { dishes: [dish] })
-  for listing in convert.convert(source, settings, entries).menu.listings {
+  drawn = trial.draw(seed, has_sales: each(false, true), has_unique_names: true) else return
+  for listing in drawn.converted(within(max_options, max_listings, max_reported: 1)).menu.listings {
     for option in listing.groups.flat_map(group => group.options) {
       expect options_in(option.name) == last_names(option.choices)
     }
@@ -228,14 +214,8 @@ test "no name in the new menu or the report gives a choice without its group" (
   max_listings: SmallLimit,
 ) {
   written = random_dish(seed, 20, has_unique_names: true, short_share: each(0.0, 0.5))
-  source = json.encode_deep(nested.Menu { dishes: [written] })
   settings = within(max_options, max_listings, max_reported: 8)
-  conversion = convert.convert(source, settings) catch nested.InvalidMenu {
-    message: "Dish: its rules allow no order at all",
-  } {
-    return
-  }
-
+  conversion = if_orderable(() => convert_dish(written, settings)) else return
   dish = conversion.reports[0].dish
   for listing in conversion.menu.listings {
     check_groups_are_given(dish, listing.name)
@@ -305,14 +285,8 @@ test "a name in the new menu or the report can mean only one thing" (
   max_options: SmallLimit,
   max_listings: SmallLimit,
 ) {
-  source = json.encode_deep(nested.Menu { dishes: [random_dish(seed, 20)] })
   settings = within(max_options, max_listings, max_reported: 8)
-  conversion = convert.convert(source, settings) catch nested.InvalidMenu {
-    message: "Dish: its rules allow no order at all",
-  } {
-    return
-  }
-
+  conversion = if_orderable(() => convert_dish(random_dish(seed, 20), settings)) else return
   dish = conversion.reports[0].dish
   for listing in conversion.menu.listings {
     check_listing_name(dish, listing)

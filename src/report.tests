@@ -1,12 +1,8 @@
-import json
-import ./convert
 import ./layout { Limit }
-import ./model
-import ./nested
-import ./random_menu { last_names, random_dish, random_sales }
+import ./random_menu { last_names }
 import ./reader
-import ./sales
 import ./samples { TightLimit, converted, group, numbered, report_lines, sides, sizes, within }
+import ./trial { new_orders }
 
 test "a dish that fits has nothing to report" {
   expect report_lines(converted([sizes(), numbered("T", 0, 10, 10)], within(4, 1))) == [
@@ -155,15 +151,11 @@ fn is_on_side(order: [Text], dish: Dish, told: ListingReport) -> Bool {
 
 // The proofs stop at the report's contents, so this starts from its text.
 fn compare_text_with_model(seed: u64, max_options: Limit, max_listings: Limit, has_sales: Bool) {
-  written = random_dish(seed, has_unique_names: true)
-  orders = model.old_orders(written)
-  if orders.is_empty() { return }
-
-  source = json.encode_deep(nested.Menu { dishes: [written] })
-  entries: List<sales.Entry>? = if has_sales { random_sales(seed, orders) } else { none }
-  conversion = convert.convert(source, within(max_options, max_listings, 4096), entries)
+  drawn = trial.draw(seed, has_sales, has_unique_names: true) else return
+  orders = drawn.orders
+  conversion = drawn.converted(within(max_options, max_listings, max_reported: 4096))
   listings = conversion.menu.listings
-  after = Set.of(listings.flat_map(listing => model.new_orders(listing)))
+  after = Set.of(new_orders(conversion))
   before = orders.map(order => last_names(order.choices))
   lost =
     Set.of(orders.filter(order => not after.has(order)).map(order => last_names(order.choices)))

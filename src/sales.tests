@@ -1,8 +1,8 @@
 import random
 import ./model
-import ./nested
 import ./random_menu { random_dish }
 import ./samples { dish_with, group, names, sides, sizes }
+import ./trial
 
 fn mistake_in(entries: Str) -> Text {
   _ = parse("\{\"sales\": [\{\"dish\": \"Tea\"}, {entries}]}") catch e { return e.message }
@@ -95,7 +95,7 @@ test "an entry is skipped for the first reason that fits" {
 
 test "an entry counts just if the model has its order" (seed: u64) {
   written = random_dish(seed, 8)
-  dish = nested.read(nested.Menu { dishes: [written] })[0]
+  dish = trial.read_dish(written)
   allowed = Set.of(model.old_orders(written).map(order => order.choices))
   paths = dish.choices.map(choice => choice.path)
   var rng = random.new(seed)

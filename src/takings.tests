@@ -1,11 +1,7 @@
-import json
-import ./convert
 import ./layout { Limit }
-import ./model
-import ./nested
-import ./random_menu { random_dish, random_sales }
 import ./sales { Entry }
 import ./samples { TightLimit, converted, group, report_lines, sides, sizes, sold, within }
+import ./trial { new_orders }
 
 // Only one option of each group is kept.
 fn tight_report(entries: List<Entry>, max_reported: Limit = 1000) -> List<Text> {
@@ -71,17 +67,14 @@ test "the printed report has just the sales that a model finds to be lost" (
   max_listings: TightLimit,
   max_reported: TightLimit,
 ) {
-  dish = random_dish(seed)
-  before = model.old_orders(dish)
-  if before.is_empty() { return }
-
-  entries = random_sales(seed, before)
+  drawn = trial.draw(seed, has_sales: true) else return
+  entries = drawn.entries else panic("it has sales")
   settings = within(max_options, max_listings, max_reported.pow(5))
-  conversion = convert.convert(json.encode_deep(nested.Menu { dishes: [dish] }), settings, entries)
-  after = Set.of(conversion.menu.listings.flat_map(listing => model.new_orders(listing)))
+  conversion = drawn.converted(settings)
+  after = Set.of(new_orders(conversion))
   var lost = Map<List<Text>, Int>(), cents = 0
   for entry in entries {
-    order = before.first_where(order => order.choices == entry.choices.sorted())
+    order = drawn.orders.first_where(order => order.choices == entry.choices.sorted())
       else panic("it's an old order")
     if after.has(order) { continue }
     lost.get_or_insert(order.choices, 0) += entry.count
