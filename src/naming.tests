@@ -1,7 +1,7 @@
 import ./flat
 import ./model
-import ./random_menu { last_names, options_in, random_dish }
-import ./reader { choice_paths, only_meaning, paths_in, read_title }
+import ./random_menu { random_dish }
+import ./reader { paths_of, read_line, read_listing, read_option, read_title, title_in }
 import ./samples {
   SmallLimit, converted, dish_with, flattened, group, numbered, report_lines, short, sizes, within,
 }
@@ -160,52 +160,29 @@ test "a name says what the kitchen will make" (
   max_listings: SmallLimit,
 ) {
   drawn = trial.draw(seed, has_sales: each(false, true), has_unique_names: true) else return
-  for listing in drawn.converted(within(max_options, max_listings, max_reported: 1)).menu.listings {
-    for option in listing.groups.flat_map(group => group.options) {
-      expect options_in(option.name) == last_names(option.choices)
-    }
-
-    orders = model.new_orders(listing).map(order => last_names(order.choices))
-    mentioned = options_in(listing.name)
-    expect last_names(listing.choices).all(name => mentioned.has(name))
-
-    // A name such as "Dish (o1; no o2 or o3; G0: not o4)" only denies what no order has.
-    worded = listing.name.replace("not ", "no ")
-    (promised, _) = worded.cut_text("no ")
-    expect options_in(promised).all(name => orders.any(order => order.has(name)))
-    for denial in worded.split_text("no ").list()[1..] {
-      expect not orders.any(order => order.has(options_in(denial.words().first() else "")[0]))
-    }
+  conversion = drawn.converted(within(max_options, max_listings, max_reported: 1))
+  for listing in conversion.menu.listings {
+    ordered = Set.of(model.new_orders(listing).flat_map(order => order.choices))
+    check_listing(conversion.reports[0].dish, listing, ordered.keys())
   }
 }
 
-fn is_group(word: Str) -> Bool { word.starts_with("G") }
-
-// Reads a name as a customer would, who takes each choice to be from the group that's in front of
-// it. That's `heading` at the start, and a semicolon or a bracket ends it. The dish's options must
-// have unique names.
-fn check_groups_are_given(dish: Dish, name: Str, heading: Text? = none) {
-  var headings: List<Text?> = [heading]
-  spaced = name.replace(" >", ":").replace("(", " ( ").replace(")", " ) ").replace(";", " ; ")
-  for word in spaced.split_in(ascii_set(` ,"`)) {
-    depth = headings.size - 1
-    if word == "(" {
-      headings.push(none)
-    } else if word == ")" {
-      headings.truncate(depth)
-    } else if word == ";" or is_group(word) {
-      headings[depth] = word.strip_suffix(":").map(given => Text(given))
-    } else if options_in(word) is [option] {
-      own = dish.groups[dish.choices[samples.id(dish, option)].group]
-      expect headings[depth] == own.name or (headings[depth] is none and own.has_short_names)
+// Expects each name to mention just the choices that it stands for. A listing's name only denies
+// what no order has, and only promises what some order has, where `ordered` has the choices of
+// all its orders.
+fn check_listing(dish: Dish, listing: flat.MenuListing, ordered: [Text]) {
+  for each in listing.groups {
+    titled = read_title(dish, each.name)
+    for option in each.options {
+      expect paths_of(read_option(dish, option.name, titled)) == option.choices.sorted()
     }
   }
-}
 
-// Returns the old group that a title's options are listed under, if it names just one.
-fn listed_under(title: Str) -> Text? {
-  if title.contains(";") or title.contains(" and ") { return none }
-  Text((try title.words().filter(word => is_group(word)).last()).trim_suffix(":"))
+  clauses = read_listing(dish, listing.name)
+  promised = clauses.filter(clause => clause.needs is not :not_any).flat_map(each => each.paths())
+  denied = clauses.filter(clause => clause.needs is :not_any).flat_map(each => each.paths())
+  expect listing.choices.all(path => promised.has(path))
+  expect promised.all(path => ordered.has(path)) and not denied.any(path => ordered.has(path))
 }
 
 test "no name in the new menu or the report gives a choice without its group" (
@@ -217,66 +194,30 @@ test "no name in the new menu or the report gives a choice without its group" (
   settings = within(max_options, max_listings, max_reported: 8)
   conversion = if_orderable(() => convert_dish(written, settings)) else return
   dish = conversion.reports[0].dish
+  var mentions = List<reader.Mention>()
   for listing in conversion.menu.listings {
-    check_groups_are_given(dish, listing.name)
+    mentions += read_listing(dish, listing.name).flat_map(clause => clause.mentions)
     for each in listing.groups {
-      check_groups_are_given(dish, each.name)
-      for option in each.options {
-        check_groups_are_given(dish, option.name, listed_under(each.name))
-      }
+      titled = read_title(dish, each.name)
+      mentions += titled + each.options.flat_map(option => read_option(dish, option.name, titled))
     }
   }
 
-  var heading: Text? = none
+  var titled = List<reader.Mention>()
   for line in report_lines(conversion) {
-    check_groups_are_given(dish, line, if line.starts_with("        ") { heading } else { none })
-    if line.split('"').get(1) is some(title) { heading = listed_under(title) }
-  }
-}
-
-// What follows reads names as someone who knows the old menu would.
-data Mention { path: Text, is_denied: Bool }
-
-// Returns the choices in a name such as "G0: o1 (G0: o2, o3; o4), o5; G1: not o6". Those in
-// brackets are opened by the one before, and the others are among `outer`. A heading lasts until
-// the next semicolon.
-fn read_mentions(dish: Dish, name: Str, outer: [Text]) -> List<Mention> {
-  var found = List<Mention>(), openers = List<Text>(), headings: List<Text> = [""]
-  marked = name.replace(" (", "(, ").replace("; ", ";, ")
-  for piece in marked.split_text(", ") {
-    inner = dish.groups.filter(each => each.parent is some(id) and dish.path(id) == openers.last())
-    words = piece.trim_chars(ascii_set("();")).replace("not ", "").replace("no ", "")
-    if words.cut_last(':') is (heading, some(_)) { headings[openers.size] = "{heading}: " }
-    if not words.ends_with(" others") {
-      phrase = headings[openers.size] + (words.cut_last(' ').1 else words)
-      path = only_meaning(phrase, if openers.is_empty() { outer } else { paths_in(dish, inner) })
-      found.push(Mention { path, is_denied: piece.contains("no ") or piece.contains("not ") })
-      if piece.ends_with("(") {
-        openers.push(path)
-        headings.push("")
-      }
+    if title_in(line) is some(title) { titled = read_title(dish, title) }
+    mentions += if is_combination(line) {
+      read_option(dish, line, titled)
+    } else {
+      read_line(dish, line)
     }
-
-    openers.truncate(openers.size - piece.count(")"))
-    headings.truncate(openers.size + 1)
-    if piece.ends_with(";") { headings[openers.size] = "" }
   }
 
-  found
+  expect mentions.filter(mention => not mention.gives_its_group(dish)) == []
 }
 
-fn read_choices(dish: Dish, name: Str, outer: [Text]) -> List<Text> {
-  read_mentions(dish, name, outer).map(mention => mention.path).sorted()
-}
-
-fn check_listing_name(dish: Dish, listing: flat.MenuListing) {
-  details = listing.name.cut_text(" #").0.strip_prefix("Dish (") else return
-  mentions = read_mentions(dish, details.trim_suffix(")").replace(" or ", ", "), choice_paths(dish))
-  expect listing.choices.all(path => mentions.has(Mention { path, is_denied: false }))
-
-  options = listing.groups.flat_map(each => each.options)
-  sold = listing.choices + options.flat_map(option => option.choices)
-  expect not mentions.any(mention => mention.is_denied and sold.has(mention.path))
+fn is_combination(line: Str) -> Bool {
+  line.starts_with("        ") and not line.contains(" more: ")
 }
 
 // The groups of a random dish all draw on the same few names, at every depth.
@@ -289,23 +230,18 @@ test "a name in the new menu or the report can mean only one thing" (
   conversion = if_orderable(() => convert_dish(random_dish(seed, 20), settings)) else return
   dish = conversion.reports[0].dish
   for listing in conversion.menu.listings {
-    check_listing_name(dish, listing)
-    for each in listing.groups {
-      about = read_title(dish, each.name)
-      for option in each.options {
-        expect read_choices(dish, option.name, about) == option.choices.sorted()
-      }
-    }
+    options = listing.groups.flat_map(each => each.options)
+    check_listing(dish, listing, listing.choices + options.flat_map(option => option.choices))
   }
 
-  lines = report_lines(conversion)
-  printed = lines.filter(line => line.starts_with("        ") and not line.contains(" more: "))
+  printed = report_lines(conversion).filter(line => is_combination(line))
   var at = 0
   for removal in conversion.reports[0].listings.flat_map(told => told.removals) {
     :combinations(unoffered) = removal else continue
-    about = read_title(dish, unoffered.group.name)
+    titled = read_title(dish, unoffered.group.name)
     for ids in unoffered.listed {
-      expect read_choices(dish, printed[at].trim(), about) == ids.map(id => dish.path(id)).sorted()
+      expect paths_of(read_option(dish, printed[at], titled))
+        == ids.map(id => dish.path(id)).sorted()
       at += 1
     }
   }

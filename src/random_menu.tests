@@ -168,17 +168,3 @@ pub fn random_sales(seed: u64, orders: [model.Order]) -> List<Entry> {
 
   entries
 }
-
-// Returns the names of the random options that a text mentions, sorted. In "o1 G0: o2", o1 only
-// says which G0 is meant, so it doesn't count.
-pub fn options_in(text: Str) -> List<Text> {
-  joined = text.replace(" G", "G")
-  words = joined.split_in(ascii_set(" ,;():"))
-    .filter(word => word.starts_with("o") and word[1..].to_u64() is not none)
-  words.map(word => Text(word)).sorted()
-}
-
-// Returns the names of the options that these paths lead to, sorted.
-pub fn last_names(paths: [Text]) -> List<Text> {
-  paths.map(path => Text(path.cut_last(' ').1 else panic("a path has spaces"))).sorted()
-}

@@ -1,5 +1,4 @@
 import ./layout { Limit }
-import ./random_menu { last_names }
 import ./reader
 import ./samples { TightLimit, converted, group, numbered, report_lines, sides, sizes, within }
 import ./trial { new_orders }
@@ -144,9 +143,7 @@ test "a list that's cut short still begins with the simplest removed combination
 }
 
 fn is_on_side(order: [Text], dish: Dish, told: ListingReport) -> Bool {
-  told.answers.all(
-    answer => answer.question.any(id => order.has(dish.choices[id].name)) == answer.has_any
-  )
+  told.answers.all(answer => answer.question.any(id => order.has(dish.path(id))) == answer.has_any)
 }
 
 // The proofs stop at the report's contents, so this starts from its text.
@@ -156,9 +153,8 @@ fn compare_text_with_model(seed: u64, max_options: Limit, max_listings: Limit, h
   conversion = drawn.converted(within(max_options, max_listings, max_reported: 4096))
   listings = conversion.menu.listings
   after = Set.of(new_orders(conversion))
-  before = orders.map(order => last_names(order.choices))
-  lost =
-    Set.of(orders.filter(order => not after.has(order)).map(order => last_names(order.choices)))
+  before = orders.map(order => order.choices)
+  lost = Set.of(orders.filter(order => not after.has(order)).map(order => order.choices))
 
   text = to_text(conversion.reports)
   dish = conversion.reports[0].dish
