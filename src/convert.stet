@@ -3,7 +3,6 @@ import ./audit
 import ./combinations { Counter }
 import ./dish { Dish, Id }
 import ./flat { Listing, MenuListing }
-import ./heading
 import ./layout { Limit, Limits }
 import ./listing
 import ./losses
@@ -14,7 +13,8 @@ import ./overlap
 import ./partial
 import ./plan
 import ./promises
-import ./report { DishReport, ListingReport }
+import ./recording
+import ./report { DishReport }
 import ./sales { Entry, Sale }
 import ./takings { SalesReport, Takings }
 import ./totals
@@ -100,8 +100,7 @@ pub fn flatten(
 
   impossible = InvalidMenu { message: "{dish.name}: its rules allow no order at all" }
   whole = partial.of_dish(dish) else fail impossible
-  old_count = counter.count(whole)
-  if old_count.is_zero() { fail impossible }
+  if counter.count(whole).is_zero() { fail impossible }
 
   // A dish's name is free only for its own listings.
   _ = names.swap_remove(dish.name)
@@ -116,29 +115,8 @@ pub fn flatten(
 
   _ = names.add(dish.name)
 
-  var reports = List<ListingReport>()
-  for at, draft in drafts {
-    built = listings[at]
-    removals = report.removals(dish, draft, built.groups, settings.max_reported, edit counter)
-    reports.push(ListingReport {
-      heading: heading.for_losses(dish, draft, built, listings, removals, edit counter),
-      answers: draft.answers,
-      lost: draft.lost,
-      removals,
-    })
-  }
-
-  offered = Set.of(listings.flat_map(each => each.choices()))
-  var discontinued = List<Id>(), unreachable = List<Id>()
-  for id in 0..dish.choices.size {
-    if offered.has(id) { continue }
-    was_possible =
-      whole.is_open(id) and whole.choose(id) is some(order) and not counter.count(order).is_zero()
-    if was_possible { discontinued.push(id) } else { unreachable.push(id) }
-  }
-
   Flattened {
+    report: recording.of_dish(dish, whole, drafts, listings, settings.max_reported, edit counter),
     listings,
-    report: DishReport { dish, old_count, listings: reports, discontinued, unreachable },
   }
 }

@@ -2,6 +2,7 @@ import json
 import random
 import ./dish { Id }
 import ./model
+import ./printing
 import ./random_menu { random_dish, with_other_carriers }
 import ./samples {
   SmallLimit, converted, flattened_dish, group, numbered, short, sides, sizes, within,
@@ -62,7 +63,7 @@ const all_combinations = 4096
 
 fn count_among(order: [Id], among: [Id]) -> Int { order.count(id => among.has(id)) }
 
-fn is_in_scope(order: [Id], each: ListingReport) -> Bool {
+fn is_in_scope(order: [Id], each: report.ListingReport) -> Bool {
   each.answers.all(answer => (count_among(order, answer.question) > 0) == answer.has_any)
 }
 
@@ -202,7 +203,7 @@ test "sales never cost a sale, change a dish that loses none, or go by their seq
 
 fn printed(dish: MenuDish, settings: Settings, entries: List<Entry>?) -> Text {
   conversion = convert_dish(dish, settings, entries)
-  report.to_text(conversion.reports, conversion.sales) + conversion.menu.to_json()
+  printing.report_text(conversion.reports, conversion.sales) + conversion.menu.to_json()
 }
 
 test "which option carries a not_with changes neither the new menu nor the report" (

@@ -5,8 +5,8 @@ import json
 import system
 import ./convert { Settings }
 import ./layout { Limit, Limits }
+import ./printing
 import ./promises
-import ./report
 import ./sales { Entry }
 
 // The claims on `run` are about these two functions, and nothing else can change a file.
@@ -50,7 +50,7 @@ fn run(options: Options) {
           and json.means(text, conversion.menu)
           and write_report(
             options.report,
-            report.to_text(conversion.reports, conversion.sales),
+            printing.report_text(conversion.reports, conversion.sales),
           ) returned _
       }
     }
@@ -63,7 +63,7 @@ fn run(options: Options) {
     every given in options.sales {
       any read_sales(file) returned entries {
         file == given and any convert.convert(_, _, counted) returned conversion {
-          counted == entries and text == report.to_text(conversion.reports, conversion.sales)
+          counted == entries and text == printing.report_text(conversion.reports, conversion.sales)
         }
       }
     }
@@ -105,7 +105,7 @@ fn run(options: Options) {
     fail Failure { problem: :invalid_input, message: e.message }
   }
 
-  write_report(options.report, report.to_text(conversion.reports, conversion.sales))
+  write_report(options.report, printing.report_text(conversion.reports, conversion.sales))
 
   // A link to a new file can only be recognized once that file exists.
   refuse_shared_output(options)

@@ -6,7 +6,7 @@ import ./dish { Dish, Id }
 import ./layout { Limit, Limits }
 import ./nested
 import ./partial { Partial }
-import ./report
+import ./printing
 import ./sales { Count, Entry, Sale }
 
 // Limits for a test to draw.
@@ -34,7 +34,7 @@ pub fn converted(groups: [Text], settings: Settings, entries: List<Entry>? = non
 }
 
 pub fn report_lines(conversion: Conversion) -> List<Text> {
-  report.to_text(conversion.reports, conversion.sales).lines().map(line => Text(line))
+  printing.report_text(conversion.reports, conversion.sales).lines().map(line => Text(line))
 }
 
 // These two convert a dish, and don't check the result.

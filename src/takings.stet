@@ -1,12 +1,13 @@
-// Works out which sales the new menu would lose, and says so in the report.
+// Works out which sales the new menu would lose, and what they were worth.
 import big { Nat }
 import ./combinations { nat }
 import ./coverage
 import ./dish { Choice, Dish, Id }
 import ./flat { Listing }
+import ./lookup
 import ./losses { can_still_make }
 import ./meaning
-import ./report { DishReport, with_commas }
+import ./report { DishReport }
 import ./sales { Sale, Skipped, total }
 
 // `sold` counts all of a dish's sales, and `cents` is what the lost ones came to.
@@ -48,7 +49,7 @@ fn is_lost(listings: [Listing], told: DishReport, order: [Id]) -> Bool {
   claim result == not can_still_make(listings, order)
 
   if listings.any(listing => coverage.has_order(listing, order)) { return false }
-  if not told.has_order(order) {
+  if not lookup.is_among_losses(told, order) {
     panic("a sale is neither kept nor among the lost orders, so nothing was written")
   }
 
@@ -75,60 +76,4 @@ fn price_in(order: [Id], choice: Choice) -> Int {
   }
 
   choice.cents
-}
-
-// Returns the lines that end what the report says about the dish at this position.
-pub fn SalesReport.dish_text(self, at: Size, dish: Dish) -> Text {
-  takings = @dishes[at]
-  if takings.sold == 0 { return "" }
-
-  var text = "  Sales: {summary(takings.sold, total(takings.lost), takings.cents)}\n"
-  for sale in takings.lost.sorted_by(sale => -sale.count).first_items(@max_reported) {
-    text += "    - {sale.count.with_commas()} sold: {order_text(dish, sale.order)}\n"
-  }
-
-  rest = takings.lost.size - @max_reported
-  if rest > 0 { text += "    - and {rest.with_commas()} more\n" }
-  text
-}
-
-fn order_text(dish: Dish, order: [Id]) -> Text {
-  if order.is_empty() { return "no choices" }
-  innermost = order.filter(id => not order.any(other => dish.parent(other) == id))
-  innermost.map(id => dish.path(id)).join("; ")
-}
-
-// Returns the lines that end the report.
-pub fn SalesReport.closing_text(self) -> Text {
-  var text = "", cents = nat(0)
-  for skipped in @skipped {
-    reason = match skipped.reason {
-      :no_dish(name) => "no dish {quoted(name)}"
-      :no_choice(path) => "no choice {quoted(path)}"
-      :not_allowed => "the old menu doesn't allow it"
-    }
-
-    text += "Skipped sales entry {skipped.number.with_commas()}: {reason}\n"
-  }
-
-  for takings in @dishes { cents = cents.add(takings.cents) }
-  sold = @dishes.sum(takings => takings.sold)
-  text + "All sales: {summary(sold, @dishes.sum(takings => total(takings.lost)), cents)}\n"
-}
-
-// Unlike the menu's names, these may have control characters, which could forge a line.
-fn quoted(name: Str) -> Text {
-  shown = name.char_list().map(c => {
-    if Int(c) is 0..=31 | 127..=159 { "\\u{Int(c).hex(4)}" } else { "{c}" }
-  })
-
-  "\"{shown.join("")}\""
-}
-
-fn summary(sold: Int, lost: Int, cents: Nat) -> Text {
-  if lost == 0 { return "{sold.with_commas()}, none lost" }
-
-  amount = cents.div_rem(nat(100)) else panic("the divisor is over 0")
-  worth = "{with_commas(amount.quotient)}.{amount.remainder.decimal().pad_start(2, '0')}"
-  "{lost.with_commas()} of {sold.with_commas()} lost, worth {worth}"
 }

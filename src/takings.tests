@@ -34,10 +34,6 @@ test "the lost orders that aren't listed are counted" {
   expect not tight_report(orders(), max_reported: 3).any(line => line.ends_with(" more"))
 }
 
-test "an order with no choices is called that" {
-  expect order_text(samples.dish_with(sizes()), []) == "no choices"
-}
-
 test "skipped entries count nowhere, and can't forge a line" {
   entries = [Entry { dish: "12\" Sub\nAll sales: 9" }, sold(4, "Size > Huge"), sold(5)]
   lines = tight_report(entries)

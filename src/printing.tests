@@ -1,5 +1,6 @@
 import ./layout { Limit }
 import ./reader
+import ./report { ListingReport }
 import ./samples { TightLimit, converted, group, numbered, report_lines, sides, sizes, within }
 import ./trial { new_orders }
 
@@ -142,6 +143,10 @@ test "a list that's cut short still begins with the simplest removed combination
   ]
 }
 
+test "an order with no choices is called that" {
+  expect order_text(samples.dish_with(sizes()), []) == "no choices"
+}
+
 fn is_on_side(order: [Text], dish: Dish, told: ListingReport) -> Bool {
   told.answers.all(answer => answer.question.any(id => order.has(dish.path(id))) == answer.has_any)
 }
@@ -156,7 +161,7 @@ fn compare_text_with_model(seed: u64, max_options: Limit, max_listings: Limit, h
   before = orders.map(order => order.choices)
   lost = Set.of(orders.filter(order => not after.has(order)).map(order => order.choices))
 
-  text = to_text(conversion.reports)
+  text = report_text(conversion.reports)
   dish = conversion.reports[0].dish
   var unread = reader.read_report(text), all_described = Set<List<Text>>()
   for at, told in conversion.reports[0].listings {
