@@ -1,5 +1,6 @@
 // The whole conversion, from the old menu's bytes to the new menu and its report.
 import ./audit
+import ./caption { Caption }
 import ./combinations { Counter }
 import ./dish { Dish, Id }
 import ./flat { Listing, MenuListing }
@@ -24,10 +25,16 @@ part proofs/convert
 // `max_reported` is how many of a group's removed combinations the report spells out.
 pub data Settings { limits: Limits, max_reported: Limit }
 
-pub data Conversion { menu: flat.Menu, reports: List<DishReport>, sales: SalesReport? }
+// `reports` and `captions` have an item for each dish.
+pub data Conversion {
+  menu: flat.Menu,
+  reports: List<DishReport>,
+  captions: List<List<Caption>>,
+  sales: SalesReport?,
+}
 
 // All that one dish becomes.
-pub data Flattened { listings: List<Listing>, report: DishReport }
+pub data Flattened { listings: List<Listing>, report: DishReport, captions: List<Caption> }
 
 // `entries` is none if the run has no record of sales.
 pub fn convert(source: [u8], settings: Settings, entries: List<Entry>? = none) -> Conversion {
@@ -40,7 +47,7 @@ pub fn convert(source: [u8], settings: Settings, entries: List<Entry>? = none) -
   matched = sales.match_up(dishes, entries else [])
   max_options = settings.limits.max_options
   var menu = flat.Menu(), reports = List<DishReport>(), all_takings = List<Takings>()
-  var names = Set.of(dishes.map(dish => dish.name))
+  var captions = List<List<Caption>>(), names = Set.of(dishes.map(dish => dish.name))
   for at, dish in dishes {
     invariant promises.keeps_menu(old_menu.dishes[..at], menu.listings, reports, max_options)
 
@@ -54,6 +61,7 @@ pub fn convert(source: [u8], settings: Settings, entries: List<Entry>? = none) -
     spec added = menu.listings[earlier.size..]
     proof one_more_dish(old_menu.dishes, dish, flattened, earlier, added, reports, max_options)
     reports.push(flattened.report)
+    captions.push(flattened.captions)
   }
 
   told = SalesReport {
@@ -62,7 +70,7 @@ pub fn convert(source: [u8], settings: Settings, entries: List<Entry>? = none) -
     max_reported: settings.max_reported,
   }
 
-  Conversion { menu, reports, sales: if entries is none { none } else { told } }
+  Conversion { menu, reports, captions, sales: if entries is none { none } else { told } }
 }
 
 // Nothing that `flatten` makes is trusted until it has come through here.
@@ -115,8 +123,12 @@ pub fn flatten(
 
   _ = names.add(dish.name)
 
-  Flattened {
-    report: recording.of_dish(dish, whole, drafts, listings, settings.max_reported, edit counter),
-    listings,
+  told = recording.of_dish(dish, whole, drafts, listings, settings.max_reported, edit counter)
+  var captions = List<Caption>()
+  for at, draft in drafts {
+    removals = told.listings[at].removals
+    captions.push(caption.for_losses(dish, draft, listings[at], listings, removals, edit counter))
   }
+
+  Flattened { listings, report: told, captions }
 }

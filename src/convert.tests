@@ -203,7 +203,8 @@ test "sales never cost a sale, change a dish that loses none, or go by their seq
 
 fn printed(dish: MenuDish, settings: Settings, entries: List<Entry>?) -> Text {
   conversion = convert_dish(dish, settings, entries)
-  printing.report_text(conversion.reports, conversion.sales) + conversion.menu.to_json()
+  printing.report_text(conversion.reports, conversion.captions, conversion.sales)
+    + conversion.menu.to_json()
 }
 
 test "which option carries a not_with changes neither the new menu nor the report" (
@@ -281,10 +282,14 @@ fn nameless(seed: u64, short_share: F64, settings: Settings) -> Flattened? {
   }
 
   for edit told in made.report.listings {
-    told.heading = ""
     for edit removal in told.removals {
       if edit removal is :combinations(unoffered) { erase_names(edit unoffered.group) }
     }
+  }
+
+  for edit each in made.captions {
+    each.heading = ""
+    for _, edit title in each.titles { title.text = "" }
   }
 
   made

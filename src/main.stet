@@ -50,7 +50,7 @@ fn run(options: Options) {
           and json.means(text, conversion.menu)
           and write_report(
             options.report,
-            printing.report_text(conversion.reports, conversion.sales),
+            printing.report_text(conversion.reports, conversion.captions, conversion.sales),
           ) returned _
       }
     }
@@ -63,7 +63,9 @@ fn run(options: Options) {
     every given in options.sales {
       any read_sales(file) returned entries {
         file == given and any convert.convert(_, _, counted) returned conversion {
-          counted == entries and text == printing.report_text(conversion.reports, conversion.sales)
+          counted == entries
+            and text
+              == printing.report_text(conversion.reports, conversion.captions, conversion.sales)
         }
       }
     }
@@ -105,7 +107,10 @@ fn run(options: Options) {
     fail Failure { problem: :invalid_input, message: e.message }
   }
 
-  write_report(options.report, printing.report_text(conversion.reports, conversion.sales))
+  write_report(
+    options.report,
+    printing.report_text(conversion.reports, conversion.captions, conversion.sales),
+  )
 
   // A link to a new file can only be recognized once that file exists.
   refuse_shared_output(options)

@@ -192,6 +192,15 @@ fn alternatives(dish: Dish, group: Size, ids: [Id], are_denied: Bool) -> Phrase 
   }
 }
 
+// Lists choices by their groups' whole paths, as in "Sides: Salad, Soup; Sides > Salad > Add:
+// Feta".
+pub fn with_paths(dish: Dish, ids: [Id]) -> Text {
+  by_group = ids.group_by(id => dish.choices[id].group)
+  side_by_side(by_group.map((group, members) => {
+    headed(dish.groups[group].path, members.map(id => dish.choices[id].name).join(", "))
+  }))
+}
+
 // Joins words as in "a, b and c".
 pub fn series(words: [Text], conjunction: Str) -> Text {
   if words.size < 2 { return words.join("") }

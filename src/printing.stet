@@ -1,6 +1,7 @@
 // Words the report, from the record of losses and the sums of lost sales. Those are proved or
 // checked, but their wording is only tested.
 import big { Nat }
+import ./caption { Caption, Title }
 import ./combinations { nat }
 import ./dish { Dish, Id }
 import ./naming
@@ -8,10 +9,11 @@ import ./report { DishReport, Removal, Unoffered }
 import ./sales { total }
 import ./takings { SalesReport, Takings }
 
-pub fn report_text(reports: [DishReport], sales: SalesReport? = none) -> Text {
+// For each dish, `captions` has those of its listings.
+pub fn report_text(reports: [DishReport], captions: [List<Caption>], sales: SalesReport?) -> Text {
   var text = ""
   for at, report in reports {
-    text += dish_text(report)
+    text += dish_text(report, captions[at])
     if sales is some(sold) {
       text += sales_text(report.dish, sold.dishes[at], sold.max_reported)
     }
@@ -31,7 +33,7 @@ pub fn report_text(reports: [DishReport], sales: SalesReport? = none) -> Text {
   text
 }
 
-fn dish_text(report: DishReport) -> Text {
+fn dish_text(report: DishReport, captions: [Caption]) -> Text {
   lost = report.lost()
   var text = "{report.dish.name}: {report.listings.size.with_noun("listing")}, "
   if lost.is_zero() {
@@ -48,39 +50,30 @@ fn dish_text(report: DishReport) -> Text {
     text += "  Left out, as the old menu never allowed it: {report.dish.path(id)}\n"
   }
 
-  for listing in report.listings {
+  for at, listing in report.listings {
     if listing.lost.is_zero() { continue }
-    text += "  {listing.heading} loses {counted(listing.lost, "order")}:\n"
-    for removal in listing.removals { text += "    - {removal_text(report.dish, removal)}\n" }
+    text += "  {captions[at].heading} loses {counted(listing.lost, "order")}:\n"
+    for removal in listing.removals {
+      text += "    - {removal_text(report.dish, removal, captions[at])}\n"
+    }
   }
 
   text
 }
 
-fn removal_text(dish: Dish, removal: Removal) -> Text {
+fn removal_text(dish: Dish, removal: Removal, caption: Caption) -> Text {
   match removal {
     :choice(id) => "any with {dish.path(id)}"
-    :too_many(among, most) => "any with more than {most} of these from {group_members(dish, among)}"
+    :too_many(among, most) =>
+      "any with more than {most} of these from {naming.with_paths(dish, among)}"
     :too_few(among, least) =>
-      "any with fewer than {least} of these from {group_members(dish, among)}"
-    :combinations(unoffered) => unoffered_text(dish, unoffered)
+      "any with fewer than {least} of these from {naming.with_paths(dish, among)}"
+    :combinations(unoffered) => unoffered_text(dish, unoffered, caption.title(unoffered))
   }
 }
 
-fn group_members(dish: Dish, ids: [Id]) -> Text {
-  group = dish.groups[dish.choices[ids[0]].group]
-  "{group.path}: {ids.map(id => dish.choices[id].name).join(", ")}"
-}
-
-fn unoffered_text(dish: Dish, unoffered: Unoffered) -> Text {
-  title = unoffered.group.name
-  var text = "any with {counted(unoffered.count, "removed combination")} for \"{title}\""
-  if unoffered.has_wide_title {
-    by_group = unoffered.among.group_by(id => dish.choices[id].group)
-    text += " (counting only {by_group.map((_, ids) => group_members(dish, ids)).join("; ")})"
-  }
-
-  text += ":"
+fn unoffered_text(dish: Dish, unoffered: Unoffered, title: Title) -> Text {
+  var text = "any with {counted(unoffered.count, "removed combination")} for {title.text}:"
   peers = naming.peers_under_title(dish, unoffered.among)
   for ids in unoffered.listed { text += "\n        {naming.combination(dish, ids, peers)}" }
 

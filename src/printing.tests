@@ -161,7 +161,7 @@ fn compare_text_with_model(seed: u64, max_options: Limit, max_listings: Limit, h
   before = orders.map(order => order.choices)
   lost = Set.of(orders.filter(order => not after.has(order)).map(order => order.choices))
 
-  text = report_text(conversion.reports)
+  text = report_text(conversion.reports, conversion.captions, none)
   dish = conversion.reports[0].dish
   var unread = reader.read_report(text), all_described = Set<List<Text>>()
   for at, told in conversion.reports[0].listings {

@@ -1,12 +1,10 @@
 // Builds the record of a dish's losses from its drafts. Nothing here is trusted, since losses.stet
 // checks the record against the finished listings.
 import ./combinations { Counter }
-import ./dish { Dish, Id, between }
+import ./dish { Dish, Id }
 import ./draft { Draft }
 import ./flat { Group, Listing }
-import ./heading
 import ./layout { Combined, Plain }
-import ./naming
 import ./partial { Partial }
 import ./report { DishReport, ListingReport, Removal, Unoffered }
 
@@ -23,14 +21,8 @@ pub fn of_dish(
 
   var reports = List<ListingReport>()
   for at, draft in drafts {
-    built = listings[at]
-    found = removals(dish, draft, built.groups, max_reported, edit counter)
-    reports.push(ListingReport {
-      heading: heading.for_losses(dish, draft, built, listings, found, edit counter),
-      answers: draft.answers,
-      lost: draft.lost,
-      removals: found,
-    })
+    found = removals(draft, listings[at].groups, max_reported, edit counter)
+    reports.push(ListingReport { answers: draft.answers, lost: draft.lost, removals: found })
   }
 
   offered = Set.of(listings.flat_map(each => each.choices()))
@@ -47,7 +39,6 @@ pub fn of_dish(
 
 // `groups` are those of the listing that was built from the draft.
 fn removals(
-  dish: Dish,
   draft: Draft,
   groups: [Group],
   max_reported: Size,
@@ -65,28 +56,12 @@ fn removals(
         group = groups.first_where(group => among.has(group.options[0].choices[0]))
           else panic("a trimmed section keeps an option")
         listed = list_removed(combined, max_reported, edit counter)
-        found.push(:combinations(Unoffered {
-          group,
-          among,
-          count: combined.removed,
-          listed,
-          has_wide_title: has_wide_title(dish, draft, among, edit counter),
-        }))
+        found.push(:combinations(Unoffered { group, among, count: combined.removed, listed }))
       }
     }
   }
 
   found
-}
-
-// Returns whether the title of `among` takes in a choice that an order may have beside any of its
-// combinations. The heading accounts for those that the whole scope has.
-fn has_wide_title(dish: Dish, draft: Draft, among: [Id], edit counter: Counter) -> Bool {
-  naming.under_title(dish, among).any(id => {
-    not among.has(id)
-      and not draft.scope.chosen.has(id)
-      and not counter.count_following(draft.order, [between([id], 1, 1)]).is_zero()
-  })
 }
 
 fn plain_removals(plain: Plain) -> List<Removal> {

@@ -2,7 +2,8 @@
 // too many to list, so it says what they have in common.
 //
 // The claims about the report are about this record. recording.stet builds it, losses.stet checks
-// it and lookup.stet finds an order in it. Its wording is in printing.stet, and is only tested.
+// it and lookup.stet finds an order in it. Its wording is in caption.stet and printing.stet, and is
+// only tested.
 import big { Nat }
 import ./combinations { nat }
 import ./dish { Dish, Id }
@@ -18,14 +19,8 @@ pub type Removal =
   | combinations(Unoffered)               // a combination that's no longer offered
 
 // `listed` has the simplest of the `count` removed combinations of `among`, and `group` offers the
-// others. If the group's title is too wide, the report has to spell out `among`.
-pub data Unoffered {
-  group: Group,
-  among: List<Id>,
-  count: Nat,
-  listed: List<List<Id>>,
-  has_wide_title: Bool,
-}
+// others.
+pub data Unoffered { group: Group, among: List<Id>, count: Nat, listed: List<List<Id>> }
 
 // What a line of the report says about an order.
 pub spec fn describes(removal: Removal, order: [Id]) -> Bool {
@@ -58,7 +53,7 @@ pub spec fn has_just(order: [Id], among: [Id], ids: [Id]) -> Bool {
 }
 
 // A listing stands for the old orders that give its `answers`, less those that a removal describes.
-pub data ListingReport { heading: Text, answers: List<Answer>, lost: Nat, removals: List<Removal> }
+pub data ListingReport { answers: List<Answer>, lost: Nat, removals: List<Removal> }
 
 pub data DishReport {
   dish: Dish,

@@ -34,7 +34,9 @@ pub fn converted(groups: [Text], settings: Settings, entries: List<Entry>? = non
 }
 
 pub fn report_lines(conversion: Conversion) -> List<Text> {
-  printing.report_text(conversion.reports, conversion.sales).lines().map(line => Text(line))
+  printing.report_text(conversion.reports, conversion.captions, conversion.sales)
+    .lines()
+    .map(line => Text(line))
 }
 
 // These two convert a dish, and don't check the result.

@@ -1,15 +1,23 @@
-// The heading above a listing's losses, which has to say which old orders its reasons are about.
+// The words that say which old orders a listing's reasons are about: the heading above them, and
+// the title of each list of removed combinations. They aren't part of the record, and are only
+// tested.
 //
-// The listing's name is the best heading, if it reads true. But a name describes what the listing
-// still sells, and briefly. So it may rule out orders that were lost, or take in some that another
-// listing sells, and then the heading spells out the listing's scope instead.
+// The new menu's own names are best, if they read true. But a name describes what's still sold, and
+// briefly. So it may rule out orders that were lost, or take in some that are still sold, and then
+// the caption has to spell out what it means.
 import ./combinations { Counter }
 import ./dish { Dish, Id, Rule, between }
 import ./draft { Draft }
 import ./flat { Listing }
 import ./naming
 import ./partial { Partial }
-import ./report { Removal }
+import ./report { Removal, Unoffered }
+
+// `titles` has one for each list of removed combinations, by the choices that the list is about.
+pub data Caption { heading: Text, titles: Map<List<Id>, Title> }
+
+// A reader takes each combination below `text` to be all that an order has of `counted`.
+pub data Title { text: Text, counted: List<Id> }
 
 // `listings` has all of the dish's, and `own` is the one that was built from `draft`.
 pub fn for_losses(
@@ -19,11 +27,42 @@ pub fn for_losses(
   listings: [Listing],
   removals: [Removal],
   edit counter: Counter,
-) -> Text {
-  if removals.is_empty() or name_reads_true(dish, draft, own, listings, removals, edit counter) {
-    own.name
+) -> Caption {
+  var caption = Caption { heading: own.name, titles: Map() }
+  if removals.is_empty() { return caption }
+
+  for removal in removals {
+    :combinations(unoffered) = removal else continue
+    caption.titles[unoffered.among] = title_of(dish, draft, unoffered, edit counter)
+  }
+
+  if not name_reads_true(dish, draft, own, listings, removals, caption, edit counter) {
+    caption.heading = scope_text(dish, draft)
+  }
+
+  caption
+}
+
+pub fn Caption.title(self, unoffered: Unoffered) -> read Title {
+  @titles.get(unoffered.among) else panic("each list has a title")
+}
+
+// The group's name is too wide if it takes in a choice that an order may have beside any of its
+// combinations. The heading accounts for those that the whole scope has.
+fn title_of(dish: Dish, draft: Draft, unoffered: Unoffered, edit counter: Counter) -> Title {
+  among = unoffered.among
+  name = "\"{unoffered.group.name}\""
+  named = naming.under_title(dish, among)
+  is_too_wide = named.any(id => {
+    not among.has(id)
+      and not draft.scope.chosen.has(id)
+      and not counter.count_following(draft.order, [between([id], 1, 1)]).is_zero()
+  })
+
+  if is_too_wide {
+    Title { text: "{name} (counting only {naming.with_paths(dish, among)})", counted: among }
   } else {
-    scope_text(dish, draft)
+    Title { text: name, counted: named }
   }
 }
 
@@ -33,6 +72,7 @@ fn name_reads_true(
   own: Listing,
   listings: [Listing],
   removals: [Removal],
+  caption: Caption,
   edit counter: Counter,
 ) -> Bool {
   terms = naming.terms_of_name(dish, draft.order, draft.asked(), own.choices()) else return false
@@ -45,7 +85,7 @@ fn name_reads_true(
   whole = partial.of_dish(dish) else panic("the dish has an order")
   if counter.count_following(whole, terms) == in_scope { return true }
 
-  reasons = removals.flat_map(removal => as_written(dish, draft.scope, removal))
+  reasons = removals.flat_map(removal => as_written(removal, caption, draft.scope))
   listings.all(listing => {
     named = orders_of(dish, listing).with_rules(terms) else return true
     reasons.all(reason => counter.count_following(named, reason).is_zero())
@@ -53,14 +93,13 @@ fn name_reads_true(
 }
 
 // Returns a list of rules for each line that a removal prints, which the orders that fit it follow.
-fn as_written(dish: Dish, scope: Partial, removal: Removal) -> List<List<Rule>> {
+fn as_written(removal: Removal, caption: Caption, scope: Partial) -> List<List<Rule>> {
   match removal {
     :choice(id) => [[between([id], 1, 1)]]
     :too_many(among, most) => [[between(among, most + 1, among.size)]]
     :too_few(among, least) => [[between(among, 0, least - 1)]]
     :combinations(unoffered) => {
-      among = unoffered.among
-      counted = if unoffered.has_wide_title { among } else { naming.under_title(dish, among) }
+      counted = caption.title(unoffered).counted
       unoffered.listed.map(ids => [
         between(ids, ids.size, ids.size),
         between(counted.filter(id => not ids.has(id) and not scope.chosen.has(id)), 0, 0),
