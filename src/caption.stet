@@ -9,7 +9,7 @@ import ./combinations { Counter }
 import ./dish { Dish, Id, Rule, between }
 import ./draft { Draft }
 import ./flat { Listing }
-import ./naming
+import ./naming { ListingName }
 import ./partial { Partial }
 import ./report { Removal, Unoffered }
 
@@ -19,16 +19,16 @@ pub data Caption { heading: Text, titles: Map<List<Id>, Title> }
 // A reader takes each combination below `text` to be all that an order has of `counted`.
 pub data Title { text: Text, counted: List<Id> }
 
-// `listings` has all of the dish's, and `own` is the one that was built from `draft`.
+// `listings` has all of the dish's, and `name` is that of the one that was built from `draft`.
 pub fn for_losses(
   dish: Dish,
   draft: Draft,
-  own: Listing,
+  name: ListingName,
   listings: [Listing],
   removals: [Removal],
   edit counter: Counter,
 ) -> Caption {
-  var caption = Caption { heading: own.name, titles: Map() }
+  var caption = Caption { heading: name.text, titles: Map() }
   if removals.is_empty() { return caption }
 
   for removal in removals {
@@ -36,8 +36,8 @@ pub fn for_losses(
     caption.titles[unoffered.among] = title_of(dish, draft, unoffered, edit counter)
   }
 
-  if not name_reads_true(dish, draft, own, listings, removals, caption, edit counter) {
-    caption.heading = scope_text(dish, draft)
+  if not name_reads_true(dish, draft, name, listings, removals, caption, edit counter) {
+    caption.heading = naming.scope_name(dish, draft.scope, draft.answers)
   }
 
   caption
@@ -69,13 +69,13 @@ fn title_of(dish: Dish, draft: Draft, unoffered: Unoffered, edit counter: Counte
 fn name_reads_true(
   dish: Dish,
   draft: Draft,
-  own: Listing,
+  name: ListingName,
   listings: [Listing],
   removals: [Removal],
   caption: Caption,
   edit counter: Counter,
 ) -> Bool {
-  terms = naming.terms_of_name(dish, draft.order, draft.asked(), own.choices()) else return false
+  terms = name.terms else return false
 
   // All that the listing sells fits its name, so an order of its scope that doesn't is a lost one.
   in_scope = counter.count(draft.scope)
@@ -130,36 +130,3 @@ fn orders_of(dish: Dish, listing: Listing) -> Partial {
 
   Partial { chosen: listing.included, open: holders.keys().sorted() + options, rules }
 }
-
-// Describes just the orders of a draft's scope, in the form of a listing's name. It gives each
-// group's whole path and shortens nothing.
-fn scope_text(dish: Dish, draft: Draft) -> Text {
-  scope = draft.scope
-  denied = draft.answers.filter(answer => not answer.has_any).flat_map(answer => answer.question)
-  alternatives = Set.of(draft.answers.filter_map(answer => {
-    if not answer.has_any or answer.question.any(id => scope.chosen.has(id)) { return none }
-    answer.question.filter(id => scope.is_open(id))
-  }))
-
-  var parts = List<Text>()
-  for group in dish.groups {
-    chosen = group.choices.filter(id => scope.chosen.has(id))
-    var said = List<Text>()
-    if not chosen.is_empty() { said.push(names(dish, chosen).join(", ")) }
-    for ids in alternatives {
-      if group.choices.has(ids[0]) { said.push(naming.series(names(dish, ids), "or")) }
-    }
-
-    // Saying what was picked from a pick of one rules out its others.
-    lacked = group.choices.filter(id => denied.has(id))
-    if not lacked.is_empty() and (group.max > 1 or said.is_empty()) {
-      said.push("not {naming.series(names(dish, lacked), "or")}")
-    }
-
-    parts += said.map(text => "{group.path}: {text}")
-  }
-
-  if parts.is_empty() { dish.name } else { "{dish.name} ({parts.join("; ")})" }
-}
-
-fn names(dish: Dish, ids: [Id]) -> List<Text> { ids.map(id => dish.choices[id].name) }

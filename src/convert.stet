@@ -8,7 +8,7 @@ import ./layout { Limit, Limits }
 import ./listing
 import ./losses
 import ./meaning
-import ./naming
+import ./naming { ListingName }
 import ./nested { InvalidMenu, MenuDish }
 import ./overlap
 import ./partial
@@ -114,11 +114,11 @@ pub fn flatten(
   _ = names.swap_remove(dish.name)
 
   drafts = plan.drafts(dish, whole, sold, settings.limits, edit counter)
-  var listings = List<Listing>()
+  var listings = List<Listing>(), own_names = List<ListingName>()
   for draft in drafts {
-    var built = listing.build(dish, draft, edit counter)
-    built.name = naming.claim_name(edit names, built.name)
+    (built, name) = listing.build(dish, draft, edit names, edit counter)
     listings.push(built)
+    own_names.push(name)
   }
 
   _ = names.add(dish.name)
@@ -127,7 +127,7 @@ pub fn flatten(
   var captions = List<Caption>()
   for at, draft in drafts {
     removals = told.listings[at].removals
-    captions.push(caption.for_losses(dish, draft, listings[at], listings, removals, edit counter))
+    captions.push(caption.for_losses(dish, draft, own_names[at], listings, removals, edit counter))
   }
 
   Flattened { listings, report: told, captions }

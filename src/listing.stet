@@ -4,11 +4,17 @@ import ./dish { Dish, Id }
 import ./draft { Draft }
 import ./flat { Group, Listing, Option }
 import ./layout { Plain }
-import ./naming
+import ./naming { ListingName }
 import ./partial { Partial }
 import ./pricing
 
-pub fn build(dish: Dish, draft: Draft, edit counter: Counter) -> Listing {
+// Returns the listing and what its name says. That name is added to those that are `taken`.
+pub fn build(
+  dish: Dish,
+  draft: Draft,
+  edit taken: Set<Text>,
+  edit counter: Counter,
+) -> (Listing, ListingName) {
   order = draft.order
   var included = copy order.chosen, groups = List<Group>()
   for section in draft.sections {
@@ -26,15 +32,18 @@ pub fn build(dish: Dish, draft: Draft, edit counter: Counter) -> Listing {
   make_names_distinct(edit groups)
 
   offered = groups.flat_map(group => group.options.flat_map(each => each.choices))
-  name = naming.listing_name(dish, order, draft.asked(), offered)
-  base = option(dish, order, included, name)
-  Listing {
-    name,
+  var name = naming.listing_name(dish, order, draft.asked(), offered)
+  name.text = naming.claim_name(edit taken, name.text)
+  base = option(dish, order, included, name.text)
+  listing = Listing {
+    name: base.name,
     included,
     cents: dish.cents + base.cents,
     allergens: distinct(dish.allergens + base.allergens),
     groups,
   }
+
+  (listing, name)
 }
 
 fn plain_groups(dish: Dish, order: Partial, plain: Plain) -> List<Group> {

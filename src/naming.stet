@@ -1,20 +1,22 @@
-// The words that a customer sees for choices and groups once their nesting is gone.
+// The words for listings, choices and groups once their nesting is gone, in the new menu and the
+// report.
 import ./dish { Dish, Id, Rule, between }
 import ./partial { Partial }
+import ./questions { Answer }
 
 // A listing's name spells out no more alternatives than this.
 const max_alternatives = 3
 
-// Part of a name. It has a heading if it begins with a group, as "Leave out: Walnuts" does.
-data Phrase { text: Text, has_heading: Bool = false }
+// Part of a name. It may begin with a group, as "Leave out: Walnuts" does.
+data Phrase { text: Text, begins_with_group: Bool = false }
 
-fn headed(heading: Str, text: Str) -> Phrase {
-  Phrase { text: "{heading}: {text}", has_heading: true }
+fn after_group(group: Str, text: Str) -> Phrase {
+  Phrase { text: "{group}: {text}", begins_with_group: true }
 }
 
 // A comma would make the next phrase look like more of the same group.
 fn side_by_side(phrases: [Phrase]) -> Text {
-  separator = if phrases.any(phrase => phrase.has_heading) { "; " } else { ", " }
+  separator = if phrases.any(phrase => phrase.begins_with_group) { "; " } else { ", " }
   phrases.map(phrase => phrase.text).join(separator)
 }
 
@@ -37,7 +39,7 @@ fn has_namesake(dish: Dish, id: Id, peers: [Id]) -> Bool {
 
 // Returns whether `group` has to be given when its `members` are named away from it. `peers` are
 // the choices that they could be mistaken for.
-fn needs_heading(dish: Dish, group: Size, members: [Id], peers: [Id]) -> Bool {
+fn needs_group(dish: Dish, group: Size, members: [Id], peers: [Id]) -> Bool {
   not dish.groups[group].has_short_names or members.any(id => has_namesake(dish, id, peers))
 }
 
@@ -52,7 +54,7 @@ fn group_phrase(dish: Dish, group: Size) -> Phrase {
   is_shared = dish.groups.count(other => other.name == name) > 1
   if is_shared and dish.groups[group].parent is some(outer) {
     opener = label(dish, outer)
-    Phrase { text: "{opener.text} {name}", has_heading: opener.has_heading }
+    Phrase { text: "{opener.text} {name}", begins_with_group: opener.begins_with_group }
   } else {
     Phrase { text: name }
   }
@@ -69,20 +71,20 @@ pub fn combination(dish: Dish, ids: [Id], peers: [Id]) -> Text {
   }
 }
 
-// Names some of the combination `ids` away from their groups. A group's heading is given once, in
-// the place of its first choice.
+// Names some of the combination `ids` away from their groups. A group is given once, in the place
+// of its first choice.
 fn phrases(dish: Dish, named: [Id], ids: [Id], peers: [Id]) -> List<Phrase> {
   var found = List<Phrase>()
   for run in named.chunks_by(id => dish.choices[id].group) {
     group = dish.choices[run[0]].group
     members = named.filter(id => dish.choices[id].group == group)
-    if not needs_heading(dish, group, members, peers) {
+    if not needs_group(dish, group, members, peers) {
       found.push(Phrase { text: listed(dish, run, ids) })
     } else if run[0] == members[0] {
       // In brackets, what opens the group has just been named.
       is_in_brackets = dish.groups[group].parent is some(outer) and ids.has(outer)
-      heading = if is_in_brackets { dish.groups[group].name } else { group_label(dish, group) }
-      found.push(headed(heading, listed(dish, members, ids)))
+      given = if is_in_brackets { dish.groups[group].name } else { group_label(dish, group) }
+      found.push(after_group(given, listed(dish, members, ids)))
     }
   }
 
@@ -111,7 +113,7 @@ pub fn title(dish: Dish, ids: [Id]) -> Text {
   })
 
   names_a_choice = by_group.any((_, members) => members.size == 1)
-  if names_a_choice and named.any(phrase => phrase.has_heading) {
+  if names_a_choice and named.any(phrase => phrase.begins_with_group) {
     side_by_side(named)
   } else {
     series(named.map(phrase => phrase.text), "and")
@@ -133,26 +135,26 @@ pub fn under_title(dish: Dish, ids: [Id]) -> List<Id> {
   found.keys()
 }
 
+// `terms` are what `text` says about an order, or none if it's too short to tell.
+pub data ListingName { text: Text, terms: List<Rule>? }
+
 // Names a listing after what sets it apart, as in "Pizza (Size: Large; Side: not Salad)". `asked`
 // has the choices that its dish was split on, and `offered` has those in its groups.
-pub fn listing_name(dish: Dish, scope: Partial, asked: [Id], offered: [Id]) -> Text {
-  var details = phrases(dish, outermost(dish, scope.chosen), scope.chosen, all_choices(dish))
-  for part in narrowed_groups(dish, scope, asked, offered) {
-    details.push(alternatives(dish, part.group, part.ids, part.are_denied))
+pub fn listing_name(dish: Dish, scope: Partial, asked: [Id], offered: [Id]) -> ListingName {
+  chosen = scope.chosen
+  var details = phrases(dish, outermost(dish, chosen), chosen, all_choices(dish))
+  var terms: List<Rule>? = [between(chosen, chosen.size, chosen.size)]
+  for narrowed in narrowed_groups(dish, scope, asked, offered) {
+    (phrase, term) = alternatives(dish, narrowed)
+    details.push(phrase)
+    if term is some(rule) and edit terms is some(rules) { rules.push(rule) } else { terms = none }
   }
 
-  if details.is_empty() { dish.name } else { "{dish.name} ({side_by_side(details)})" }
+  ListingName { text: with_details(dish, details), terms }
 }
 
-// Returns what that name says about an order, or none if it's too short to tell.
-pub fn terms_of_name(dish: Dish, scope: Partial, asked: [Id], offered: [Id]) -> List<Rule>? {
-  var terms: List<Rule> = [between(scope.chosen, scope.chosen.size, scope.chosen.size)]
-  for part in narrowed_groups(dish, scope, asked, offered) {
-    if part.ids.size > max_alternatives { return none }
-    terms.push(if part.are_denied { between(part.ids, 0, 0) } else { between(part.ids, 1, 1) })
-  }
-
-  terms
+fn with_details(dish: Dish, details: [Phrase]) -> Text {
+  if details.is_empty() { dish.name } else { "{dish.name} ({side_by_side(details)})" }
 }
 
 // Each order of a listing has one of these choices from a group, or else none of them.
@@ -180,29 +182,68 @@ fn narrowed_groups(dish: Dish, scope: Partial, asked: [Id], offered: [Id]) -> Li
   found
 }
 
-fn alternatives(dish: Dish, group: Size, ids: [Id], are_denied: Bool) -> Phrase {
-  shown = if ids.size > max_alternatives { max_alternatives - 1 } else { ids.size }
-  var words = ids[..shown].map(id => dish.choices[id].name)
-  if shown < ids.size { words.push("{ids.size - shown} others") }
+// Returns the words for a narrowed group, and the rule that they state. They state none if they're
+// shortened, as in "Vanilla, Mango or 7 others".
+fn alternatives(dish: Dish, narrowed: Narrowed) -> (Phrase, Rule?) {
+  Narrowed { group, ids, are_denied } = narrowed
+  is_shortened = ids.size > max_alternatives
+  shown = if is_shortened { ids[..max_alternatives - 1] } else { ids[..] }
+  var words = own_names(dish, shown)
+  if is_shortened { words.push("{ids.size - shown.size} others") }
   text = series(words, "or")
-  if needs_heading(dish, group, ids[..shown], all_choices(dish)) {
-    headed(group_label(dish, group), if are_denied { "not {text}" } else { text })
+  phrase = if needs_group(dish, group, shown, all_choices(dish)) {
+    after_group(group_label(dish, group), if are_denied { "not {text}" } else { text })
   } else {
     Phrase { text: if are_denied { "no {text}" } else { text } }
   }
+
+  picks = if are_denied { 0 } else { 1 }
+  (phrase, if is_shortened { none } else { between(ids, picks, picks) })
 }
+
+// Describes just the orders of the scope that `answers` led to, in the form of a listing's name. It
+// gives each group's whole path and shortens nothing.
+pub fn scope_name(dish: Dish, scope: Partial, answers: [Answer]) -> Text {
+  denied = answers.filter(answer => not answer.has_any).flat_map(answer => answer.question)
+  undecided = Set.of(answers.filter_map(answer => {
+    if not answer.has_any or answer.question.any(id => scope.chosen.has(id)) { return none }
+    answer.question.filter(id => scope.is_open(id))
+  }))
+
+  var details = List<Phrase>()
+  for group in dish.groups {
+    chosen = group.choices.filter(id => scope.chosen.has(id))
+    var said = List<Text>()
+    if not chosen.is_empty() { said.push(own_names(dish, chosen).join(", ")) }
+    for ids in undecided {
+      if group.choices.has(ids[0]) { said.push(series(own_names(dish, ids), "or")) }
+    }
+
+    // Saying what was picked from a pick of one rules out its others.
+    lacked = group.choices.filter(id => denied.has(id))
+    if not lacked.is_empty() and (group.max > 1 or said.is_empty()) {
+      said.push("not {series(own_names(dish, lacked), "or")}")
+    }
+
+    details += said.map(text => after_group(group.path, text))
+  }
+
+  with_details(dish, details)
+}
+
+fn own_names(dish: Dish, ids: [Id]) -> List<Text> { ids.map(id => dish.choices[id].name) }
 
 // Lists choices by their groups' whole paths, as in "Sides: Salad, Soup; Sides > Salad > Add:
 // Feta".
 pub fn with_paths(dish: Dish, ids: [Id]) -> Text {
   by_group = ids.group_by(id => dish.choices[id].group)
   side_by_side(by_group.map((group, members) => {
-    headed(dish.groups[group].path, members.map(id => dish.choices[id].name).join(", "))
+    after_group(dish.groups[group].path, own_names(dish, members).join(", "))
   }))
 }
 
 // Joins words as in "a, b and c".
-pub fn series(words: [Text], conjunction: Str) -> Text {
+fn series(words: [Text], conjunction: Str) -> Text {
   if words.size < 2 { return words.join("") }
   "{words[..words.size - 1].join(", ")} {conjunction} {words[words.size - 1]}"
 }

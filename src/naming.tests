@@ -141,8 +141,10 @@ test "a group is given once even if a nested choice comes between its own" {
 test "a listing names what it has, and then what it lacks" {
   dish = dish_with("{group("Extras", 0, 3, ["Egg", "Ham", "Corn"])}, {short(sizes())}")
   scope = Partial { chosen: [1, 5], open: [2], rules: [] }
-  expect listing_name(dish, scope, asked: [0, 1, 5], offered: [2])
-    == "Pizza (Extras: Ham; Large; Extras: not Egg)"
+  expect listing_name(dish, scope, asked: [0, 1, 5], offered: [2]) == ListingName {
+    text: "Pizza (Extras: Ham; Large; Extras: not Egg)",
+    terms: [between([1, 5], 2, 2), between([0], 0, 0)],
+  }
 }
 
 test "a namesake brings back the group of the short names beside it" {
@@ -150,7 +152,8 @@ test "a namesake brings back the group of the short names beside it" {
   dish = dish_with("{left}, {short(group("Right", 0, 1, ["Ham"]))}")
   expect combination(dish, [0, 2], all_choices(dish)) == "Egg, Corn"
   expect combination(dish, [0, 1], all_choices(dish)) == "Left: Egg, Ham"
-  expect alternatives(dish, 0, [0, 1], are_denied: true).text == "Left: not Egg or Ham"
+  denied = Narrowed { group: 0, ids: [0, 1], are_denied: true }
+  expect alternatives(dish, denied).0.text == "Left: not Egg or Ham"
 }
 
 // The proofs are about an option's `choices`, but a customer goes by its name.

@@ -126,10 +126,10 @@ fn read_dish(written: MenuDish) -> Dish {
     rules: [],
   }
 
-  spec heading = empty
+  spec start = empty
   var reader = Reader { dish: empty, options: [], paths: Set(), entries: proof_only([]) }
   for at, group in written.groups {
-    invariant is_in_step(reader) and has_same_heading(reader.dish, heading)
+    invariant is_in_step(reader) and has_same_own_fields(reader.dish, start)
     invariant identical(
       reader.entries,
       written.groups[..at].flat_map(done => group_entries(done, done.name)),

@@ -57,7 +57,8 @@ spec fn is_in_step(reader: Reader) -> Bool {
     and groups_hold_choices(reader.dish)
 }
 
-spec fn has_same_heading(dish: Dish, earlier: Dish) -> Bool {
+// These are the fields that don't come from the dish's groups.
+spec fn has_same_own_fields(dish: Dish, earlier: Dish) -> Bool {
   dish.name == earlier.name
     and dish.description == earlier.description
     and dish.cents == earlier.cents
@@ -65,7 +66,7 @@ spec fn has_same_heading(dish: Dish, earlier: Dish) -> Bool {
 }
 
 spec fn extends(dish: Dish, earlier: Dish) -> Bool {
-  has_same_heading(dish, earlier)
+  has_same_own_fields(dish, earlier)
     and earlier.choices.is_prefix_of(dish.choices)
     and earlier.groups.is_prefix_of(dish.groups)
 }
@@ -197,7 +198,7 @@ spec fn has_prices(choices: [Choice], id: Id, option: MenuOption) -> Bool {
 
 // Only rules and special prices may differ.
 spec fn has_same_outline(dish: Dish, earlier: Dish) -> Bool {
-  has_same_heading(dish, earlier)
+  has_same_own_fields(dish, earlier)
     and dish.groups == earlier.groups
     and dish.choices.size == earlier.choices.size
     and every id, choice in dish.choices {
