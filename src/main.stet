@@ -38,7 +38,45 @@ table Problem   | exit_code: u8 {
   lost_output   | 3
 }
 
-data Failure { problem: Problem, message: Text }
+data Failure { problem: Problem, message: Text? }
+
+// A file that the run reads, and must never change.
+data Input { file: cli.File, role: Role }
+
+// What messages call each input's contents, and its file.
+table Role | contents: Str  | file_name: Str {
+  menu     | "the old menu" | "the old menu"
+  sales    | "the sales"    | "the sales file"
+}
+
+// Everywhere that a run can write. A stream goes wherever the shell has sent it.
+type Output = out | report | standard_output | standard_error
+type Stream = output | error
+
+fn inputs_of(options: Options) -> List<Input> {
+  claim any input in result { input.file == options.menu }
+  claim every given in options.sales {
+    any input in result { input.file == given }
+  }
+
+  [Input { file: options.menu, role: :menu }]
+    + options.sales.map(file => Input { file, role: :sales })
+}
+
+// The run has found that this output doesn't reach this file.
+spec fn is_apart(file: cli.File, output: Output, options: Options) -> Bool {
+  match output {
+    :out => refuse_same_file(file, options.out, _) returned _
+    :report => refuse_same_file(file, options.report, _) returned _
+    :standard_output => options.out is not none or is_redirected(:output, file) returned false
+    :standard_error => is_redirected(:error, file) returned false
+  }
+}
+
+spec fn spares_inputs(output: Output, options: Options) -> Bool {
+  is_apart(options.menu, output, options)
+    and every given in options.sales { is_apart(given, output, options) }
+}
 
 fn run(options: Options) {
   // The new menu and its report keep their promises about the file that was read, and nobody gets
@@ -71,6 +109,11 @@ fn run(options: Options) {
     }
   }
 
+  // Every input is checked against every output before anything is written.
+  claim before write_report(_, _) {
+    every output in Output.all { spares_inputs(output, options) }
+  }
+
   // Neither output replaces the old menu or the sales, and the new menu doesn't replace its report.
   claim before write_report(file, _) { refuse_same_file(options.menu, file, _) returned _ }
   claim before write_menu(file, _) { refuse_same_file(options.menu, file, _) returned _ }
@@ -88,17 +131,19 @@ fn run(options: Options) {
     }
   }
 
+  // This comes first, since any other mistake would be printed there.
+  protect_inputs(options, [:standard_error])
+
   sales_file = only_sales_file(options.sales)
   source = io.read(options.menu.path()) catch e {
     fail Failure { problem: :bad_argument, message: "{e}" }
   }
 
-  refuse_same_file(options.menu, options.out, "--out would overwrite the old menu")
-  refuse_same_file(options.menu, options.report, "--report would overwrite the old menu")
-  refuse_same_file(sales_file, options.out, "--out would overwrite the sales")
-  refuse_same_file(sales_file, options.report, "--report would overwrite the sales")
+  // Of several mistakes, one in the options is reported before one in the shell's redirections.
+  protect_inputs(options, [:out, :report])
+  protect_inputs(options, [:standard_output])
   refuse_shared_output(options)
-  refuse_redirections(options)
+  refuse_shared_stream(options)
 
   entries = read_sales(sales_file)
   limits = Limits { max_options: options.max_options, max_listings: options.max_listings }
@@ -143,8 +188,59 @@ fn read_sales(file: cli.File?) -> List<Entry>? {
   sales.parse(source) catch e { fail Failure { problem: :invalid_input, message: e.message } }
 }
 
+// Refuses the run if any of these outputs would reach any input.
+fn protect_inputs(options: Options, outputs: [Output]) {
+  claim if succeeds {
+    every output in outputs { spares_inputs(output, options) }
+  }
+
+  inputs = inputs_of(options)
+  for at, input in inputs {
+    invariant every done in inputs[..at] {
+      every output in outputs { is_apart(done.file, output, options) }
+    }
+
+    for next, output in outputs {
+      invariant every done in outputs[..next] { is_apart(input.file, done, options) }
+
+      refuse_overwrite(input, output, options)
+    }
+  }
+}
+
+fn refuse_overwrite(input: Input, output: Output, options: Options) {
+  claim if succeeds { is_apart(input.file, output, options) }
+
+  Input { file, role } = input
+  match output {
+    :out => refuse_same_file(file, options.out, "--out would overwrite {role.contents}")
+    :report => refuse_same_file(file, options.report, "--report would overwrite {role.contents}")
+    :standard_output => if options.out is none and is_redirected(:output, file) {
+      fail Failure { problem: :bad_argument, message: "standard output is {role.file_name}" }
+    }
+    // A message would itself damage the input. Messages go here even with --report.
+    :standard_error => if is_redirected(:error, file) {
+      fail Failure { problem: :bad_argument, message: none }
+    }
+  }
+}
+
 fn refuse_shared_output(options: Options) {
   refuse_same_file(options.report, options.out, "--out and --report are the same file")
+}
+
+// An output that no option names goes to its stream, which may be the other option's file.
+fn refuse_shared_stream(options: Options) {
+  if options.out is none and is_redirected(:output, options.report) {
+    fail Failure {
+      problem: :bad_argument,
+      message: "standard output and --report are the same file",
+    }
+  }
+
+  if options.report is none and is_redirected(:error, options.out) {
+    fail Failure { problem: :bad_argument, message: "--out and standard error are the same file" }
+  }
 }
 
 fn refuse_same_file(first: cli.File?, second: cli.File?, message: Str) {
@@ -169,35 +265,14 @@ fn is_same_path(one: Path, other: Path) -> Bool {
   (io.is_within(one, other) and io.is_within(other, one)) catch _ { false }
 }
 
-// An output that no option names goes wherever the shell has sent its stream.
-fn refuse_redirections(options: Options) {
-  if options.out is none and is_redirected("/dev/stdout", options.menu) {
-    fail Failure { problem: :bad_argument, message: "standard output is the old menu" }
-  }
-
-  if options.out is none and options.sales.any(file => is_redirected("/dev/stdout", file)) {
-    fail Failure { problem: :bad_argument, message: "standard output is the sales file" }
-  }
-
-  if options.out is none and is_redirected("/dev/stdout", options.report) {
-    fail Failure {
-      problem: :bad_argument,
-      message: "standard output and --report are the same file",
-    }
-  }
-
-  if options.report is none and is_redirected("/dev/stderr", options.out) {
-    fail Failure { problem: :bad_argument, message: "--out and standard error are the same file" }
-  }
-}
-
 // Only a regular file counts, since a terminal or a pipe can be shared.
-fn is_redirected(stream: Path, to: cli.File?) -> Bool {
+fn is_redirected(stream: Stream, to: cli.File?) -> Bool {
   file = to else return false
+  path: Path = if stream is :output { "/dev/stdout" } else { "/dev/stderr" }
 
   // A stream that can't be examined may still be written, and a bad path is reported where it's
   // used.
-  (io.stat(stream)?.kind == :file and io.is_same_file(stream, file.path())) catch _ { false }
+  (io.stat(path)?.kind == :file and io.is_same_file(path, file.path())) catch _ { false }
 }
 
 fn write_report(file: cli.File?, text: Str) {
@@ -235,14 +310,10 @@ fn main() -> u8 {
     return 0
   }
 
-  // This is refused without a message, which would itself damage the input.
-  if is_redirected("/dev/stderr", options.menu)
-      or options.sales.any(file => is_redirected("/dev/stderr", file)) {
-    return Problem.bad_argument.exit_code
-  }
-
   run(options) catch failure {
-    return io.report(failure.problem.exit_code, "flatmenu: {system.unquoted_line(failure.message)}")
+    code = failure.problem.exit_code
+    message = failure.message else return code
+    return io.report(code, "flatmenu: {system.unquoted_line(message)}")
   }
 
   0
