@@ -3,25 +3,31 @@ import ./combinations { Counter }
 import ./dish { Id, Rule }
 import ./division
 import ./layout { Combined, Limit, Plain, Section }
+import ./objective { Loss, Stakes }
 import ./sales { Sale, total }
 
-// `sold` is how many sales the sections keep between them.
-pub data Cut { sections: List<Section>, sold: Int }
+pub data Cut { sections: List<Section>, loss: Loss }
+
+// `kept` has the sales that the sections keep between them.
+fn cut_of(take sections: List<Section>, kept: [Sale], stakes: Stakes) -> Cut {
+  Cut { loss: stakes.loss(total(kept), layout.order_count(sections)), sections }
+}
 
 // A sale is lost if any section loses it, so what one section should keep depends on the others.
 // The first to choose has the most say, so they take turns in both directions.
-pub fn keep(sections: [Section], sold: [Sale], limit: Limit, edit counter: Counter) -> Cut {
+pub fn keep(
+  sections: [Section],
+  sold: [Sale],
+  stakes: Stakes,
+  limit: Limit,
+  edit counter: Counter,
+) -> Cut {
   turns = List<Size>.filled_by(sections.size, at => at).filter(at => sections[at].loses_orders())
-  forward = in_turn(sections, turns, sold, limit, edit counter)
+  forward = in_turn(sections, turns, sold, stakes, limit, edit counter)
   if turns.size < 2 { return forward }
 
-  backward = in_turn(sections, turns.reversed(), sold, limit, edit counter)
-  if backward.beats(forward) { backward } else { forward }
-}
-
-fn Cut.beats(self, other: Cut) -> Bool {
-  if @sold != other.sold { return @sold > other.sold }
-  layout.order_count(@sections).compare(layout.order_count(other.sections)) > 0
+  backward = in_turn(sections, turns.reversed(), sold, stakes, limit, edit counter)
+  if backward.loss.is_below(forward.loss) { backward } else { forward }
 }
 
 // Each section first chooses for the sales that those before it keep, and then again for those that
@@ -30,6 +36,7 @@ fn in_turn(
   take sections: List<Section>,
   turns: [Size],
   sold: [Sale],
+  stakes: Stakes,
   limit: Limit,
   edit counter: Counter,
 ) -> Cut {
@@ -40,15 +47,16 @@ fn in_turn(
   }
 
   // The last to choose has already seen what all the others keep.
-  var best = Cut { sections, sold: total(left) }, settled = 1, turn = 0
+  var best = cut_of(sections, left, stakes), settled = 1, turn = 0
   while settled < turns.size {
     at = turns[turn % turns.size]
     others = turns.filter(other => other != at).map(other => best.sections[other])
     at_stake = kept_by(others, sold, edit counter)
-    var next = copy best
-    next.sections[at] = recut(best.sections[at], at_stake, limit)
-    next.sold = total(kept_by([next.sections[at]], at_stake, edit counter))
-    if next.beats(best) {
+    var changed = copy best.sections
+    changed[at] = recut(best.sections[at], at_stake, limit)
+    kept = kept_by([changed[at]], at_stake, edit counter)
+    next = cut_of(changed, kept, stakes)
+    if next.loss.is_below(best.loss) {
       best = next
       settled = 0
     }

@@ -31,8 +31,15 @@ data Division { homes: List<Size>, parts: List<Part> }
 // themselves, so a climb first goes by how near the lost ones are to fitting.
 type Goal = near_misses | most_orders
 
-// Lower is better. It's the sales lost, and then the goal, and then the menu's order.
-type Rank = (Int, F64, Int)
+// Stands in for objective.stet's Loss, whose exact count of orders is too slow to work out for
+// every change that's tried. Ranks are compared field by field, and lower is better.
+data Rank {
+  lost_sales: Int,
+  tie_break: F64,  // the misses, or minus the rough number of orders kept, as the goal says
+  lateness: Int,   // so that the menu's order settles what's left
+}
+
+Rank is Ordered
 
 // Moves some of one part's minimum and maximum to another.
 data Shift { source: Size, target: Size, min: Int, max: Int }
@@ -181,7 +188,7 @@ data Best { division: Division, rank: Rank }
 // Returns true if it climbs to a better division than `best`, which that then replaces.
 fn Search.try_from_here(edit self, edit best: Best) -> Bool {
   @climb(:near_misses)
-  if @lost > best.rank.0 { return false }
+  if @lost > best.rank.lost_sales { return false }
 
   @climb(:most_orders)
   rank = @rank(:most_orders)
@@ -222,7 +229,7 @@ fn Search.climb(edit self, goal: Goal) {
 
 // Returns true if the division now beats `rank`, which then becomes its rank.
 fn Search.has_risen(edit self, goal: Goal, edit rank: Rank) -> Bool {
-  if @lost > rank.0 { return false }
+  if @lost > rank.lost_sales { return false }
 
   now = @rank(goal)
   if not (now < rank) { return false }
@@ -265,7 +272,7 @@ fn Search.try_replacing(edit self, option: Size, home: Size, goal: Goal, edit ra
 // Makes the move only if it helps, and returns whether it did.
 fn Search.try_move(edit self, option: Size, to: Size, goal: Goal, edit rank: Rank) -> Bool {
   @steps_left -= 5 + @buyers[option].size
-  if @lost_after(option, to) > rank.0 { return false }
+  if @lost_after(option, to) > rank.lost_sales { return false }
 
   home = @division.homes[option]
   @move(option, to)
@@ -335,7 +342,9 @@ fn Search.can_move(self, option: Size, to: Size) -> Bool {
 }
 
 fn Search.rank(edit self, goal: Goal) -> Rank {
-  if goal is :near_misses { return (@lost, F64(@all_misses), 0) }
+  if goal is :near_misses {
+    return Rank { lost_sales: @lost, tie_break: F64(@all_misses), lateness: 0 }
+  }
 
   var orders = 1.0
   for part in @division.parts {
@@ -343,10 +352,9 @@ fn Search.rank(edit self, goal: Goal) -> Rank {
     @steps_left -= 1 + min(part.max, part.size)
   }
 
-  (@lost, -orders, @lateness)
+  Rank { lost_sales: @lost, tie_break: -orders, lateness: @lateness }
 }
 
-// The exact number is too slow to work out for every change that's tried.
 fn Part.rough_orders(self) -> F64 {
   var orders = if @min == 0 { 1.0 } else { 0.0 }, ways = 1.0
   for picked in 1..min(@max, @size) + 1 {

@@ -4,12 +4,12 @@
 // Cutting a section down to a few combinations always fits, but one awkward extra can tie a whole
 // group together, and then that loses nearly everything. So this also tries withdrawing such
 // extras, and rationing the group as several independent picks of one.
-import big { Nat }
 import ./best_sellers
 import ./combinations { Counter }
 import ./dish { Dish, Id, Rule }
 import ./division
 import ./layout { Combined, Limit, Plain, Section }
+import ./objective { Loss, Stakes }
 import ./partial { Partial }
 import ./questions { Answer }
 import ./sales { Sale, total }
@@ -21,8 +21,7 @@ pub data Draft {
   withdrawn: List<Id>,    // choices that the listing does without
   order: Partial,         // the scope, after those two changes
   sections: List<Section>,
-  lost: Nat,
-  lost_sales: Int = 0,
+  loss: Loss,
 }
 
 // Returns the choices that its dish was split on, on the way to this listing.
@@ -40,10 +39,6 @@ fn Draft.within_order(self, sold: [Sale]) -> List<Sale> {
   })
 }
 
-fn Draft.loses_more_than(self, lost_sales: Int, lost: Nat) -> Bool {
-  if @lost_sales == lost_sales { @lost.compare(lost) > 0 } else { @lost_sales > lost_sales }
-}
-
 // `sold` has the sales that finish `scope`. Returns none if no order does.
 pub fn best(
   dish: Dish,
@@ -56,10 +51,10 @@ pub fn best(
   count = counter.count(scope)
   if count.is_zero() { return none }
 
-  fitter = Fitter { dish, limit, total: count, sold }
+  fitter = Fitter { dish, limit, stakes: Stakes { sales: total(sold), orders: count }, sold }
   sections = layout.arrange(dish, scope, limit, edit counter)
-  lost = fitter.lost_by(sections)
-  start = Draft { scope, answers, rationed: [], withdrawn: [], order: scope, sections, lost }
+  loss = fitter.loss_of_orders(sections)
+  start = Draft { scope, answers, rationed: [], withdrawn: [], order: scope, sections, loss }
 
   var found = fitter.for_sales(start, edit counter)
   fitter.try_withdrawing(start, edit found, edit counter)
@@ -71,11 +66,11 @@ pub fn best(
   found
 }
 
-// `total` is the number of orders in the listing's scope.
-type Fitter { dish: read Dish, limit: Limit, total: Nat, sold: [Sale] }
+type Fitter { dish: read Dish, limit: Limit, stakes: Stakes, sold: [Sale] }
 
-fn Fitter.lost_by(self, sections: [Section]) -> Nat {
-  @total.checked_sub(layout.order_count(sections)) else panic("arranging adds no order")
+// Going through the sales takes a while, so a draft counts none as lost until `for_sales` has.
+fn Fitter.loss_of_orders(self, sections: [Section]) -> Loss {
+  @stakes.loss(@stakes.sales, layout.order_count(sections))
 }
 
 // Returns none if no order is left.
@@ -83,32 +78,30 @@ fn Fitter.narrowed(self, take draft: Draft, order: Partial?, edit counter: Count
   draft.order = try order
   if counter.count(draft.order).is_zero() { return none }
   draft.sections = layout.arrange(@dish, draft.order, @limit, edit counter)
-  draft.lost = @lost_by(draft.sections)
+  draft.loss = @loss_of_orders(draft.sections)
   draft
 }
 
 fn Fitter.for_sales(self, take draft: Draft, edit counter: Counter) -> Draft {
   if @sold.is_empty() { return draft }
 
-  cut = best_sellers.keep(draft.sections, draft.within_order(@sold), @limit, edit counter)
-  draft.lost = @lost_by(cut.sections)
-  draft.lost_sales = total(@sold) - cut.sold
+  cut = best_sellers.keep(draft.sections, draft.within_order(@sold), @stakes, @limit, edit counter)
+  draft.loss = cut.loss
   draft.sections = cut.sections
   draft
 }
 
 // Puts `draft`, which narrows `wider`, in `found` if it loses less.
 fn Fitter.consider(self, draft: Draft, wider: Draft, edit found: Draft, edit counter: Counter) {
-  // Going through the sales takes a while.
   if not draft.has_come_apart_from(wider) { return }
 
   fitted = @for_sales(draft, edit counter)
-  if found.loses_more_than(fitted.lost_sales, fitted.lost) { found = fitted }
+  if fitted.loss.is_below(found.loss) { found = fitted }
 }
 
 // Narrowing a draft only helps if a section comes apart.
 fn Draft.has_come_apart_from(self, wider: Draft) -> Bool {
-  @lost != wider.lost
+  @loss.orders != wider.loss.orders
     or @sections.size != wider.sections.size
     or @trimmed().size != wider.trimmed().size
 }
@@ -123,7 +116,7 @@ type Victim = most_awkward | worst_seller
 
 fn Fitter.try_withdrawing(self, draft: Draft, edit found: Draft, edit counter: Counter) {
   @withdraw_in_turn(draft, :most_awkward, edit found, edit counter)
-  if found.lost_sales > 0 {
+  if found.loss.sales > 0 {
     @withdraw_in_turn(draft, :worst_seller, edit found, edit counter)
   }
 }
@@ -139,8 +132,8 @@ fn Fitter.withdraw_in_turn(
   var left = draft.within_order(@sold)
   loop {
     // Stop once too few sales or orders are left to do better, even if all of them were kept.
-    gone = @total.checked_sub(counter.count(draft.order)) else panic("narrowing adds no order")
-    if not found.loses_more_than(total(@sold) - total(left), gone) { return }
+    at_best = @stakes.loss(total(left), counter.count(draft.order))
+    if not at_best.is_below(found.loss) { return }
 
     extra = (match victim {
       :most_awkward => @most_awkward_extra(draft)

@@ -5,6 +5,7 @@ import ./combinations { Counter }
 import ./dish { Dish }
 import ./draft { Draft }
 import ./layout { Limit, Limits, Section }
+import ./objective { Loss }
 import ./partial { Partial }
 import ./questions { Answer, Question }
 import ./sales { Sale, total }
@@ -22,27 +23,18 @@ const sales_shortlist_size = 4
 const few_choices = 12
 
 // How bad some drafts are, or how much a split changes that.
-data Cost { lost_sales: Int, lost: Integer, clutter: Int }
+data Cost { loss: Loss, clutter: Int }
 
 fn Cost.plus(self, other: Cost) -> Cost {
-  Cost {
-    lost_sales: @lost_sales + other.lost_sales,
-    lost: @lost.add(other.lost),
-    clutter: @clutter + other.clutter,
-  }
+  Cost { loss: @loss.plus(other.loss), clutter: @clutter + other.clutter }
 }
 
 fn Cost.minus(self, other: Cost) -> Cost {
-  Cost {
-    lost_sales: @lost_sales - other.lost_sales,
-    lost: @lost.sub(other.lost),
-    clutter: @clutter - other.clutter,
-  }
+  Cost { loss: @loss.minus(other.loss), clutter: @clutter - other.clutter }
 }
 
 fn Cost.is_below(self, other: Cost) -> Bool {
-  if @lost_sales != other.lost_sales { return @lost_sales < other.lost_sales }
-  if @lost == other.lost { @clutter < other.clutter } else { @lost.compare(other.lost) < 0 }
+  if @loss == other.loss { @clutter < other.clutter } else { @loss.is_below(other.loss) }
 }
 
 fn cost_of(listing: Draft) -> Cost {
@@ -51,11 +43,7 @@ fn cost_of(listing: Draft) -> Cost {
     :combined(combined) => combined.kept * combination_clutter
   })
 
-  Cost {
-    lost_sales: listing.lost_sales,
-    lost: listing.lost.to_integer(),
-    clutter: listing_clutter + listing.order.chosen.size + options,
-  }
+  Cost { loss: listing.loss, clutter: listing_clutter + listing.order.chosen.size + options }
 }
 
 // Following the best gain can go astray when nothing improves until two questions are answered,
@@ -108,10 +96,10 @@ fn Planner.improve(edit self, take usual: Plan, whole: Partial, edit counter: Co
 
   for listing in usual.drafts {
     sold = @sales_in(listing.answers)
-    usual.cost.lost_sales += total(sold) - total(listing.kept(sold, edit counter))
+    usual.cost.loss.sales += total(sold) - total(listing.kept(sold, edit counter))
   }
 
-  if usual.cost.lost_sales == 0 { return usual }
+  if usual.cost.loss.sales == 0 { return usual }
 
   refitted = plan_of(usual.drafts.map(each => {
     @fit(each.scope, each.answers, @sales_in(each.answers), edit counter)
@@ -132,7 +120,7 @@ fn Planner.grow(edit self, unsplit: Draft, strategy: Strategy, edit counter: Cou
   var costs: List<Cost> = [cost_of(unsplit)]
   for step in 1..@limits.max_listings {
     least_clutter = (step + 1) * listing_clutter
-    if costs.any(cost => cost.lost.is_zero() and cost.clutter <= least_clutter) { break }
+    if costs.any(cost => cost.loss.orders.is_zero() and cost.clutter <= least_clutter) { break }
 
     at = next_to_split(nodes) else break
     split = nodes[at].split.take() else panic("that node has a split")
@@ -162,20 +150,20 @@ fn next_to_split(nodes: [Node]) -> Size? {
 // `orders`. If some have to be lost anyway, a gain isn't worth more clutter unless it's over 1% of
 // those lost or those kept.
 fn best_step(costs: [Cost], orders: Integer) -> Size {
-  claim result < costs.size and every cost in costs { costs[result].lost_sales <= cost.lost_sales }
+  claim result < costs.size and every cost in costs { costs[result].loss.sales <= cost.loss.sales }
 
   var lowest = copy costs[0]
   for cost in costs {
     if cost.is_below(lowest) { lowest = cost }
   }
 
-  least = lowest.lost
+  least = lowest.loss.orders
   kept = orders.sub(least)
   yardstick = if kept.compare(least) < 0 { kept } else { least }
   costs.find_min_by(
     cost => (
-      cost.lost_sales,
-      cost.lost.sub(least).mul_int(100).compare(yardstick) > 0,
+      cost.loss.sales,
+      cost.loss.orders.sub(least).mul_int(100).compare(yardstick) > 0,
       cost.clutter,
     )
   ) else panic("there's a first step")
@@ -213,7 +201,7 @@ fn Planner.shortlist(
   sections = layout.arrange(@dish, listing.scope, @limits.max_options, edit counter)
   var found = @usual_questions(listing.scope, sections, strategy, edit counter)
   is_tangled = sections.any(section => section is :combined(_) and section.loses_orders())
-  if listing.lost_sales == 0 or (strategy is :most_influence and is_tangled) { return found }
+  if listing.loss.sales == 0 or (strategy is :most_influence and is_tangled) { return found }
 
   room = Limit.of(@limits.max_listings - listing.answers.size) else panic("a split adds a listing")
   fillers = sections.flat_map(

@@ -22,7 +22,8 @@ pub fn of_dish(
   var reports = List<ListingReport>()
   for at, draft in drafts {
     found = removals(draft, listings[at].groups, max_reported, edit counter)
-    reports.push(ListingReport { answers: draft.answers, lost: draft.lost, removals: found })
+    lost = draft.loss.order_count()
+    reports.push(ListingReport { answers: draft.answers, lost, removals: found })
   }
 
   offered = Set.of(listings.flat_map(each => each.choices()))
@@ -44,7 +45,7 @@ fn removals(
   max_reported: Size,
   edit counter: Counter,
 ) -> List<Removal> {
-  if draft.lost.is_zero() { return [] }
+  if draft.loss.orders.is_zero() { return [] }
 
   var found = draft.withdrawn.sorted().map(id => Removal.choice(id))
   for plain in draft.rationed { found += plain_removals(plain) }
