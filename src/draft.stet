@@ -32,6 +32,12 @@ pub fn Draft.kept(self, sold: [Sale], edit counter: Counter) -> List<Sale> {
   best_sellers.kept_by(@sections, @within_order(sold), edit counter)
 }
 
+// Takes a draft that was made without sales, and counts those of its scope that it would lose.
+pub fn Draft.judged_by(take self, sold: [Sale], edit counter: Counter) -> Draft {
+  @loss.sales = total(sold) - total(@kept(sold, edit counter))
+  self
+}
+
 fn Draft.within_order(self, sold: [Sale]) -> List<Sale> {
   sold.filter(sale => {
     not sale.order.any(id => @withdrawn.has(id))

@@ -8,7 +8,7 @@ import ./layout { Limit, Limits, Section }
 import ./objective { Loss }
 import ./partial { Partial }
 import ./questions { Answer, Question }
-import ./sales { Sale, total }
+import ./sales { Sale }
 
 // A menu's clutter is 1 for each plain option, and these for each combined option and each listing.
 const combination_clutter = 2
@@ -59,7 +59,7 @@ data Node { draft: Draft, split: Split?, added: Size, replaced: Size? = none }
 
 data Plan { drafts: List<Draft>, cost: Cost }
 
-fn plan_of(drafts: [Draft]) -> Plan {
+fn plan_of(take drafts: List<Draft>) -> Plan {
   var cost = cost_of(drafts[0])
   for each in drafts[1..] { cost = cost.plus(cost_of(each)) }
   Plan { drafts, cost }
@@ -67,7 +67,7 @@ fn plan_of(drafts: [Draft]) -> Plan {
 
 // The strategies try many of the same splits, and fitting a listing to its sales takes a while. So
 // `fitted` remembers the draft for each scope that has sales.
-type Planner { dish: read Dish, limits: Limits, sold: [Sale], fitted: Map<Partial, Draft> = Map() }
+type Planner { dish: read Dish, limits: Limits, fitted: Map<Partial, Draft> = Map() }
 
 // Returns a dish's listings in the menu's order. The dish must have an order.
 pub fn drafts(
@@ -77,48 +77,64 @@ pub fn drafts(
   limits: Limits,
   edit counter: Counter,
 ) -> List<Draft> {
-  var planner = Planner { dish, limits, sold: [] }
-  unsplit = planner.fit(whole, [], [], edit counter) else panic("the dish has an order")
-  by_gain = planner.grow(unsplit, :best_gain, edit counter)
-  by_influence = planner.grow(unsplit, :most_influence, edit counter)
-  usual = if by_influence.cost.is_below(by_gain.cost) { by_influence } else { by_gain }
-
-  var with_sales = Planner { dish, limits, sold: sales.in_menu_order(sold) }
-  best = with_sales.improve(usual, whole, edit counter)
+  var planner = Planner { dish, limits }
+  var best = planner.without_sales(whole, edit counter)
+  if not sold.is_empty() {
+    best = planner.with_sales(best, whole, sales.in_menu_order(sold), edit counter)
+  }
 
   keyed = best.drafts.map(each => (counter.simplest(each.scope, 1), each))
   keyed.sorted_by(pair => pair.0).map(pair => pair.1)
 }
 
+fn Planner.without_sales(edit self, whole: Partial, edit counter: Counter) -> Plan {
+  unsplit = @fit(whole, [], [], edit counter) else panic("the dish has an order")
+  by_gain = @grow(unsplit, [], :best_gain, edit counter)
+  by_influence = @grow(unsplit, [], :most_influence, edit counter)
+  if by_influence.cost.is_below(by_gain.cost) { by_influence } else { by_gain }
+}
+
 // `usual` was made without sales. It stays if it loses none, and is otherwise the plan to beat.
-fn Planner.improve(edit self, take usual: Plan, whole: Partial, edit counter: Counter) -> Plan {
-  if @sold.is_empty() { return usual }
+fn Planner.with_sales(
+  edit self,
+  usual: Plan,
+  whole: Partial,
+  sold: [Sale],
+  edit counter: Counter,
+) -> Plan {
+  unchanged =
+    plan_of(usual.drafts.map(each => { each.judged_by(giving(each.answers, sold), edit counter) }))
 
-  for listing in usual.drafts {
-    sold = @sales_in(listing.answers)
-    usual.cost.loss.sales += total(sold) - total(listing.kept(sold, edit counter))
-  }
+  if unchanged.cost.loss.sales == 0 { return unchanged }
 
-  if usual.cost.loss.sales == 0 { return usual }
-
+  // This has the same splits, but lets the sales decide what each listing keeps.
   refitted = plan_of(usual.drafts.map(each => {
-    @fit(each.scope, each.answers, @sales_in(each.answers), edit counter)
+    @fit(each.scope, each.answers, giving(each.answers, sold), edit counter)
       else panic("a listing has an order")
   }))
 
-  unsplit = @fit(whole, [], @sold, edit counter) else panic("the dish has an order")
-  var plans: List<Plan> = [usual, refitted]
-  for strategy in Strategy.all { plans.push(@grow(unsplit, strategy, edit counter)) }
+  unsplit = @fit(whole, [], sold, edit counter) else panic("the dish has an order")
+  var plans: List<Plan> = [unchanged, refitted]
+  for strategy in Strategy.all { plans.push(@grow(unsplit, sold, strategy, edit counter)) }
+
+  // A tie goes to the first, so that has to be the one that loses the fewest orders.
   plans.sort_with((one, other) => one.cost.is_below(other.cost))
-  plans.remove(best_step(plans.map(each => each.cost), counter.count(whole).to_integer()))
+  plans.remove(best_tradeoff(plans.map(each => each.cost), counter.count(whole).to_integer()))
 }
 
 // Splits one draft at a time, even if that doesn't pay at once, and then goes back to the best
 // step.
-fn Planner.grow(edit self, unsplit: Draft, strategy: Strategy, edit counter: Counter) -> Plan {
-  var nodes: List<Node> = [@node(unsplit, 0, strategy, edit counter)]
+fn Planner.grow(
+  edit self,
+  unsplit: Draft,
+  sold: [Sale],
+  strategy: Strategy,
+  edit counter: Counter,
+) -> Plan {
+  var nodes: List<Node> = [@node(unsplit, sold, 0, strategy, edit counter)]
   var costs: List<Cost> = [cost_of(unsplit)]
   for step in 1..@limits.max_listings {
+    // No plan with this many listings could beat one that loses nothing and is tidier already.
     least_clutter = (step + 1) * listing_clutter
     if costs.any(cost => cost.loss.orders.is_zero() and cost.clutter <= least_clutter) { break }
 
@@ -126,11 +142,11 @@ fn Planner.grow(edit self, unsplit: Draft, strategy: Strategy, edit counter: Cou
     split = nodes[at].split.take() else panic("that node has a split")
     nodes[at].replaced = step
     costs.push(costs[step - 1].plus(split.change))
-    nodes.push(@node(split.with_any, step, strategy, edit counter))
-    nodes.push(@node(split.with_none, step, strategy, edit counter))
+    nodes.push(@node(split.with_any, sold, step, strategy, edit counter))
+    nodes.push(@node(split.with_none, sold, step, strategy, edit counter))
   }
 
-  best = best_step(costs, counter.count(unsplit.scope).to_integer())
+  best = best_tradeoff(costs, counter.count(unsplit.scope).to_integer())
   nodes.retain(node => node.added <= best and not (node.replaced is some(step) and step <= best))
   plan_of(nodes.map(node => node.draft))
 }
@@ -146,10 +162,10 @@ fn next_to_split(nodes: [Node]) -> Size? {
   best?.0
 }
 
-// Returns the tidiest step of those that lose the fewest sales, and then the fewest of the dish's
-// `orders`. If some have to be lost anyway, a gain isn't worth more clutter unless it's over 1% of
-// those lost or those kept.
-fn best_step(costs: [Cost], orders: Integer) -> Size {
+// Returns the position of the tidiest of the plans that lose the fewest sales, and then the fewest
+// of the dish's `orders`. If some have to be lost anyway, a gain isn't worth more clutter unless
+// it's over 1% of those lost or those kept.
+fn best_tradeoff(costs: [Cost], orders: Integer) -> Size {
   claim result < costs.size and every cost in costs { costs[result].loss.sales <= cost.loss.sales }
 
   var lowest = copy costs[0]
@@ -166,12 +182,13 @@ fn best_step(costs: [Cost], orders: Integer) -> Size {
       cost.loss.orders.sub(least).mul_int(100).compare(yardstick) > 0,
       cost.clutter,
     )
-  ) else panic("there's a first step")
+  ) else panic("there's a plan")
 }
 
 fn Planner.node(
   edit self,
   listing: Draft,
+  all_sold: [Sale],
   step: Size,
   strategy: Strategy,
   edit counter: Counter,
@@ -180,7 +197,7 @@ fn Planner.node(
   if step + 1 == @limits.max_listings { return Node { draft: listing, split: none, added: step } }
 
   var best: Split? = none
-  sold = @sales_in(listing.answers)
+  sold = giving(listing.answers, all_sold)
   for question in @shortlist(listing, sold, strategy, edit counter) {
     split = @split(listing, sold, question, edit counter) else continue
     if best is some(other) and not split.change.is_below(other.change) { continue }
@@ -190,7 +207,8 @@ fn Planner.node(
   Node { draft: listing, split: best, added: step }
 }
 
-// The questions come from the whole scope, since a split may bring a withdrawn choice back.
+// Returns the questions that are worth trying out, as each takes two new drafts. They come from the
+// whole scope, since a split may bring a withdrawn choice back.
 fn Planner.shortlist(
   self,
   listing: Draft,
@@ -200,13 +218,21 @@ fn Planner.shortlist(
 ) -> List<Question> {
   sections = layout.arrange(@dish, listing.scope, @limits.max_options, edit counter)
   var found = @usual_questions(listing.scope, sections, strategy, edit counter)
-  is_tangled = sections.any(section => section is :combined(_) and section.loses_orders())
-  if listing.loss.sales == 0 or (strategy is :most_influence and is_tangled) { return found }
+
+  // The questions below are only for saving sales.
+  if listing.loss.sales == 0 { return found }
+
+  // Taking a trimmed section apart may need several splits before any pays. A question that saved a
+  // few sales at once would beat those, and this strategy is there to see them through.
+  is_trimmed = sections.any(section => section is :combined(_) and section.loses_orders())
+  if strategy is :most_influence and is_trimmed { return found }
 
   room = Limit.of(@limits.max_listings - listing.answers.size) else panic("a split adds a listing")
   fillers = sections.flat_map(
     section => questions.by_best_sellers(section, sold, @limits.max_options, room)
   )
+
+  // Likewise, this one has to keep filling listings even where another split would gain more now.
   if strategy is :best_sellers and not fillers.is_empty() { return fillers }
 
   telling = questions.by_lost_sales(listing.scope, sold, listing.kept(sold, edit counter))
@@ -226,8 +252,14 @@ fn Planner.usual_questions(
   for section in sections {
     if section is :combined(combined) {
       ranked = questions.by_influence(@dish, scope, combined)
-      found.extend(ranked.first_items(if strategy is :most_influence { 1 } else { shortlist_size }))
-      if strategy is :most_influence { continue }
+
+      // This strategy goes by influence alone, so it gives a quicker gain no chance to win.
+      if strategy is :most_influence {
+        found.extend(ranked.first_items(1))
+        continue
+      }
+
+      found.extend(ranked.first_items(shortlist_size))
     }
 
     for question in questions.by_length(section, @limits, edit counter) {
@@ -274,13 +306,15 @@ fn Planner.fit(
   sold: [Sale],
   edit counter: Counter,
 ) -> Draft? {
-  if @fitted.get(scope) is some(known) { return Draft { ..copy known, answers } }
+  has_sales = not sold.is_empty()
+  if has_sales and @fitted.get(scope) is some(known) { return Draft { ..copy known, answers } }
 
   found = try draft.best(@dish, scope, answers, sold, @limits.max_options, edit counter)
-  if not sold.is_empty() { @fitted[scope] = found }
+  if has_sales { @fitted[scope] = found }
   found
 }
 
-fn Planner.sales_in(self, answers: [Answer]) -> List<Sale> {
-  @sold.filter(sale => answers.all(answer => answer.is_given_by(sale.order)))
+// Returns the sales that give all of these answers.
+fn giving(answers: [Answer], sold: [Sale]) -> List<Sale> {
+  sold.filter(sale => answers.all(answer => answer.is_given_by(sale.order)))
 }
