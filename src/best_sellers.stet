@@ -105,8 +105,7 @@ fn best_options(rule: Rule, sold: [Sale], limit: Limit) -> Plain {
   Plain { rule, shares: [Rule { ..copy rule, among }] }
 }
 
-// A tie for the last places is settled as it would be without sales: first the simplest combination
-// for each choice that has none yet, and then the simplest others.
+// A tie for the last places is settled as it would be without sales.
 fn best_combinations(combined: Combined, take sold: List<Sale>) -> List<List<Id>> {
   room = combined.kept - Int(combined.is_optional)
   if combined.is_optional { sold.retain(sale => not sale.order.is_empty()) }
@@ -119,14 +118,9 @@ fn best_combinations(combined: Combined, take sold: List<Sale>) -> List<List<Id>
     .filter(sale => sale.count == least)
     .map(sale => sale.choices())
     .sorted_by(ids => (ids.size, ids[..]))
-  for id in combined.part.open {
-    if found.size == room or found.any(ids => ids.has(id)) { continue }
-    _ = found.add(tied.first_where(ids => ids.has(id)) else continue)
-  }
-
-  for ids in tied {
-    if found.size < room { found.add(ids) }
-  }
+  layout.fill_with_simplest(edit found, room, combined.part.open, tied, id => {
+    tied.first_where(ids => ids.has(id))
+  })
 
   found.keys()
 }

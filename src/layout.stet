@@ -113,26 +113,41 @@ fn combine(part: Partial, carried: [Id], limit: Limit, edit counter: Counter) ->
   Combined { part, carried, is_optional, kept, removed: nat(0) }
 }
 
-// Returns the combinations that are kept, each with the carried choices. If some have to go, this
-// first keeps the favorites, then the simplest one for each other choice, so that the choice stays
-// on the menu, and then the simplest of the rest.
+// Returns the combinations that are kept, each with the carried choices. The favorites come first.
 pub fn Combined.offered(self, edit counter: Counter) -> List<List<Id>> {
   var found = Set<List<Id>>()
   if @is_optional { found.add([]) }
   found.extend(@favorites)
-  if not @removed.is_zero() {
-    for id in @part.open {
-      if found.size == @kept { break }
-      if found.any(ids => ids.has(id)) { continue }
-      found.extend(counter.simplest(@part.choose(id) else continue, 1))
-    }
-  }
 
-  for ids in counter.simplest(@part, @kept) {
-    if found.size < @kept { found.add(ids) }
-  }
+  // If every combination is kept, so is every choice.
+  at_risk: List<Id> = if @removed.is_zero() { [] } else { @part.open }
+  simplest = counter.simplest(@part, @kept)
+  fill_with_simplest(edit found, @kept, at_risk, simplest, id => {
+    counter.simplest(try @part.choose(id), 1).first()
+  })
 
   found.map(ids => (ids + @carried).sorted()).sorted()
+}
+
+// Adds combinations until `found` has `room` of them. First it adds the simplest for each of
+// `choices` that has none yet, so that the choice stays on the menu. Then it adds the `others`,
+// which have the simplest first.
+pub fn fill_with_simplest(
+  edit found: Set<List<Id>>,
+  room: Size,
+  choices: [Id],
+  others: [List<Id>],
+  simplest_with: fn(Id) -> List<Id>?,
+) {
+  for id in choices {
+    if found.size == room { return }
+    if found.any(ids => ids.has(id)) { continue }
+    _ = found.add(simplest_with(id) else continue)
+  }
+
+  for ids in others {
+    if found.size < room { found.add(ids) }
+  }
 }
 
 // Returns the number of orders that these sections allow between them.
