@@ -78,7 +78,7 @@ pub fn kept_by(sections: [Section], sold: [Sale], edit counter: Counter) -> List
       :combined(combined) => {
         among = section.choices()
         offered = Set.of(combined.offered(edit counter))
-        kept.retain(sale => offered.has(sale.part(among)))
+        kept.retain(sale => offered.has(sale.choices_among(among)))
       }
     }
   }

@@ -1,4 +1,4 @@
-// Divides a long "pick several" group so as to keep the most sales.
+// Divides a long "pick several" group into shares, so as to keep the most sales.
 //
 // It climbs by small changes for as long as they help, and then shakes up the best division so far
 // and climbs again. Its random numbers have a fixed seed and its effort is counted in steps, so it
@@ -19,13 +19,13 @@ const steps_to_finish = 40_000_000
 // The search ends early once this many shake-ups in a row have failed.
 const patience = 100
 
-// Part 0 has the options that are dropped, so its maximum is 0 and it may be any size.
+// Share 0 has the options that are dropped, so its maximum is 0 and it may be any size.
 const dropped = 0
 
-data Part { size: Int, min: Int, max: Int }
+data Share { size: Int, min: Int, max: Int }
 
-// `homes` has the part that each option is in.
-data Division { homes: List<Size>, parts: List<Part> }
+// `homes` has the share that each option is in.
+data Division { homes: List<Size>, shares: List<Share> }
 
 // What settles a tie between divisions that lose as many sales. Most small changes save no sale by
 // themselves, so a climb first goes by how near the lost ones are to fitting.
@@ -41,24 +41,24 @@ data Rank {
 
 Rank is Ordered
 
-// Moves some of one part's minimum and maximum to another.
+// Moves some of one share's minimum and maximum to another.
 data Shift { source: Size, target: Size, min: Int, max: Int }
 
 type Search {
   limit: Limit,
-  most: Size,  // the highest maximum that a part may have
+  most: Size,  // the highest maximum that a share may have
   division: Division,
   counts: List<Int>,         // for each sale
   buyers: List<List<Size>>,  // for each option, the sales that have it
-  picks: List<List<Int>>,    // for each part, how many of its options each sale has
+  picks: List<List<Int>>,    // for each share, how many of its options each sale has
   misses: List<Int>,         // for each sale, how many picks it has too many or too few
   lost: Int = 0,
   all_misses: Int = 0,
-  lateness: Int = 0,  // grows as the menu's last options get into the first parts
+  lateness: Int = 0,  // grows as the menu's last options get into the first shares
   steps_left: Int = 0,
 }
 
-// Looks for a better division than `start`, with no part over `limit` options or `most` picks.
+// Looks for a better division than `start`, with no share over `limit` options or `most` picks.
 pub fn improve(start: Plain, sold: [Sale], limit: Limit, most: Size) -> Plain {
   rule = start.rule
   orders = sales.merged(sold, rule.among)
@@ -69,7 +69,7 @@ pub fn improve(start: Plain, sold: [Sale], limit: Limit, most: Size) -> Plain {
   search = Search(rule.among, orders, explored, limit, most)
   search.steps_left = steps_to_finish
   search.climb(:most_orders)
-  Plain { rule, shares: shares_of(search.division, rule.among) }
+  Plain { rule, shares: rules_of(search.division, rule.among) }
 }
 
 fn position(id: Id, among: [Id]) -> Size { among.partition_point(other => other < id) }
@@ -92,37 +92,37 @@ fn sampled(orders: [Sale]) -> List<Sale> {
 fn division_of(plain: Plain, limit: Limit) -> Division {
   rule = plain.rule
   var homes = List<Size>.filled(rule.among.size, dropped)
-  var parts: List<Part> = [Part { size: plain.dropped().size, min: 0, max: 0 }]
+  var shares: List<Share> = [Share { size: plain.dropped().size, min: 0, max: 0 }]
   for share in plain.shares {
-    for id in share.among { homes[position(id, rule.among)] = parts.size }
-    parts.push(Part { size: share.among.size, min: share.min, max: share.max })
+    for id in share.among { homes[position(id, rule.among)] = shares.size }
+    shares.push(Share { size: share.among.size, min: share.min, max: share.max })
   }
 
-  // With more parts than this, some two would fit in one, which would lose no more.
+  // With more shares than this, some two would fit in one, which would lose no more.
   useful = min(rule.max, 2 * rule.among.size / (limit + 1))
-  while parts.size <= useful { parts.push(Part { size: 0, min: 0, max: 0 }) }
+  while shares.size <= useful { shares.push(Share { size: 0, min: 0, max: 0 }) }
 
   // If any number may be picked, there's no maximum to share out.
   if rule.max == rule.among.size {
-    for edit part in parts[1..] { part.max = rule.max }
+    for edit share in shares[1..] { share.max = rule.max }
   }
 
-  Division { homes, parts }
+  Division { homes, shares }
 }
 
-fn shares_of(division: Division, among: [Id]) -> List<Rule> {
-  var shares = List<Rule>()
-  for at, part in division.parts {
-    if part.size == 0 or part.max == 0 { continue }
-    shares.push(Rule {
+fn rules_of(division: Division, among: [Id]) -> List<Rule> {
+  var rules = List<Rule>()
+  for at, share in division.shares {
+    if share.size == 0 or share.max == 0 { continue }
+    rules.push(Rule {
       trigger: none,
       among: among.filter(id => division.homes[position(id, among)] == at),
-      min: part.min,
-      max: min(part.max, part.size),
+      min: share.min,
+      max: min(share.max, share.size),
     })
   }
 
-  shares.sorted_by(share => share.among[0])
+  rules.sorted_by(rule => rule.among[0])
 }
 
 fn Search.new(among: [Id], orders: [Sale], start: Division, limit: Limit, most: Size) -> Search {
@@ -132,14 +132,14 @@ fn Search.new(among: [Id], orders: [Sale], start: Division, limit: Limit, most: 
   }
 
   // It begins with every option dropped.
-  var parts = List.filled(start.parts.size, Part { size: 0, min: 0, max: 0 })
-  parts[dropped].size = among.size
-  var picks = List.filled(parts.size, List.filled(orders.size, 0))
+  var shares = List.filled(start.shares.size, Share { size: 0, min: 0, max: 0 })
+  shares[dropped].size = among.size
+  var picks = List.filled(shares.size, List.filled(orders.size, 0))
   picks[dropped] = orders.map(sale => Int(sale.order.size))
   var search = Search {
     limit,
     most,
-    division: Division { homes: List<Size>.filled(among.size, dropped), parts },
+    division: Division { homes: List<Size>.filled(among.size, dropped), shares },
     counts: orders.map(sale => sale.count),
     buyers,
     misses: picks[dropped],
@@ -161,7 +161,7 @@ fn Search.explore(edit self, popular: [Size]) -> Division {
   for at, option in popular { @move(option, best.division.homes[at]) }
   _ = @try_from_here(edit best)
 
-  // A part's new maximum seldom pays until the options have followed it.
+  // A share's new maximum seldom pays until the options have followed it.
   var is_improving = true
   while is_improving {
     is_improving = false
@@ -203,9 +203,9 @@ fn Search.shake(edit self, edit rng: random.Rng) {
   for _ in 0..rng.between(1, options) {
     option = rng.below(options)
     home = @division.homes[option]
-    part = rng.below(@division.parts.size)
-    if @can_move(option, part) {
-      @move(option, part)
+    share = rng.below(@division.shares.size)
+    if @can_move(option, share) {
+      @move(option, share)
     } else {
       other = rng.below(options)
       @move(option, @division.homes[other])
@@ -239,19 +239,19 @@ fn Search.has_risen(edit self, goal: Goal, edit rank: Rank) -> Bool {
 
 fn Search.try_moves(edit self, goal: Goal, edit rank: Rank) {
   for option in 0..@division.homes.size {
-    for part in 0..@division.parts.size {
-      if @steps_left <= 0 or not @can_move(option, part) { continue }
-      _ = @try_move(option, part, goal, edit rank)
+    for share in 0..@division.shares.size {
+      if @steps_left <= 0 or not @can_move(option, share) { continue }
+      _ = @try_move(option, share, goal, edit rank)
     }
   }
 }
 
 fn Search.try_swaps(edit self, goal: Goal, edit rank: Rank) {
   for option in 0..@division.homes.size {
-    for part in 0..@division.parts.size {
+    for share in 0..@division.shares.size {
       home = @division.homes[option]
-      if @steps_left <= 0 or part <= home { continue }
-      @move(option, part)
+      if @steps_left <= 0 or share <= home { continue }
+      @move(option, share)
       if not @try_replacing(option, home, goal, edit rank) { @move(option, home) }
     }
   }
@@ -259,10 +259,10 @@ fn Search.try_swaps(edit self, goal: Goal, edit rank: Rank) {
 
 // `option` has left `home`. Returns true if it helps to send one of its new neighbors there.
 fn Search.try_replacing(edit self, option: Size, home: Size, goal: Goal, edit rank: Rank) -> Bool {
-  part = @division.homes[option]
+  share = @division.homes[option]
   @steps_left -= @division.homes.size
   for other in 0..@division.homes.size {
-    if other == option or @division.homes[other] != part { continue }
+    if other == option or @division.homes[other] != share { continue }
     if @try_move(other, home, goal, edit rank) { return true }
   }
 
@@ -283,8 +283,8 @@ fn Search.try_move(edit self, option: Size, to: Size, goal: Goal, edit rank: Ran
 
 fn Search.lost_after(self, option: Size, to: Size) -> Int {
   home = @division.homes[option]
-  source = @division.parts[home]
-  target = @division.parts[to]
+  source = @division.shares[home]
+  target = @division.shares[to]
   left = @picks[home]
   joined = @picks[to]
   var lost = @lost
@@ -307,8 +307,8 @@ fn Search.try_shifts(edit self, goal: Goal, edit rank: Rank) {
 
 fn Search.shifts(self) -> List<Shift> {
   var found = List<Shift>()
-  for source in 1..@division.parts.size {
-    for target in 1..@division.parts.size {
+  for source in 1..@division.shares.size {
+    for target in 1..@division.shares.size {
       if source == target { continue }
       for (least, most) in [(0, 1), (1, 0), (1, 1)] {
         found.push(Shift { source, target, min: least, max: most })
@@ -319,14 +319,16 @@ fn Search.shifts(self) -> List<Shift> {
   found
 }
 
-// Returns false, and changes nothing, if the shift would leave a part that can't be filled.
+// Returns false, and changes nothing, if the shift would leave a share that can't be filled.
 fn Search.apply(edit self, shift: Shift) -> Bool {
-  source = @division.parts[shift.source]
-  target = @division.parts[shift.target]
-  less = Part { ..source, min: source.min - shift.min, max: source.max - shift.max }
-  more = Part { ..target, min: target.min + shift.min, max: target.max + shift.max }
+  source = @division.shares[shift.source]
+  target = @division.shares[shift.target]
+  less = Share { ..source, min: source.min - shift.min, max: source.max - shift.max }
+  more = Share { ..target, min: target.min + shift.min, max: target.max + shift.max }
   @steps_left -= 1
-  if not [less, more].all(part => 0 <= part.min <= min(part.size, part.max) and part.max <= @most) {
+  if not [less, more].all(
+    share => 0 <= share.min <= min(share.size, share.max) and share.max <= @most
+  ) {
     return false
   }
 
@@ -337,8 +339,10 @@ fn Search.apply(edit self, shift: Shift) -> Bool {
 
 fn Search.can_move(self, option: Size, to: Size) -> Bool {
   home = @division.homes[option]
-  parts = @division.parts
-  to != home and parts[home].size > parts[home].min and (to == dropped or parts[to].size < @limit)
+  shares = @division.shares
+  to != home
+    and shares[home].size > shares[home].min
+    and (to == dropped or shares[to].size < @limit)
 }
 
 fn Search.rank(edit self, goal: Goal) -> Rank {
@@ -347,15 +351,15 @@ fn Search.rank(edit self, goal: Goal) -> Rank {
   }
 
   var orders = 1.0
-  for part in @division.parts {
-    orders *= part.rough_orders()
-    @steps_left -= 1 + min(part.max, part.size)
+  for share in @division.shares {
+    orders *= share.rough_orders()
+    @steps_left -= 1 + min(share.max, share.size)
   }
 
   Rank { lost_sales: @lost, tie_break: -orders, lateness: @lateness }
 }
 
-fn Part.rough_orders(self) -> F64 {
+fn Share.rough_orders(self) -> F64 {
   var orders = if @min == 0 { 1.0 } else { 0.0 }, ways = 1.0
   for picked in 1..min(@max, @size) + 1 {
     ways = ways * F64(@size - picked + 1) / F64(picked)
@@ -365,22 +369,22 @@ fn Part.rough_orders(self) -> F64 {
   orders
 }
 
-fn Part.misses(self, picks: Int) -> Int { max(picks - @max, 0) + max(@min - picks, 0) }
+fn Share.misses(self, picks: Int) -> Int { max(picks - @max, 0) + max(@min - picks, 0) }
 
-// Returns how a sale's misses change if it loses one of its `picks` from this part.
-fn Part.on_removing(self, picks: Int) -> Int { Int(picks <= @min) - Int(picks > @max) }
+// Returns how a sale's misses change if it loses one of its `picks` from this share.
+fn Share.on_removing(self, picks: Int) -> Int { Int(picks <= @min) - Int(picks > @max) }
 
 fn Search.go_to(edit self, division: Division) {
   for option, home in division.homes { @move(option, home) }
-  for at, part in division.parts { @set_bounds(at, part) }
+  for at, share in division.shares { @set_bounds(at, share) }
 }
 
 fn Search.move(edit self, option: Size, to: Size) {
   home = @division.homes[option]
   if home == to { return }
 
-  source = @division.parts[home]
-  target = @division.parts[to]
+  source = @division.shares[home]
+  target = @division.shares[to]
   for at in 0..@buyers[option].size {
     sale = @buyers[option][at]
     left = @picks[home][sale]
@@ -391,18 +395,18 @@ fn Search.move(edit self, option: Size, to: Size) {
   }
 
   @division.homes[option] = to
-  @division.parts[home].size -= 1
-  @division.parts[to].size += 1
+  @division.shares[home].size -= 1
+  @division.shares[to].size += 1
   @lateness += option * (@precedence(to) - @precedence(home))
   @steps_left -= 5 + @buyers[option].size
 }
 
-fn Search.precedence(self, part: Size) -> Int {
-  if part == dropped { 0 } else { @division.parts.size - part }
+fn Search.precedence(self, share: Size) -> Int {
+  if share == dropped { 0 } else { @division.shares.size - share }
 }
 
-fn Search.set_bounds(edit self, at: Size, bounds: Part) {
-  before = @division.parts[at]
+fn Search.set_bounds(edit self, at: Size, bounds: Share) {
+  before = @division.shares[at]
   if before.min == bounds.min and before.max == bounds.max { return }
 
   for sale in 0..@counts.size {
@@ -410,7 +414,7 @@ fn Search.set_bounds(edit self, at: Size, bounds: Part) {
     @add_misses(sale, bounds.misses(picks) - before.misses(picks))
   }
 
-  @division.parts[at] = Part { ..bounds, size: before.size }
+  @division.shares[at] = Share { ..bounds, size: before.size }
   @steps_left -= @counts.size
 }
 

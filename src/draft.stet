@@ -184,23 +184,23 @@ fn Fitter.worst_selling_extra(self, draft: Draft, sold: [Sale]) -> Id? {
   extras.min_by(extra => extra.0)?.1
 }
 
-type Parts = in_menu_order | even_by_sales | uneven_by_sales
+type Sharing = in_menu_order | even_by_sales | uneven_by_sales
 
 fn Fitter.rationings(self, draft: Draft, edit counter: Counter) -> List<Draft> {
   usual = @ration(draft, :in_menu_order, edit counter) else return []
   var found: List<Draft> = [usual]
   if @sold.is_empty() or not usual.has_come_apart_from(draft) { return found }
 
-  for parts in [Parts.even_by_sales, Parts.uneven_by_sales] {
-    found.push(@ration(draft, parts, edit counter) else continue)
+  for sharing in [Sharing.even_by_sales, Sharing.uneven_by_sales] {
+    found.push(@ration(draft, sharing, edit counter) else continue)
   }
 
   found
 }
 
-// Turns each "pick up to n" in a trimmed section into picks of one from n parts of its choices.
+// Turns each "pick up to n" in a trimmed section into picks of one from n shares of its choices.
 // Returns none if there's no such group.
-fn Fitter.ration(self, take draft: Draft, parts: Parts, edit counter: Counter) -> Draft? {
+fn Fitter.ration(self, take draft: Draft, sharing: Sharing, edit counter: Counter) -> Draft? {
   var order = copy draft.order
   for combined in draft.trimmed() {
     rule = combined.part.rules.first_where(
@@ -209,7 +209,7 @@ fn Fitter.ration(self, take draft: Draft, parts: Parts, edit counter: Counter) -
     even_size = rule.among.size.ceil_div(rule.max)
     usual = layout.share_out(rule, even_size)
     most = usual.shares[0].max
-    plain = match parts {
+    plain = match sharing {
       :in_menu_order => usual
       :even_by_sales => division.improve(usual, @sold, even_size, most)
       :uneven_by_sales => division.improve(usual, @sold, max(even_size, @limit), most)

@@ -20,7 +20,9 @@ pub fn total(sales: [Sale]) -> Int { sales.sum(sale => sale.count) }
 pub fn Sale.choices(self) -> List<Id> { copy @order[..] }
 
 // Returns what the order has of `among`, which is sorted.
-pub fn Sale.part(self, among: [Id]) -> List<Id> { @order.filter(id => is_among(id, among)) }
+pub fn Sale.choices_among(self, among: [Id]) -> List<Id> {
+  @order.filter(id => is_among(id, among))
+}
 
 // Leaves no trace of the sequence that the sales came in. The orders are copied so that they're in
 // sequence in memory too, which makes a large search much faster.
@@ -29,10 +31,13 @@ pub fn in_menu_order(sales: [Sale]) -> List<Sale> {
   sorted.map(sale => Sale { order: Frozen.of(sale.choices()), count: sale.count })
 }
 
-// Reduces each order to its part of `among`, and adds up those that are then the same.
+// Reduces each order to its choices of `among`, and adds up those that are then the same.
 pub fn merged(sales: [Sale], among: [Id]) -> List<Sale> {
   var counts = Map<List<Id>, Int>()
-  for sale in sales { counts.get_or_insert(sale.part(among), 0) += sale.count }
+  for sale in sales {
+    counts.get_or_insert(sale.choices_among(among), 0) += sale.count
+  }
+
   from_counts(counts)
 }
 
