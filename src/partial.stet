@@ -1,5 +1,6 @@
 // An order that's partly decided. Deciding a choice also decides those that it forces, and leaves
 // simpler rules, which is how choices that depended on each other come apart.
+import graph { UnionFind }
 import ./dish { Dish, Id, Rule }
 
 part proofs/partial
@@ -274,44 +275,35 @@ pub fn Partial.parts(self, ties: [List<Id>] = []) -> List<Partial> {
     every rule in part.rules { @rules.has(rule) }
   }
 
-  var leaders = List<Id>.filled_by(@id_limit(), id => id)
-  for tie in ties { join(edit leaders, tie) }
+  var joined = UnionFind()
+  for tie in ties { join(edit joined, tie) }
   for rule in @rules {
-    join(edit leaders, rule.among)
-    if rule.trigger is some(id) { join(edit leaders, [id, rule.among[0]]) }
+    join(edit joined, rule.among)
+    if rule.trigger is some(id) { _ = joined.union(id, rule.among[0]) }
   }
 
-  var parts = Map<Id, Partial>()
+  // `places` has the position of each set's part, by its root. Hashing the roots would be slower.
+  var parts = List<Partial>(), places = List<Size?>.filled(@id_limit(), none)
   for id in @open {
-    empty = Partial { chosen: [], open: [], rules: [] }
-    parts.get_or_insert(leader(edit leaders, id), empty).open.push(id)
+    root = joined.find(id)
+    if places[root] is some(at) {
+      parts[at].open.push(id)
+    } else {
+      places[root] = parts.size
+      parts.push(Partial { chosen: [], open: [id], rules: [] })
+    }
   }
 
   for rule in @rules {
-    edit part = parts.get(leader(edit leaders, rule.among[0])) else panic("rules name open choices")
-    part.rules.push(rule)
+    at = places[joined.find(rule.among[0])] else panic("rules name open choices")
+    parts[at].rules.push(rule)
   }
 
-  parts.values()
+  parts
 }
 
-// `leaders` is a union-find forest.
-fn leader(edit leaders: [Id], id: Id) -> Id {
-  var at = id
-  while leaders[at] != at {
-    leaders[at] = leaders[leaders[at]]
-    at = leaders[at]
-  }
-
-  at
-}
-
-fn join(edit leaders: [Id], ids: [Id]) {
-  first = leader(edit leaders, ids.first() else return)
-  for id in ids {
-    other = leader(edit leaders, id)
-    leaders[other] = first
-  }
+fn join(edit joined: UnionFind, ids: [Id]) {
+  for at in 1..ids.size { _ = joined.union(ids[0], ids[at]) }
 }
 
 // If all that's asked is to pick some number of the open choices, returns that rule.
