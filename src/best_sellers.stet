@@ -1,6 +1,6 @@
 // Lets sales decide what's kept of the sections that are too long for the option limit.
 import ./combinations { Counter }
-import ./dish { Id, Rule }
+import ./dish { Id, Rule, between }
 import ./division
 import ./layout { Combined, Limit, Plain, Section }
 import ./objective { Loss, Stakes }
@@ -102,7 +102,7 @@ fn recut(section: Section, sold: [Sale], limit: Limit) -> Section {
 
 fn best_options(rule: Rule, sold: [Sale], limit: Limit) -> Plain {
   among = sales.ranked(rule.among, sold).first_items(limit).sorted()
-  Plain { rule, shares: [Rule { ..copy rule, among }] }
+  Plain { rule, shares: [between(among, rule.min, rule.max)] }
 }
 
 // A tie for the last places is settled as it would be without sales.

@@ -22,7 +22,8 @@ import ./totals
 
 part proofs/convert
 
-// `max_reported` is how many of a group's removed combinations the report spells out.
+// `max_reported` is how many the report spells out of a group's removed combinations, and of a
+// dish's lost orders that sold.
 pub data Settings { limits: Limits, max_reported: Limit }
 
 // `reports` and `captions` have an item for each dish.

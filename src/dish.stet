@@ -42,7 +42,7 @@ pub data SpecialPrice { needs: List<List<Id>>, cents: Int }
 pub data Rule { trigger: Id?, among: List<Id>, min: Size, max: Size }
 
 // Returns a rule that binds every order.
-pub fn between(among: [Id], least: Size, most: Size) -> Rule {
+pub fn between(take among: List<Id>, least: Size, most: Size) -> Rule {
   Rule { trigger: none, among, min: least, max: most }
 }
 

@@ -4,7 +4,7 @@
 // and climbs again. Its random numbers have a fixed seed and its effort is counted in steps, so it
 // always gives the same answer.
 import random
-import ./dish { Id, Rule }
+import ./dish { Id, Rule, between }
 import ./layout { Limit, Plain }
 import ./sales { Sale, total }
 
@@ -114,12 +114,8 @@ fn rules_of(division: Division, among: [Id]) -> List<Rule> {
   var rules = List<Rule>()
   for at, share in division.shares {
     if share.size == 0 or share.max == 0 { continue }
-    rules.push(Rule {
-      trigger: none,
-      among: among.filter(id => division.homes[position(id, among)] == at),
-      min: share.min,
-      max: min(share.max, share.size),
-    })
+    members = among.filter(id => division.homes[position(id, among)] == at)
+    rules.push(between(members, share.min, min(share.max, share.size)))
   }
 
   rules.sorted_by(rule => rule.among[0])

@@ -77,7 +77,7 @@ fn best_score(shares: [Rule], next: Id, rule: Rule, limit: Limit, orders: [Sale]
 
   for most in 1..=min(rule.max - shares.sum(share => share.max), limit) {
     for least in 0..=min(rule.min - shares.sum(share => share.min), most) {
-      tries.push(shares + [Rule { trigger: none, among: [next], min: least, max: most }])
+      tries.push(shares + [between([next], least, most)])
     }
   }
 
@@ -91,7 +91,7 @@ test "small groups get the best division that there is" {
   limit = rng.between(1, size - 1)
   most = rng.between(2, size)
   least = if rng.chance(0.5) { 0 } else { rng.between(1, min(most, size - 1)) }
-  rule = Rule { trigger: none, among: List<Id>.filled_by(size, id => id), min: least, max: most }
+  rule = between(List<Id>.filled_by(size, id => id), least, most)
   orders = List.filled_by(rng.between(1, 12), _ => Sale {
     order: Frozen.of(rng.sample(rule.among, rng.between(least, most)).sorted()),
     count: rng.between(1, 20),

@@ -6,7 +6,7 @@
 // extras, and rationing the group as several independent picks of one.
 import ./best_sellers
 import ./combinations { Counter }
-import ./dish { Dish, Id, Rule }
+import ./dish { Dish, Id, between }
 import ./division
 import ./layout { Combined, Limit, Plain, Section }
 import ./objective { Loss, Stakes }
@@ -215,7 +215,7 @@ fn Fitter.ration(self, take draft: Draft, sharing: Sharing, edit counter: Counte
       :uneven_by_sales => division.improve(usual, @sold, max(even_size, @limit), most)
     }
 
-    without_dropped = Rule { trigger: none, among: plain.dropped(), min: 0, max: 0 }
+    without_dropped = between(plain.dropped(), 0, 0)
     order = try order.replace_rule(rule, plain.shares + [without_dropped])
     draft.rationed.push(plain)
   }

@@ -2,7 +2,7 @@
 // section down to the option limit.
 import big { Nat }
 import ./combinations { Counter, nat, ways_to_pick }
-import ./dish { Dish, Id, Rule, is_among }
+import ./dish { Dish, Id, Rule, between, is_among }
 import ./partial { Partial }
 import ./pricing
 
@@ -64,8 +64,7 @@ pub fn arrange(dish: Dish, order: Partial, limit: Limit, edit counter: Counter) 
 
   // Choices that nothing restricts go back together with the others from their group.
   for _, among in free {
-    rule = Rule { trigger: none, among, min: 0, max: among.size }
-    sections.push(:plain(share_out(rule, limit)))
+    sections.push(:plain(share_out(between(among, 0, among.size), limit)))
   }
 
   sections.sort_by(section => section.choices()[0])
@@ -81,13 +80,8 @@ pub fn share_out(rule: Rule, limit: Limit) -> Plain {
   var shares = List<Rule>(), start = 0
   for at in 0..count {
     end = start + even_share(kept, count, at)
-    shares.push(Rule {
-      trigger: none,
-      among: rule.among[start..end],
-      min: even_share(rule.min, count, at),
-      max: even_share(rule.max, count, at),
-    })
-
+    among = rule.among[start..end]
+    shares.push(between(among, even_share(rule.min, count, at), even_share(rule.max, count, at)))
     start = end
   }
 

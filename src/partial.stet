@@ -1,7 +1,7 @@
 // An order that's partly decided. Deciding a choice also decides those that it forces, and leaves
 // simpler rules, which is how choices that depended on each other come apart.
 import graph { UnionFind }
-import ./dish { Dish, Id, Rule }
+import ./dish { Dish, Id, Rule, between, is_among }
 
 part proofs/partial
 
@@ -48,7 +48,7 @@ pub fn of_dish(dish: Dish) -> Partial? {
 
   all = List<Id>.filled_by(dish.choices.size, id => id)
   prove every id in 0..dish.choices.size { all[id] == id and all.has(id) }
-  Partial { chosen: [], open: all, rules: dish.rules }.decide([], :chosen)
+  Partial { chosen: [], open: all, rules: dish.rules }.simplified()
 }
 
 pub fn Partial.choose(self, id: Id) -> Partial? {
@@ -92,10 +92,7 @@ fn allows_just_one_of(rule: Rule, ids: [Id]) -> Bool {
 
 // Puts `stricter` in place of one of the rules.
 pub fn Partial.replace_rule(self, rule: Rule, stricter: [Rule]) -> Partial? {
-  Partial { ..copy self, rules: @rules.filter(other => other != rule) + stricter }.decide(
-    [],
-    :chosen,
-  )
+  Partial { ..copy self, rules: @rules.filter(other => other != rule) + stricter }.simplified()
 }
 
 // Adds rules, which may also name choices that are already decided.
@@ -118,22 +115,15 @@ pub fn Partial.with_rules(self, added: [Rule]) -> Partial? {
     }
 
     if taken > rule.max { return none }
-    narrowed.rules.push(Rule {
-      trigger: none,
-      among,
-      min: max(rule.min - taken, 0),
-      max: rule.max - taken,
-    })
+    narrowed.rules.push(between(among, max(rule.min - taken, 0), rule.max - taken))
   }
 
-  narrowed.decide([], :chosen)
+  narrowed.simplified()
 }
 
 pub fn Partial.is_ruled_out(self, id: Id) -> Bool { not @is_open(id) and not @chosen.has(id) }
 
-pub fn Partial.is_open(self, id: Id) -> Bool {
-  @open.get(@open.partition_point(other => other < id)) == id
-}
+pub fn Partial.is_open(self, id: Id) -> Bool { is_among(id, @open) }
 
 // Returns whether the finished order will have any of `ids`, or none if that isn't settled yet.
 pub fn Partial.has_any(self, ids: [Id]) -> Bool? {
@@ -148,6 +138,13 @@ fn demands_one_of(rule: Rule, ids: [Id]) -> Bool {
 // One more than the highest open id, for tables that are indexed by id.
 pub fn Partial.id_limit(self) -> Size {
   if @open.last() is some(id) { id + 1 } else { 0 }
+}
+
+// Decides only what the rules already force, and restates them without it.
+fn Partial.simplified(self) -> Partial? {
+  claim every order: List<Id> { survives(order, self, result) }
+
+  @rule_out([])
 }
 
 fn Partial.decide(self, ids: [Id], decision: Mark) -> Partial? {
@@ -309,7 +306,7 @@ fn join(edit joined: UnionFind, ids: [Id]) {
 // If all that's asked is to pick some number of the open choices, returns that rule.
 pub fn Partial.only_rule(self) -> Rule? {
   match @rules {
-    [] => Rule { trigger: none, among: @open, min: 0, max: @open.size }
+    [] => between(@open, 0, @open.size)
     [rule] if rule.trigger is none and rule.among == @open => rule
     else => none
   }

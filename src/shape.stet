@@ -55,6 +55,9 @@ fn by_role(part: Partial) -> List<Id> {
   roots = List.filled_by(part.id_limit() - first, at => joined.find(at))
   var clusters = List.filled(roots.size, Cluster {})
   for id in part.open { clusters[roots[id - first]].size += 1 }
+
+  // Each rule adds the square of its number, so that different sets of rules seldom have the same
+  // sum, as 1 + 2 and 3 would. If they do, some alike parts are just counted separately.
   var number = 0
   for rule in part.rules {
     if rule.trigger is not none { continue }
