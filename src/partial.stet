@@ -106,6 +106,10 @@ pub fn Partial.with_rules(self, added: [Rule]) -> Partial? {
 
   var narrowed = copy self
   for rule in added {
+    invariant every order: List<Id> {
+      if finishes(order, self) and follows_all(order, added) { finishes(order, narrowed) }
+    }
+
     taken = rule.among.count(id => @chosen.has(id))
     among = rule.among.filter(id => not @chosen.has(id) and @open.has(id))
     prove every order: List<Id> {
