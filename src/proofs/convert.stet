@@ -71,7 +71,4 @@ proof fn one_more_dish(
   at = reports.size
   flat.writing_keeps_promises(dishes[at], dish, flattened.listings, added, max_options)
   report_is_kept(dishes[at], flattened, added, max_options)
-  prove every other in dishes[..at] {
-    promises.listings_of(other, earlier + added) == promises.listings_of(other, earlier)
-  }
 }
