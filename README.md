@@ -1,29 +1,61 @@
 # flatmenu
 
-Converts a restaurant menu with choices inside choices into a flat one, which has only independent
-option groups with fixed surcharges. It combines small groups that depend on each other, splits a
-dish into listings where that saves orders or is tidier, and reports the orders that customers can
-no longer place.
+flatmenu is a command for a restaurant whose menu has choices inside choices, but whose online
+ordering system allows only independent groups of options with fixed surcharges. On the old menu, a
+topping's price may depend on the pizza's size, and picking the salad may open a choice of dressing.
+
+The command reads that menu and writes a flat one. It combines small groups that depend on each
+other, and it splits a dish into several *listings*, which are separate items on the new menu, where
+that saves orders or is tidier. Some orders may not fit the new system's limits, so it also writes a
+report of the orders that customers can no longer place.
+
+## Converting a menu
+
+From the top of this project, build the command and convert the sample menu:
 
     stet build
-    tmp/main examples/family.json --out new.json
+    tmp/main examples/family.json --out tmp/new.json
 
-The pizza becomes one listing for each size, and the burger's salad becomes
-"Salad (Dressing: Ranch)" and so on. The report says:
+This writes the new menu to tmp/new.json. There the pizza has one listing for each size, and the
+burger's salad has become options such as "Salad (Dressing: Ranch)". The command prints this report:
 
     Pizza: 3 listings, 120 orders, none lost
     Burger: 1 listing, 16 orders, none lost
     Lemonade: 1 listing, 1 order, none lost
     3 dishes became 5 listings. No orders were lost.
 
-Tighter limits can cost orders:
+Tighter limits can cost orders. This run allows only 3 options in a group and 3 listings for a dish:
 
-    tmp/main examples/family.json --out new.json --max-options 3 --max-listings 3
+    tmp/main examples/family.json --out tmp/new.json --max-options 3 --max-listings 3
+
+Its report begins with the small pizzas that can no longer be ordered:
 
     Pizza: 3 listings, 24 of 120 orders can no longer be placed
       Pizza (Small) loses 6 orders:
         - any with more than 1 of these from Toppings: Ham, Anchovies
-    ...
+
+To convert your own menu, write it as [The old menu](#the-old-menu) describes. If you have a record
+of [sales](#sales), the command can use it to keep what sells.
+
+## What you can rely on
+
+**Every new menu is checked before it's written.** It's proved that no dish skips those checks, and
+that a menu which passes them keeps these promises:
+
+- Every order on the new menu was allowed before, and costs the same to the cent.
+- Every order shows exactly the allergen notes of its dish and its ingredients.
+- No group has more options than the limit.
+- Every old order can still be placed in just one way, or else is recorded as lost.
+
+**Some things are only tested.** Tests check that valid menus pass those checks, and that few orders
+or sales are lost. They also cover the names that customers see, and the wording of the report,
+which is printed from the record of lost orders. The full lists are in
+[The proofs and tests in detail](#the-proofs-and-tests-in-detail), and [Limits](#limits) says where
+the command falls short.
+
+## Options and exit codes
+
+The command takes the old menu's file and any of these options.
 
 | Option | Meaning | Default |
 |-|-|-|
@@ -31,7 +63,7 @@ Tighter limits can cost orders:
 | `-o`, `--out FILE` | where the new menu goes | standard output |
 | `-r`, `--report FILE` | where the report goes | standard error |
 | `--max-options N` | the most options in a group | 20 |
-| `--max-listings N` | the most listings for a dish. Raise it to lose fewer orders | 12 |
+| `--max-listings N` | the most listings for a dish. Raising it usually loses fewer orders | 12 |
 | `--max-reported N` | how many of a group's removed combinations, or of a dish's lost orders that sold, are spelled out. The rest are counted | 1000 |
 
 It exits with 0 once both are written, even if orders or sales were lost, with 1 for a mistake in
@@ -108,7 +140,7 @@ A group that may be skipped, or that has a free option, keeps its surcharges. So
 
 With `--sales`, the new menu keeps what sells, and the report says which sales it would lose:
 
-    tmp/main examples/family.json --sales examples/sales.json --out new.json --max-options 3 --max-listings 1
+    tmp/main examples/family.json --sales examples/sales.json --out tmp/new.json --max-options 3 --max-listings 1
 
     ...
     Burger: 1 listing, 4 of 16 orders can no longer be placed
@@ -159,7 +191,7 @@ and it changes only names. `false` is the same as leaving it out, and any other 
 The salad without walnuts would be called "Salad (Walnuts)", so a customer who's avoiding them would
 pick "Salad", which has them.
 
-## What's proved, checked and tested
+## The proofs and tests in detail
 
 The search that arranges a dish isn't proved. What it makes is **checked on every run,** before
 anything is written. It's proved that no dish skips the checks, and that these follow if they pass,
@@ -176,7 +208,8 @@ for the JSON that was read and the JSON that's handed over to be written:
   only tested (see below).
 
 [src/promises.stet](src/promises.stet) says what both files mean, and is what to read to judge
-these. The top of src/report.stet says what the record of losses means.
+these. [src/report.stet](src/report.stet) says what the record of losses means. The report's wording
+is in src/printing.stet, src/caption.stet and src/naming.stet, and no claim covers it.
 
 **Checked on every run with `--sales`:** each sale can be placed on the new menu, or else is among
 the orders recorded as lost. It's proved that, if this passes, a dish's sales that count as lost are
@@ -233,10 +266,23 @@ to the conversion, before the report is written.
 
 ## Limits
 
-The search for splits is greedy, so some other arrangement may lose fewer orders. A pizza with 4
-sizes and 40 size-priced toppings takes about 0.1 s. One with up to 7 of 30 toppings, of which 3 may
-be doubled, takes about 0.3 s and 5 MB, and so does one with whole and half toppings. Those two lose
-nearly all their orders, since independent groups can't tie each topping to its namesake.
+- The search for splits is greedy, so some other arrangement may lose fewer orders.
+- A long "pick several" group can lose many orders while listings are to spare. Up to 3 of 24
+  toppings loses 1,298 of 2,325 orders by default, and none with `--max-listings 14`.
+- Raising a limit usually loses fewer orders, but now and then it loses more.
+- A choice that every order of a listing has is sometimes asked again, and a group's title can name
+  a choice that none of its options has. Say that every small pizza's crust needs tomato sauce, and
+  clams need white sauce. "Pizza (Size: Small)" may then have a group called "Crust; Sauce; Extras:
+  Clams", whose options all have tomato sauce and no clams. Its orders and prices are still right.
+- A bad argument's message goes to standard error even if that's the old menu, as with
+  `2>> menu.json`. The menu is then no longer valid JSON until you delete that line.
+
+### Time and memory
+
+A pizza with 4 sizes and 40 size-priced toppings takes about 0.1 s. One with up to 7 of 30 toppings,
+of which 3 may be doubled, takes about 0.3 s and 5 MB, and so does one with whole and half toppings.
+Those two lose nearly all their orders, since independent groups can't tie each topping to its
+namesake.
 
 These shapes of dish are still slow, and the first two can take exponential time and memory:
 

@@ -60,6 +60,11 @@ test "a long pick of several is split only if that can save every order" {
   expect planned([numbered("T", 0, 2, 30)]) == "Pizza; 210 lost"
 }
 
+test "up to 3 of 24 toppings loses what README.md's limits say" {
+  expect planned([numbered("T", 0, 3, 24)]) == "Pizza; 1298 lost"
+  expect planned([numbered("T", 0, 3, 24)], 14).ends_with("; 0 lost")
+}
+
 test "a long pick of one loses nothing if the listings can hold it" {
   expect planned([numbered("Wine", 1, 1, 200)]).ends_with("; 0 lost")
 
