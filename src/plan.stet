@@ -103,7 +103,7 @@ fn Planner.with_sales(
   edit counter: Counter,
 ) -> Plan {
   unchanged =
-    plan_of(usual.drafts.map(each => { each.judged_by(giving(each.answers, sold), edit counter) }))
+    plan_of(usual.drafts.map(each => each.judged_by(giving(each.answers, sold), edit counter)))
 
   if unchanged.cost.loss.sales == 0 { return unchanged }
 
